@@ -1,0 +1,62 @@
+// An arm's joints and dimensions, in standard Denavit-Hartenberg form.
+//
+// Values stay in the technician's units, millimeters and degrees, so that a dimension that isn't
+// corrected never goes through a conversion.
+import vectors
+
+pub table Motion | unit: Str {
+  slide          | "mm"
+  turn           | "deg"
+}
+
+// Each dimension is one motion along or about an axis of the frame that the ones before it reach.
+// `beta` is Hayati's extra tilt, without which nearly parallel axes can't be described well.
+pub table Parameter | motion: Motion | axis: vectors.Axis {
+  theta             | :turn          | 2
+  d                 | :slide         | 2
+  a                 | :slide         | 0
+  alpha             | :turn          | 0
+  beta              | :turn          | 1
+  x                 | :slide         | 0
+  y                 | :slide         | 1
+  z                 | :slide         | 2
+}
+
+pub const joint_parameters: [Parameter; 5] = [:theta, :d, :a, :alpha, :beta]
+pub const tool_parameters: [Parameter; 3] = [:x, :y, :z]
+
+// A joint's reading is added to the parameter that it drives.
+pub table JointKind | drives: Parameter {
+  revolute          | :theta
+  prismatic         | :d
+}
+
+pub data Joint { name: Text, kind: JointKind }
+
+// A position in an arm's `values`.
+pub type Dimension = Size
+
+// `values` has each joint's parameters from the base outward, and then the tool's, if there is one.
+pub data Arm { joints: List<Joint>, values: List<F64> }
+  where values.size == 5 * joints.size or values.size == 5 * joints.size + 3
+
+// Returns the position of the joint that a dimension belongs to, or none if it's the tool's.
+pub fn Arm.joint_of(self, dimension: Dimension) -> Size? {
+  joint = dimension / joint_parameters.size
+  if joint < @joints.size { joint } else { none }
+}
+
+pub fn Arm.parameter(self, dimension: Dimension) -> Parameter {
+  require dimension < @values.size
+
+  place = dimension % joint_parameters.size
+  if @joint_of(dimension) is none { tool_parameters[place] } else { joint_parameters[place] }
+}
+
+// Returns a name such as "elbow.alpha" or "tool.z".
+pub fn Arm.label(self, dimension: Dimension) -> Text {
+  require dimension < @values.size
+
+  owner: Str = if @joint_of(dimension) is some(joint) { @joints[joint].name } else { "tool" }
+  "{owner}.{@parameter(dimension).name}"
+}
