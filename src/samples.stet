@@ -1,0 +1,35 @@
+// Reads the measurements: a CSV file with a column for each joint, and the columns x, y and z.
+import csv
+import vectors { vec3 }
+import ./arm { Joint }
+import ./input { Invalid }
+import ./kinematics { Vector }
+
+// One row of the file: a reading for each joint, and the tool's position in the device's frame.
+pub data Sample { line: Int, readings: List<F64>, measured: Vector }
+
+fn number_in(row: csv.Reader, column: Str) -> F64 {
+  cell = row.get(column.lower_ascii())
+    else fail Invalid { message: "the header has no column \"{column}\"" }
+  input.number(cell, column, row.line)
+}
+
+fn parse_rows(text: Str, joints: [Joint]) -> List<Sample> {
+  var reader = csv.named_reader(text, csv.guess_separator(text))
+  reader.rename_columns(name => name.trim().lower_ascii())
+
+  var samples = List<Sample>()
+  while reader.next() {
+    readings = joints.map(joint => number_in(reader, joint.name))
+    measured = vec3(number_in(reader, "x"), number_in(reader, "y"), number_in(reader, "z"))
+    samples.push(Sample { line: reader.line, readings, measured })
+  }
+
+  samples
+}
+
+pub fn parse(text: Str, joints: [Joint]) -> List<Sample> {
+  parse_rows(text, joints) catch csv.ParseError(problem) {
+    fail Invalid { line: problem.line, message: "{problem.kind.message()}" }
+  }
+}
