@@ -1,0 +1,159 @@
+// Gathers repeated measurements into poses, and keeps some of the poses out of the fit.
+import random
+import ./arm { Joint, JointKind }
+import ./samples { Sample }
+
+// A tenth of a degree or millimeter. The extra millionth covers floats: 20.1 - 20 is above 0.1.
+const repeat_tolerance = 0.100001
+
+// One pose in this many is kept for checking.
+const checking_interval = 4
+
+fn is_same_reading(kind: JointKind, first: F64, second: F64) -> Bool {
+  claim if first.abs() <= 1e9 and second.abs() <= 1e9 {
+    if (first - second).abs() <= 0.1 { result }
+  }
+
+  gap = max(first, second) - min(first, second)
+  prove if first.abs() <= 1e9 and second.abs() <= 1e9 and (first - second).abs() <= 0.1 {
+    -1e-6 <= gap <= 0.1000005
+  } by {
+    cases first < second
+  }
+
+  match kind {
+    :prismatic => gap <= repeat_tolerance
+    :revolute => (gap - 360.0 * (gap / 360.0).round()).abs() <= repeat_tolerance
+  }
+}
+
+spec fn repeats(joints: [Joint], first: Sample, second: Sample) -> Bool {
+  first.readings.size == joints.size
+    and second.readings.size == joints.size
+    and every at in 0..joints.size {
+      is_same_reading(joints[at].kind, first.readings[at], second.readings[at])
+    }
+}
+
+proof fn same_either_way(kind: JointKind, first: F64, second: F64) {
+  claim is_same_reading(kind, first, second) == is_same_reading(kind, second, first)
+}
+
+fn is_repeat(joints: [Joint], first: Sample, second: Sample) -> Bool {
+  require first.readings.size == joints.size, second.readings.size == joints.size
+  claim result == repeats(joints, first, second)
+  claim result == repeats(joints, second, first)
+
+  for at, joint in joints {
+    proof same_either_way(joint.kind, first.readings[at], second.readings[at])
+    if not is_same_reading(joint.kind, first.readings[at], second.readings[at]) { return false }
+  }
+
+  true
+}
+
+// All the measurements of one pose.
+pub data Pose { samples: List<Sample> }
+
+// Each pose counts once, however often it was measured, so its samples share a weight of one.
+pub fn Pose.sample_weight(self) -> F64 { 1.0 / F64(@samples.size) }
+
+pub spec fn are_apart(joints: [Joint], these: [Sample], those: [Sample]) -> Bool {
+  every one in these {
+    every other in those {
+      not repeats(joints, one, other) and not repeats(joints, other, one)
+    }
+  }
+}
+
+spec fn are_among(these: [Sample], those: [Sample]) -> Bool {
+  every one in these {
+    any other in those { identical(one, other) }
+  }
+}
+
+spec fn sample_count(poses: [Pose]) -> Int { poses.sum(pose => pose.samples.size) }
+
+pub data Split { fitting: List<Pose>, checking: List<Pose> }
+
+fn take_repeats(joints: [Joint], sample: Sample, edit remaining: List<Sample>) -> List<Sample> {
+  claim are_apart(joints, [sample], remaining)
+  claim are_among(result, old remaining) and are_among(remaining, old remaining)
+  claim result.size + remaining.size == old remaining.size
+
+  var taken = List<Sample>(), at = 0
+  while at < remaining.size {
+    invariant 0 <= at <= remaining.size and are_apart(joints, [sample], remaining[..at])
+    invariant are_among(taken, old remaining) and are_among(remaining, old remaining)
+    invariant taken.size + remaining.size == old remaining.size
+
+    if is_repeat(joints, sample, remaining[at]) {
+      taken.push(remaining.swap_remove(at))
+    } else {
+      at += 1
+    }
+  }
+
+  taken
+}
+
+// Removes the last sample along with its repeats, their repeats and so on.
+fn take_pose(joints: [Joint], edit remaining: List<Sample>) -> Pose {
+  require not remaining.is_empty()
+  claim are_apart(joints, result.samples, remaining)
+  claim are_among(result.samples, old remaining) and are_among(remaining, old remaining)
+  claim result.samples.size + remaining.size == old remaining.size
+
+  var found: List<Sample> = [remaining.remove(remaining.size - 1)], searched = 0
+  while searched < found.size {
+    invariant 0 <= searched <= found.size and are_apart(joints, found[..searched], remaining)
+    invariant are_among(found, old remaining) and are_among(remaining, old remaining)
+    invariant found.size + remaining.size == old remaining.size
+
+    found.append(take_repeats(joints, found[searched], edit remaining))
+    searched += 1
+  }
+
+  Pose { samples: found }
+}
+
+// Puts the samples in an order that has nothing to do with the file's. Otherwise a regular sweep
+// could leave one joint's position out of the fit, and sorting the rows could change the verdict.
+fn scramble(edit samples: List<Sample>) {
+  samples.sort_by(sample => sample.readings[..])
+  var rng = random.new(0)
+  rng.shuffle(edit samples)
+}
+
+pub fn split(joints: [Joint], samples: [Sample]) -> Split {
+  // No measurement that's fitted is a repeat of one that's checked.
+  claim every fitted in result.fitting {
+    every checked in result.checking { are_apart(joints, fitted.samples, checked.samples) }
+  }
+
+  claim sample_count(result.fitting) + sample_count(result.checking) == samples.size
+  claim result.checking.size == (result.fitting.size + result.checking.size).ceil_div(4)
+
+  var remaining = copy samples
+  scramble(edit remaining)
+
+  var fitting = List<Pose>(), checking = List<Pose>()
+  while not remaining.is_empty() {
+    invariant sample_count(fitting) + sample_count(checking) + remaining.size == samples.size
+    invariant checking.size == (fitting.size + checking.size).ceil_div(4)
+    invariant every fitted in fitting { are_apart(joints, fitted.samples, remaining) }
+    invariant every checked in checking { are_apart(joints, checked.samples, remaining) }
+    invariant every fitted in fitting {
+      every checked in checking { are_apart(joints, fitted.samples, checked.samples) }
+    }
+
+    pose = take_pose(joints, edit remaining)
+    if (fitting.size + checking.size) % checking_interval == 0 {
+      checking.push(pose)
+    } else {
+      fitting.push(pose)
+    }
+  }
+
+  Split { fitting, checking }
+}
