@@ -1,0 +1,64 @@
+// A simulated calibration bench: arms whose true dimensions are known, and a device to measure
+// them.
+import random { Rng }
+import vectors { vec3 }
+import extra/space
+import ./arm { Arm }
+import ./arm_file
+import ./kinematics { Frame, Vector, tool_position }
+import ./model { Model }
+import ./poses { Pose }
+import ./samples { Sample }
+
+pub const planar = """
+  revolute j1 theta=0 d=0 a=300 alpha=0
+  revolute j2 theta=0 d=0 a=200 alpha=0
+  """
+
+pub const scara = """
+  revolute j1 theta=0 d=400 a=325 alpha=0
+  revolute j2 theta=0 d=0 a=275 alpha=180
+  prismatic j3 theta=0 d=200 a=0 alpha=0
+  revolute j4 theta=0 d=0 a=0 alpha=0
+  tool x=80 y=0 z=40
+  """
+
+pub const six_axis = """
+  revolute j1 theta=0 d=290 a=0 alpha=-90
+  revolute j2 theta=-90 d=0 a=270 alpha=0
+  revolute j3 theta=0 d=0 a=70 alpha=-90
+  revolute j4 theta=0 d=302 a=0 alpha=90
+  revolute j5 theta=0 d=0 a=0 alpha=-90
+  revolute j6 theta=180 d=72 a=0 alpha=0
+  tool x=60 y=25 z=90
+  """
+
+pub fn arm_from(text: Str) -> Arm {
+  arm_file.parse(text) catch e { panic("{e.message}") }
+}
+
+pub fn random_vector(edit rng: Rng) -> Vector { vec3(rng.normal(), rng.normal(), rng.normal()) }
+
+pub fn random_frame(edit rng: Rng) -> Frame {
+  space.Pose {
+    turn: space.Quat.from_rotation_vector(random_vector(edit rng) * 3.0),
+    at: random_vector(edit rng) * 2000.0,
+  }
+}
+
+// Returns rows of readings between -span and span.
+pub fn random_readings(arm: Arm, count: Size, edit rng: Rng, span: F64 = 150.0) -> List<List<F64>> {
+  List.filled_by(count, _ => List.filled_by(arm.joints.size, _ => (rng.float() * 2.0 - 1.0) * span))
+}
+
+// Measures each row once. `noise` is the standard deviation of each coordinate.
+pub fn measure(truth: Model, rows: [List<F64>], noise: F64, edit rng: Rng) -> List<Pose> {
+  var poses = List<Pose>()
+  for index, readings in rows {
+    exact = truth.device.inverse().transform_point(tool_position(truth.arm, readings))
+    measured = exact + random_vector(edit rng) * noise
+    poses.push(Pose { samples: [Sample { line: index + 2, readings, measured }] })
+  }
+
+  poses
+}

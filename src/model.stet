@@ -1,0 +1,31 @@
+// An arm together with a device's frame, and how closely they account for measurements.
+import ./arm { Arm }
+import ./kinematics { Frame, tool_position }
+import ./poses { Pose }
+
+// `device` takes a measured point to the base's frame.
+pub data Model { arm: Arm, device: Frame }
+
+// The distances between predicted and measured positions, in millimeters.
+pub data Accuracy { rms: F64, mean: F64, worst: F64, worst_line: Int }
+
+pub fn Model.accuracy(self, poses: [Pose]) -> Accuracy {
+  require not poses.is_empty()
+
+  var total = 0.0, total_squared = 0.0, worst = 0.0, worst_line = 0
+  for pose in poses {
+    for sample in pose.samples {
+      predicted = tool_position(@arm, sample.readings)
+      miss = (@device.transform_point(sample.measured) - predicted).length()
+      total += miss * pose.sample_weight()
+      total_squared += miss * miss * pose.sample_weight()
+      if miss >= worst {
+        worst = miss
+        worst_line = sample.line
+      }
+    }
+  }
+
+  count = F64(poses.size)
+  Accuracy { rms: (total_squared / count).sqrt(), mean: total / count, worst, worst_line }
+}

@@ -1,0 +1,15 @@
+import vectors { vec3 }
+import extra/space
+import ./bench
+import ./samples { Sample }
+
+fn sample_off_by(miss: F64, line: Int) -> Sample {
+  Sample { line, readings: [0, 0], measured: vec3(500.0, 0.0, miss) }
+}
+
+test "each pose counts once, however often it was measured" {
+  exact = Model { arm: bench.arm_from(bench.planar), device: space.Pose.identity() }
+  repeated = Pose { samples: List.filled(each(1, 4), sample_off_by(1.0, 3)) }
+  expect exact.accuracy([Pose { samples: [sample_off_by(-7.0, 2)] }, repeated])
+    == Accuracy { rms: 5.0, mean: 4.0, worst: 7.0, worst_line: 2 }
+}
