@@ -3,7 +3,7 @@
 import random { Rng }
 import vectors { vec3 }
 import extra/space
-import ./arm { Arm }
+import ./arm { Arm, Dimension }
 import ./arm_file
 import ./kinematics { Frame, Vector, tool_position }
 import ./model { Model }
@@ -61,4 +61,18 @@ pub fn measure(truth: Model, rows: [List<F64>], noise: F64, edit rng: Rng) -> Li
   }
 
   poses
+}
+
+pub fn dimension_named(arm: Arm, label: Str) -> Dimension {
+  for dimension in 0..arm.values.size {
+    if arm.label(dimension) == label { return dimension }
+  }
+
+  panic("there's no {label}")
+}
+
+// Returns the arm as it left the factory, with errors such as ("j2.a", 0.8).
+pub fn with_errors(take arm: Arm, errors: [(Str, F64)]) -> Arm {
+  for (label, error) in errors { arm.values[dimension_named(arm, label)] += error }
+  arm
 }
