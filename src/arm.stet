@@ -40,6 +40,7 @@ pub type Dimension = Size
 pub data Arm { joints: List<Joint>, values: List<F64> }
   where values.size == 5 * joints.size or values.size == 5 * joints.size + 3
 
+pub fn Arm.dimensions(self) -> List<Dimension> { List.filled_by(@values.size, at => at) }
 pub fn Arm.has_tool(self) -> Bool { @values.size > joint_parameters.size * @joints.size }
 
 // Returns the position of the joint that a dimension belongs to, or none if it's the tool's.

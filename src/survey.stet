@@ -1,0 +1,149 @@
+// Works out which dimensions a set of poses can reveal.
+//
+// A dimension's gain is its standard error divided by the measurements' noise. An angle's error
+// counts as the distance that it would move the tool on the arm's longest lever.
+import ./arm { Arm, Dimension, Parameter }
+import ./fit { device_unknowns, linearize }
+import ./model { Model }
+import ./poses { Pose }
+import ./regression { Regression }
+
+// A dimension has no effect if a millimeter or a degree of it moves the tool by less than this.
+const least_movement = 1e-6
+
+// A preferred dimension gives way to one whose effect is this many times more its own.
+const preference_margin = 10.0
+
+// A dimension is called a lookalike of others if less than this share of its effect is its own.
+const lookalike_share = 0.02
+
+// What else moves the tool in the same way as a dimension.
+pub data Lookalikes { dimensions: List<Dimension>, has_device: Bool }
+
+pub type Verdict =
+  | revealed(F64)  // with its standard error for a millimeter of noise
+  | no_effect
+  | same_as(Lookalikes)
+  | too_weak
+
+// Of dimensions that have the same effect, the one that's likeliest to be wrong gets corrected.
+table preference(parameter: Parameter) -> Int {
+  :x or :y or :z => 0
+  :theta         => 1
+  :a             => 2
+  :d             => 3
+  :alpha         => 4
+  :beta          => 5
+}
+
+// `lever` is in millimeters for each degree. `chosen` lists the unknowns that have been swept.
+type Survey { arm: Arm, equations: Regression, pose_count: Size, lever: F64, chosen: List<Size> }
+
+// The device's frame is chosen first, since it has no nominal value to keep.
+fn Survey.new(model: Model, poses: [Pose]) -> Survey {
+  equations = linearize(model, poses)
+  var lever = 0.0
+  for dimension in model.arm.dimensions() {
+    if model.arm.parameter(dimension).motion != :turn { continue }
+    lever = max(lever, equations.effect(dimension) / F64(poses.size).sqrt())
+  }
+
+  var survey = Survey { arm: model.arm, equations, pose_count: poses.size, lever, chosen: [] }
+  for unknown in device_unknowns(model.arm) {
+    if survey.can_choose(unknown) { survey.choose(unknown) }
+  }
+
+  survey
+}
+
+fn Survey.has_effect(self, unknown: Size) -> Bool {
+  @equations.effect(unknown) > least_movement * F64(@pose_count).sqrt()
+}
+
+fn Survey.can_choose(self, unknown: Size) -> Bool {
+  @has_effect(unknown) and @equations.is_independent(unknown)
+}
+
+fn Survey.choose(edit self, unknown: Size) {
+  @equations.sweep(unknown)
+  @chosen.push(unknown)
+}
+
+fn Survey.own_share(self, dimension: Dimension) -> F64 {
+  @equations.own_effect(dimension) / @equations.effect(dimension)
+}
+
+// For a dimension that isn't chosen, this is the gain that it would have if it were chosen next.
+fn Survey.gain(self, dimension: Dimension) -> F64 {
+  unit_error = if @chosen.has(dimension) {
+    @equations.unit_error(dimension)
+  } else {
+    1.0 / @equations.own_effect(dimension)
+  }
+
+  match @arm.parameter(dimension).motion {
+    :slide => unit_error
+    :turn => unit_error * @lever
+  }
+}
+
+fn Survey.next_choice(self, allowed: [Dimension], max_gain: F64) -> Dimension? {
+  candidates = allowed.filter(each => @can_choose(each) and @gain(each) <= max_gain)
+  best_share = @own_share(try candidates.max_by(each => @own_share(each)))
+  candidates
+    .filter(each => @own_share(each) * preference_margin >= best_share)
+    .min_by(each => preference(@arm.parameter(each)))
+}
+
+// Chooses as many dimensions as it can. Each choice makes the earlier ones less certain, so if one
+// ends up above the limit, it's ruled out and the choosing starts again.
+fn Survey.with_choices(self, max_gain: F64) -> Survey {
+  var allowed = @arm.dimensions()
+  loop {
+    var attempt = copy self
+    while attempt.next_choice(allowed, max_gain) is some(dimension) { attempt.choose(dimension) }
+
+    uncertain = allowed.filter(each => attempt.chosen.has(each) and attempt.gain(each) > max_gain)
+    worst = uncertain.max_by(each => attempt.gain(each)) else return attempt
+    allowed.retain(each => each != worst)
+  }
+}
+
+fn Survey.lookalikes(self, dimension: Dimension) -> Lookalikes {
+  imitators = @chosen.filter(unknown => {
+    part = @equations.imitation(unknown, dimension).abs() * @equations.effect(unknown)
+    part > lookalike_share * @equations.effect(dimension)
+  })
+
+  Lookalikes {
+    dimensions: @arm.dimensions().filter(each => imitators.has(each)),
+    has_device: device_unknowns(@arm).any(unknown => imitators.has(unknown)),
+  }
+}
+
+fn Survey.verdict(self, dimension: Dimension) -> Verdict {
+  if @chosen.has(dimension) { return :revealed(@equations.unit_error(dimension)) }
+  if not @has_effect(dimension) { return :no_effect }
+  if @own_share(dimension) < lookalike_share { return :same_as(@lookalikes(dimension)) }
+  :too_weak
+}
+
+// `verdicts` has one for each dimension.
+pub data Findings { verdicts: List<Verdict>, is_device_determined: Bool }
+
+pub fn Findings.revealed(self) -> List<Dimension> {
+  var found = List<Dimension>()
+  for dimension, verdict in @verdicts {
+    if verdict is :revealed(_) { found.push(dimension) }
+  }
+
+  found
+}
+
+pub fn examine(model: Model, poses: [Pose], max_gain: F64) -> Findings {
+  survey = Survey.new(model, poses).with_choices(max_gain)
+  Findings {
+    verdicts: model.arm.dimensions().map(dimension => survey.verdict(dimension)),
+    is_device_determined: device_unknowns(model.arm).all(unknown => survey.chosen.has(unknown)),
+  }
+}

@@ -1,0 +1,80 @@
+import random
+import extra/space
+import ./bench
+
+// Examines 40 random poses, after `adjust` has had its way with each one's readings.
+fn findings_for(arm: Arm, seed: u32, adjust: fn(edit List<F64>)) -> Findings {
+  var rng = random.new(seed)
+  model = Model { arm, device: space.Pose.identity() }
+  var rows = bench.random_readings(arm, 40, edit rng)
+  for edit row in rows { adjust(edit row) }
+  examine(model, bench.measure(model, rows, 0.0, edit rng), 50.0)
+}
+
+fn unrevealed_labels(arm: Arm, findings: Findings) -> Text {
+  unrevealed = arm.dimensions().filter(dimension => not findings.revealed().has(dimension))
+  unrevealed.map(dimension => arm.label(dimension)).join(" ")
+}
+
+// Positions reveal 4 numbers for each revolute joint, 2 for each prismatic one and 3 for the tool.
+// The device's frame takes 6 of them.
+test "varied poses reveal as many dimensions as theory allows" (seed: u32) {
+  (text, count) = each((bench.planar, 5), (bench.scara, 11), (bench.six_axis, 21))
+  findings = findings_for(bench.arm_from(text), seed, (edit _row) => {})
+  expect findings.revealed().size == count and findings.is_device_determined
+}
+
+test "beta is used only between parallel axes, even once they've been corrected a little" {
+  tilt = each(0.0, 0.05)
+  six_axis = bench.with_errors(bench.arm_from(bench.six_axis), [("j2.alpha", tilt)])
+  expect unrevealed_labels(six_axis, findings_for(six_axis, 1, (edit _row) => {}))
+    == "j1.theta j1.d j1.beta j3.d j3.beta j4.beta j5.beta j6.theta j6.d j6.a j6.alpha j6.beta"
+}
+
+test "each unrevealed dimension has its reason" {
+  planar = bench.arm_from(bench.planar)
+  verdicts = findings_for(planar, 1, (edit _row) => {}).verdicts
+  expect verdicts[bench.dimension_named(planar, "j2.alpha")] == :no_effect
+  expect verdicts[bench.dimension_named(planar, "j2.d")]
+    == :same_as(Lookalikes { dimensions: [], has_device: true })
+
+  six_axis = bench.arm_from(bench.six_axis)
+  parallel = bench.dimension_named(six_axis, "j2.d")
+  expect findings_for(six_axis, 1, (edit _row) => {}).verdicts[bench.dimension_named(
+    six_axis,
+    "j3.d",
+  )] == :same_as(Lookalikes { dimensions: [parallel], has_device: false })
+}
+
+test "a joint that's still, or only jitters, reveals nothing about its axis" (seed: u32) {
+  scale = each(0.0, 1e-4)
+  findings = findings_for(bench.arm_from(bench.planar), seed, (edit row) => {
+    row[1] = 40.0 + row[1] * scale
+  })
+
+  // All that's left to learn is the radius of one circle.
+  expect findings.revealed().size == 1
+}
+
+test "an angle with almost no lever is too weak" {
+  stubby = bench.with_errors(bench.arm_from(bench.planar), [("j2.a", -199.9)])
+  verdicts = findings_for(stubby, 1, (edit _row) => {}).verdicts
+  expect verdicts[bench.dimension_named(stubby, "j2.theta")] == :too_weak
+}
+
+test "points on one line don't determine the device's frame" {
+  rail = bench.arm_from("prismatic j1 theta=30 d=0 a={each(0, 50)} alpha=0")
+  findings = findings_for(rail, 1, (edit _row) => {})
+  expect findings.revealed().is_empty() and not findings.is_device_determined
+}
+
+test "in a small cluster of poses, nothing that's revealed is above the limit" (seed: u32) {
+  findings = findings_for(bench.arm_from(bench.six_axis), seed, (edit row) => {
+    for edit reading in row { reading = 30.0 + reading / 100.0 }
+  })
+
+  expect 0 < findings.revealed().size < 21
+  for verdict in findings.verdicts {
+    if verdict is :revealed(unit_error) { expect unit_error <= 50.0 }
+  }
+}
