@@ -76,3 +76,13 @@ pub fn with_errors(take arm: Arm, errors: [(Str, F64)]) -> Arm {
   for (label, error) in errors { arm.values[dimension_named(arm, label)] += error }
   arm
 }
+
+// Returns the arm with an error of about 0.5 mm or 0.1 degree in every dimension, and a device.
+pub fn as_built(take arm: Arm, edit rng: Rng) -> Model {
+  for dimension in arm.dimensions() {
+    size = if arm.parameter(dimension).motion == :slide { 0.5 } else { 0.1 }
+    arm.values[dimension] += rng.normal() * size
+  }
+
+  Model { arm, device: random_frame(edit rng) }
+}

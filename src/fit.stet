@@ -50,7 +50,7 @@ pub fn linearize(model: Model, poses: [Pose]) -> Regression {
 fn step(model: Model, free: [Dimension], take equations: Regression, damping: F64) -> Model {
   equations.damp(damping)
 
-  // Points on one line say nothing about a turn around it, so an unknown may have to sit out.
+  // The fit may pass through a shape in which an unknown has no effect of its own. It sits out.
   var solved = List<Size>()
   for unknown in device_unknowns(model.arm) + free {
     if not equations.is_independent(unknown) { continue }

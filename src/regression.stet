@@ -5,9 +5,13 @@
 // An unknown is lost in rounding if less than this share of its effect is its own.
 const rounding_share = 1e-5
 
+// An unknown has no effect if its factors average less than this. Dividing by them would turn
+// rounding errors into huge estimates.
+const least_factor = 1e-6
+
 // `cells` starts as the sums of products of the equations' columns: one for each unknown, and then
 // the target. `totals` keeps that first diagonal.
-pub type Regression { cells: List<List<F64>>, totals: List<F64> }
+pub type Regression { cells: List<List<F64>>, totals: List<F64>, total_weight: F64 = 0.0 }
 
 pub fn Regression.new(unknowns: Size) -> Regression {
   zeros = List.filled(unknowns + 1, 0.0)
@@ -18,6 +22,7 @@ pub fn Regression.new(unknowns: Size) -> Regression {
 pub fn Regression.add(edit self, equation: [F64], weight: F64) {
   require equation.size == @cells.size
 
+  @total_weight += weight
   for at, factor in equation {
     edit row = @cells[at]
     for column, other in equation { row[column] += weight * factor * other }
@@ -55,8 +60,12 @@ pub fn Regression.own_effect(self, unknown: Size) -> F64 {
   max(@cells[unknown][unknown], 0.0).sqrt()
 }
 
+pub fn Regression.has_effect(self, unknown: Size) -> Bool {
+  @effect(unknown) > least_factor * @total_weight.sqrt()
+}
+
 pub fn Regression.is_independent(self, unknown: Size) -> Bool {
-  @own_effect(unknown) > @effect(unknown) * rounding_share
+  @has_effect(unknown) and @own_effect(unknown) > @effect(unknown) * rounding_share
 }
 
 // How much of a fitted unknown goes into the best imitation of one unit of an unfitted one.

@@ -8,14 +8,14 @@ import ./model { Model }
 import ./poses { Pose }
 import ./regression { Regression }
 
-// A dimension has no effect if a millimeter or a degree of it moves the tool by less than this.
-const least_movement = 1e-6
-
 // A preferred dimension gives way to one whose effect is this many times more its own.
 const preference_margin = 10.0
 
 // A dimension is called a lookalike of others if less than this share of its effect is its own.
 const lookalike_share = 0.02
+
+// The tool's positions are all on one line, so the device could be anywhere around it.
+pub data OnOneLine {}
 
 // What else moves the tool in the same way as a dimension.
 pub data Lookalikes { dimensions: List<Dimension>, has_device: Bool }
@@ -37,7 +37,7 @@ table preference(parameter: Parameter) -> Int {
 }
 
 // `lever` is in millimeters for each degree. `chosen` lists the unknowns that have been swept.
-type Survey { arm: Arm, equations: Regression, pose_count: Size, lever: F64, chosen: List<Size> }
+type Survey { arm: Arm, equations: Regression, lever: F64, chosen: List<Size> }
 
 // The device's frame is chosen first, since it has no nominal value to keep.
 fn Survey.new(model: Model, poses: [Pose]) -> Survey {
@@ -48,20 +48,13 @@ fn Survey.new(model: Model, poses: [Pose]) -> Survey {
     lever = max(lever, equations.effect(dimension) / F64(poses.size).sqrt())
   }
 
-  var survey = Survey { arm: model.arm, equations, pose_count: poses.size, lever, chosen: [] }
+  var survey = Survey { arm: model.arm, equations, lever, chosen: [] }
   for unknown in device_unknowns(model.arm) {
-    if survey.can_choose(unknown) { survey.choose(unknown) }
+    if not survey.equations.is_independent(unknown) { fail OnOneLine {} }
+    survey.choose(unknown)
   }
 
   survey
-}
-
-fn Survey.has_effect(self, unknown: Size) -> Bool {
-  @equations.effect(unknown) > least_movement * F64(@pose_count).sqrt()
-}
-
-fn Survey.can_choose(self, unknown: Size) -> Bool {
-  @has_effect(unknown) and @equations.is_independent(unknown)
 }
 
 fn Survey.choose(edit self, unknown: Size) {
@@ -88,7 +81,7 @@ fn Survey.gain(self, dimension: Dimension) -> F64 {
 }
 
 fn Survey.next_choice(self, allowed: [Dimension], max_gain: F64) -> Dimension? {
-  candidates = allowed.filter(each => @can_choose(each) and @gain(each) <= max_gain)
+  candidates = allowed.filter(each => @equations.is_independent(each) and @gain(each) <= max_gain)
   best_share = @own_share(try candidates.max_by(each => @own_share(each)))
   candidates
     .filter(each => @own_share(each) * preference_margin >= best_share)
@@ -123,13 +116,13 @@ fn Survey.lookalikes(self, dimension: Dimension) -> Lookalikes {
 
 fn Survey.verdict(self, dimension: Dimension) -> Verdict {
   if @chosen.has(dimension) { return :revealed(@equations.unit_error(dimension)) }
-  if not @has_effect(dimension) { return :no_effect }
+  if not @equations.has_effect(dimension) { return :no_effect }
   if @own_share(dimension) < lookalike_share { return :same_as(@lookalikes(dimension)) }
   :too_weak
 }
 
 // `verdicts` has one for each dimension.
-pub data Findings { verdicts: List<Verdict>, is_device_determined: Bool }
+pub data Findings { verdicts: List<Verdict> }
 
 pub fn Findings.revealed(self) -> List<Dimension> {
   var found = List<Dimension>()
@@ -142,8 +135,5 @@ pub fn Findings.revealed(self) -> List<Dimension> {
 
 pub fn examine(model: Model, poses: [Pose], max_gain: F64) -> Findings {
   survey = Survey.new(model, poses).with_choices(max_gain)
-  Findings {
-    verdicts: model.arm.dimensions().map(dimension => survey.verdict(dimension)),
-    is_device_determined: device_unknowns(model.arm).all(unknown => survey.chosen.has(unknown)),
-  }
+  Findings { verdicts: model.arm.dimensions().map(dimension => survey.verdict(dimension)) }
 }

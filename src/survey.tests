@@ -21,7 +21,7 @@ fn unrevealed_labels(arm: Arm, findings: Findings) -> Text {
 test "varied poses reveal as many dimensions as theory allows" (seed: u32) {
   (text, count) = each((bench.planar, 5), (bench.scara, 11), (bench.six_axis, 21))
   findings = findings_for(bench.arm_from(text), seed, (edit _row) => {})
-  expect findings.revealed().size == count and findings.is_device_determined
+  expect findings.revealed().size == count
 }
 
 test "beta is used only between parallel axes, even once they've been corrected a little" {
@@ -64,8 +64,7 @@ test "an angle with almost no lever is too weak" {
 
 test "points on one line don't determine the device's frame" {
   rail = bench.arm_from("prismatic j1 theta=30 d=0 a={each(0, 50)} alpha=0")
-  findings = findings_for(rail, 1, (edit _row) => {})
-  expect findings.revealed().is_empty() and not findings.is_device_determined
+  expect findings_for(rail, 1, (edit _row) => {}) fails OnOneLine {}
 }
 
 test "in a small cluster of poses, nothing that's revealed is above the limit" (seed: u32) {

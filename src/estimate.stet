@@ -1,0 +1,102 @@
+// Estimates an arm's true dimensions. Nothing here ever sees the checking poses.
+import ./arm { Arm, Dimension }
+import ./device
+import ./fit { Fit, device_unknowns, refine }
+import ./model { Model }
+import ./poses { Pose }
+import ./survey { Findings, Verdict, examine }
+
+// However good the measurements are, a dimension that magnifies their noise by more than this would
+// also magnify what the model leaves out, such as sag and backlash.
+const highest_gain = 50.0
+
+// Corrected values are rounded to a millionth of a millimeter or degree.
+const decimal_places = 6
+
+// `baseline` is the nominal arm with the device's frame that suits it best. `noise` is the standard
+// deviation of one measured coordinate, judged by what the fit leaves unexplained.
+pub data Estimate {
+  baseline: Model,
+  corrected: Model,
+  findings: Findings,
+  noise: F64,
+  is_settled: Bool,
+}
+
+pub spec fn keeps_unrevealed(nominal: Arm, corrected: Arm, verdicts: [Verdict]) -> Bool {
+  identical(corrected.joints, nominal.joints)
+    and corrected.values.size == nominal.values.size
+    and verdicts.size == nominal.values.size
+    and every at in 0..verdicts.size {
+      verdicts[at] is :revealed(_) or identical(corrected.values[at], nominal.values[at])
+    }
+}
+
+fn apply_corrections(nominal: Arm, fitted: Arm, verdicts: [Verdict]) -> Arm {
+  require verdicts.size == nominal.values.size, fitted.values.size == nominal.values.size
+  claim keeps_unrevealed(nominal, result, verdicts)
+
+  var corrected = copy nominal
+  for dimension, verdict in verdicts {
+    if verdict is not :revealed(_) { continue }
+
+    // Adding zero turns a rounded -0 into 0.
+    corrected.values[dimension] = fitted.values[dimension].round_to(decimal_places) + 0.0
+  }
+
+  corrected
+}
+
+fn noise_left_by(fitted: Fit, findings: Findings, pose_count: Size) -> F64 {
+  unknowns = findings.revealed().size + device_unknowns(fitted.model.arm).size
+  spare_coordinates = 3 * pose_count - unknowns
+  if spare_coordinates <= 0 {
+    panic("the poses have more coordinates than the fit has unknowns")
+  }
+
+  fitted.rms * (F64(pose_count) / F64(spare_coordinates)).sqrt()
+}
+
+// A correction is only worth making if it's less uncertain than the nominal arm is wrong.
+fn worthwhile_gain(nominal_miss: F64, noise: F64) -> F64 {
+  if nominal_miss >= noise * highest_gain { highest_gain } else { nominal_miss / noise }
+}
+
+// Takes from the other arm those of the dimensions that are the tool's.
+fn with_tool_of(take model: Model, other: Arm, dimensions: [Dimension]) -> Model {
+  for dimension in dimensions {
+    if other.joint_of(dimension) is none { model.arm.values[dimension] = other.values[dimension] }
+  }
+
+  model
+}
+
+pub fn from_poses(nominal: Arm, poses: [Pose]) -> Estimate {
+  claim if succeeds { identical(result.baseline.arm, nominal) }
+  claim if succeeds {
+    keeps_unrevealed(nominal, result.corrected.arm, result.findings.verdicts)
+  }
+
+  baseline = Model { arm: nominal, device: device.locate(nominal, poses) }
+
+  // What the poses reveal depends on the noise and on where the tool really is, so a trial fit
+  // finds those. The joints stay nominal for the second look, since their small errors would make
+  // axes that are parallel by design seem distinguishable.
+  trial_findings = examine(baseline, poses, highest_gain)
+  trial = refine(baseline, trial_findings.revealed(), poses)
+  trial_noise = noise_left_by(trial, trial_findings, poses.size)
+  max_gain = worthwhile_gain(baseline.accuracy(poses).rms, trial_noise)
+  with_located_tool = with_tool_of(baseline, trial.model.arm, nominal.dimensions())
+  findings = examine(with_located_tool, poses, max_gain)
+
+  start = with_tool_of(baseline, trial.model.arm, findings.revealed())
+  fitted = refine(start, findings.revealed(), poses)
+  corrected_arm = apply_corrections(nominal, fitted.model.arm, findings.verdicts)
+  Estimate {
+    baseline,
+    corrected: Model { arm: corrected_arm, device: fitted.model.device },
+    findings,
+    noise: noise_left_by(fitted, findings, poses.size),
+    is_settled: fitted.is_settled,
+  }
+}

@@ -1,0 +1,120 @@
+import random
+import ./arm { Joint, JointKind }
+import ./bench
+import ./kinematics
+
+const six_axis_errors: [(Str, F64)] = [
+  ("j1.a", 0.4),
+  ("j2.theta", 0.3),
+  ("j2.a", -0.9),
+  ("j2.beta", 0.05),
+  ("j3.alpha", -0.08),
+  ("j4.d", 1.2),
+  ("j5.theta", -0.2),
+  ("tool.z", 0.7),
+]
+
+// Returns the true arm, and the estimate from 60 poses.
+fn calibrate_six_axis(nominal: Arm, noise: F64, seed: Int) -> (Arm, Estimate) {
+  var rng = random.new(seed)
+  true_arm = bench.with_errors(bench.arm_from(bench.six_axis), six_axis_errors)
+  truth = Model { arm: true_arm, device: bench.random_frame(edit rng) }
+  measured = bench.measure(truth, bench.random_readings(nominal, 60, edit rng), noise, edit rng)
+  (true_arm, from_poses(nominal, measured))
+}
+
+fn is_near(found: Arm, truth: Arm) -> Bool {
+  truth.dimensions().all(at => found.values[at].is_near(truth.values[at], 1e-6))
+}
+
+test "exact measurements give the true dimensions" (seed: u32) {
+  (truth, found) = calibrate_six_axis(bench.arm_from(bench.six_axis), 0.0, seed)
+  expect found.is_settled and is_near(found.corrected.arm, truth)
+}
+
+test "a tool whose position is unknown can be given as zero" {
+  unknown_tool = bench.arm_from(bench.six_axis.replace("x=60 y=25 z=90", "x=0 y=0 z=0"))
+  (truth, found) = calibrate_six_axis(unknown_tool, 0.0, each(0..5))
+  expect is_near(found.corrected.arm, truth)
+}
+
+test "the stated uncertainties match the real errors" {
+  var total = 0.0, count = 0
+  for seed in 0..40 {
+    (truth, found) = calibrate_six_axis(bench.arm_from(bench.six_axis), 0.05, seed)
+    expect found.noise.is_near(0.05, 0.01)
+    for at, verdict in found.findings.verdicts {
+      :revealed(unit_error) = verdict else continue
+      error = found.corrected.arm.values[at] - truth.values[at]
+      total += (error / (unit_error * found.noise)).powi(2)
+      count += 1
+    }
+  }
+
+  expect count == 40 * 21 and (total / F64(count)).sqrt().is_near(1.0, 0.1)
+}
+
+test "a noisier device reveals less from the same poses" {
+  var rng = random.new(3)
+  nominal = bench.arm_from(bench.six_axis)
+  truth = bench.as_built(nominal, edit rng)
+  rows = bench.random_readings(nominal, 40, edit rng, span: 30.0)
+  precise = from_poses(nominal, bench.measure(truth, rows, 0.01, edit rng))
+  rough = from_poses(nominal, bench.measure(truth, rows, 1.0, edit rng))
+  expect rough.findings.revealed().size < precise.findings.revealed().size
+}
+
+// Zero lengths and right angles make the parallel and crossing axes that hide dimensions.
+type Multiple = Int where -1 <= it <= 2
+data Link { kind: JointKind, d: Multiple, a: Multiple, alpha: Multiple }
+type Chain = List<Link> where 1 <= it.size <= 7
+
+fn arm_of(chain: Chain, tool: [Multiple; 3]) -> Arm {
+  var values = List<F64>()
+  for link in chain {
+    values.extend([0.0, F64(link.d) * 150.0, F64(link.a) * 200.0, F64(link.alpha) * 90.0, 0.0])
+  }
+
+  Arm {
+    joints: chain.map(link => Joint { name: "joint", kind: link.kind }),
+    values: values + tool.map(multiple => F64(multiple) * 50.0),
+  }
+}
+
+fn stays_on_one_line(arm: Arm, poses: [Pose]) -> Bool {
+  points = poses.map(pose => kinematics.tool_position(arm, pose.samples[0].readings))
+  points.all(point => (point - points[0]).cross(points[1] - points[0]).length() < 1e-6)
+}
+
+test "any chain, wrong in every dimension, predicts new poses to about the noise" (
+  chain: Chain,
+  tool: [Multiple; 3],
+  seed: u32,
+) {
+  var rng = random.new(seed)
+  nominal = arm_of(chain, tool)
+  truth = bench.as_built(nominal, edit rng)
+  measured = bench.measure(truth, bench.random_readings(nominal, 60, edit rng), 0.02, edit rng)
+  fresh = bench.measure(truth, bench.random_readings(nominal, 20, edit rng), 0.0, edit rng)
+  if stays_on_one_line(nominal, measured) {
+    expect from_poses(nominal, measured) fails survey.OnOneLine {}
+  } else {
+    expect from_poses(nominal, measured).corrected.accuracy(fresh).rms < 0.04
+  }
+}
+
+// Such an angle once took a step of 1e13 degrees, from dividing by a rounding error.
+test "an angle that has no lever until the tool is located stays near its nominal value" {
+  nominal = bench.arm_from("""
+    revolute j1 theta=0 d=150 a=200 alpha=-90
+    prismatic j2 theta=0 d=0 a=0 alpha=-90
+    revolute j3 theta=0 d=0 a=0 alpha=0
+    tool x=0 y=0 z=0
+    """)
+  var rng = random.new(each(0..40))
+  truth = bench.as_built(bench.with_errors(nominal, [("tool.x", 5.0)]), edit rng)
+  measured = bench.measure(truth, bench.random_readings(nominal, 60, edit rng), 0.02, edit rng)
+  for at, value in from_poses(nominal, measured).corrected.arm.values {
+    expect value.is_near(nominal.values[at], 10.0)
+  }
+}
