@@ -86,3 +86,11 @@ pub fn as_built(take arm: Arm, edit rng: Rng) -> Model {
 
   Model { arm, device: random_frame(edit rng) }
 }
+
+// Measures random poses of an arm, with a device that stands anywhere.
+pub fn random_samples(arm: Arm, count: Size, noise: F64, seed: Int) -> List<Sample> {
+  var rng = random.new(seed)
+  truth = Model { arm, device: random_frame(edit rng) }
+  measure(truth, random_readings(arm, count, edit rng), noise, edit rng)
+    .flat_map(pose => pose.samples)
+}

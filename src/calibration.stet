@@ -1,0 +1,55 @@
+// A whole calibration: splits the poses, fits one part, and judges the result on the other.
+import ./arm { Arm }
+import ./estimate { Estimate, keeps_unrevealed }
+import ./model { Accuracy }
+import ./poses { Split, are_apart }
+import ./samples { Sample }
+
+// The report's last digit, in millimeters. A smaller gain could be nothing but rounding.
+const least_improvement = 0.0001
+
+pub data TooFewPoses { found: Int, needed: Int }
+
+pub type Calibration {
+  pub readonly nominal: Arm,
+  pub readonly split: Split,
+  pub readonly estimate: Estimate,
+  pub readonly before: Accuracy,
+  pub readonly after: Accuracy,
+}
+  // A dimension that isn't revealed keeps its nominal value, bit for bit.
+  claim keeps_unrevealed(@nominal, @estimate.corrected.arm, @estimate.findings.verdicts)
+
+  // Repeats of one pose are never on both sides.
+  claim every fitted in @split.fitting {
+    every checked in @split.checking { are_apart(@nominal.joints, fitted.samples, checked.samples) }
+  }
+
+// Positions determine up to 4 numbers for each joint and 3 more. With this many poses, the three
+// quarters that are fitted have coordinates to spare, without which noise would pass for geometry.
+fn poses_needed(arm: Arm) -> Int { 2 * arm.joints.size + 4 }
+
+pub fn calibrate(nominal: Arm, samples: [Sample]) -> Calibration {
+  // The estimate comes from the fitting poses alone, and both accuracies from the checking poses.
+  claim if succeeds {
+    identical(result.nominal, nominal)
+      and identical(result.estimate, estimate.from_poses(nominal, result.split.fitting))
+      and identical(result.before, result.estimate.baseline.accuracy(result.split.checking))
+      and identical(result.after, result.estimate.corrected.accuracy(result.split.checking))
+  }
+
+  split = poses.split(nominal.joints, samples)
+  found = split.fitting.size + split.checking.size
+  if found < poses_needed(nominal) { fail TooFewPoses { found, needed: poses_needed(nominal) } }
+
+  estimated = estimate.from_poses(nominal, split.fitting)
+  before = estimated.baseline.accuracy(split.checking)
+  after = estimated.corrected.accuracy(split.checking)
+  Calibration { nominal, split, estimate: estimated, before, after }
+}
+
+pub fn Calibration.is_improvement(self) -> Bool {
+  claim if result { @after.rms < @before.rms }
+
+  @before.rms - @after.rms >= least_improvement
+}

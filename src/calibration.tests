@@ -1,0 +1,71 @@
+import vectors
+import ./bench
+import ./poses { Pose }
+
+fn planar() -> Arm { bench.arm_from(bench.planar) }
+fn stretched() -> Arm { bench.with_errors(planar(), [("j1.a", 2.0)]) }
+
+fn lines_of(part: [Pose]) -> List<Int> {
+  part.flat_map(pose => pose.samples.map(each => each.line))
+}
+
+test "a real error is corrected, from the fewest poses allowed" {
+  noise = each(0.0, 0.01)
+  result = calibrate(planar(), bench.random_samples(stretched(), 8, noise, each(0..20)))
+
+  // A dimension is corrected even if it magnifies the noise 50 times.
+  expect result.is_improvement() and result.after.rms < 50.0 * noise + 1e-6
+}
+
+test "rounding doesn't count as improving an arm that's already right" (seed: u32) {
+  expect not calibrate(planar(), bench.random_samples(planar(), 20, 0.0, seed)).is_improvement()
+}
+
+test "repeats don't make up for too few poses" {
+  samples = bench.random_samples(stretched(), 7, 0.0, 1)
+  expect calibrate(planar(), samples + samples) fails TooFewPoses { found: 7, needed: 8 }
+  expect calibrate(planar(), []) fails TooFewPoses { found: 0, needed: 8 }
+}
+
+test "the checking poses can refuse a correction, but can't change it" (seed: u32) {
+  var samples = bench.random_samples(stretched(), 20, 0.01, seed)
+  accepted = calibrate(planar(), samples)
+
+  // The same seed gives the same poses and device, but here the arm is as it was drawn.
+  checking_lines = lines_of(accepted.split.checking)
+  for at, sample in bench.random_samples(planar(), 20, 0.01, seed) {
+    if checking_lines.has(sample.line) { samples[at] = sample }
+  }
+
+  refused = calibrate(planar(), samples)
+  expect accepted.is_improvement() and not refused.is_improvement()
+  expect refused.estimate == accepted.estimate
+}
+
+table Extreme | value: F64 {
+  zero        | 0.0
+  tiny        | 1e-160
+  small       | 0.001
+  right_angle | 90.0
+  usual       | -237.5
+  highest     | 1e9
+  lowest      | -1e9
+}
+
+test "nonsense within the allowed range gives finite answers, or is refused" (
+  values: [Extreme; 13],
+  rows: [[Extreme; 5]; 16],
+  slides: Bool,
+) {
+  var nominal = Arm { joints: planar().joints, values: values.map(each => each.value) }
+  if slides { nominal.joints[1].kind = :prismatic }
+  samples = rows.map(row => Sample {
+    line: 2,
+    readings: [row[0].value, row[1].value],
+    measured: vectors.vec3(row[2].value, row[3].value, row[4].value),
+  })
+
+  result = calibrate(nominal, samples) catch _ { return }
+  expect result.before.rms.is_finite() and result.after.rms.is_finite()
+  expect result.estimate.corrected.arm.values.all(F64.is_finite)
+}
