@@ -12,8 +12,9 @@ const max_steps = 200
 const least_damping = 1e-12
 const most_damping = 1e3
 
-// The fit has settled once a step removes less than this share of the RMS miss.
-const settled_share = 1e-10
+// The fit has settled once a step gains next to nothing. The fixed part is for exact measurements,
+// whose rounding errors can go on shrinking for hundreds of steps.
+fn is_negligible(gain: F64, rms: F64) -> Bool { gain < rms * 1e-10 + 1e-12 }
 
 // The ways that the base can move relative to the device: three slides, and then three turns.
 const base_motions: List<MotionAxis> = Motion.all.flat_map(motion => {
@@ -86,7 +87,7 @@ pub fn refine(start: Model, free: [Dimension], poses: [Pose]) -> Fit {
     trial = step(model, free, equations, damping)
     trial_rms = trial.accuracy(poses).rms
     if trial_rms < rms {
-      if rms - trial_rms < rms * settled_share {
+      if is_negligible(rms - trial_rms, rms) {
         return Fit { model: trial, rms: trial_rms, is_settled: true }
       }
 

@@ -1,0 +1,183 @@
+// What the technician reads: the report on the terminal, and the correction file.
+import unicode { Align }
+import ./arm { Arm, Dimension }
+import ./arm_file
+import ./calibration { Calibration }
+import ./kinematics { Frame }
+import ./model { Accuracy }
+import ./poses { Pose }
+import ./survey { Lookalikes, Verdict }
+
+fn fixed(value: F64) -> Text { value.round_to(4).to_fixed(4) }
+
+fn signed(value: F64) -> Text {
+  if value.round_to(4) > 0.0 { "+{fixed(value)}" } else { fixed(value) }
+}
+
+fn with_margin(margin: Str, text: Str) -> Text {
+  text.lines().map(line => "{margin}{line}".trim_end() + "\n").join("")
+}
+
+fn section(title: Str, rows: [List<Text>], alignments: [Align] = []) -> Text {
+  "{title}\n" + with_margin("  ", unicode.format_table(rows, alignments))
+}
+
+// Names the first few of a list. In a small cluster of poses, nearly everything looks alike.
+fn first_few(names: [Text]) -> Text {
+  if names.size <= 4 {
+    names.join(", ")
+  } else {
+    "{names[..3].join(", ")} and {names.size - 3} more"
+  }
+}
+
+fn lookalike_names(arm: Arm, lookalikes: Lookalikes) -> Text {
+  var names = lookalikes.dimensions.map(dimension => arm.label(dimension))
+  if lookalikes.has_device { names.insert(0, "the device's frame") }
+  first_few(names)
+}
+
+// Returns why a dimension keeps its nominal value, or none if it doesn't.
+fn reason_to_keep(arm: Arm, verdict: Verdict) -> Text? {
+  match verdict {
+    :revealed(_) => none
+    :no_effect => "doesn't move the tool in these poses"
+    :same_as(lookalikes) => "can't be told from {lookalike_names(arm, lookalikes)}"
+    :too_weak => "shows too weakly in these poses"
+  }
+}
+
+fn kept_section(calibration: Calibration) -> Text {
+  nominal = calibration.nominal
+  var rows = List<List<Text>>()
+  for dimension, verdict in calibration.estimate.findings.verdicts {
+    reason = reason_to_keep(nominal, verdict) else continue
+    unit = nominal.parameter(dimension).motion.unit
+    rows.push([nominal.label(dimension), "{nominal.values[dimension]}", unit, reason])
+  }
+
+  section("Not revealed, so kept at nominal ({rows.size})", rows, [:left, :right])
+}
+
+// Names the kept dimensions whose errors end up in this one's correction.
+fn absorbed_by(calibration: Calibration, corrected: Dimension) -> Text {
+  var names = List<Text>()
+  for dimension, verdict in calibration.estimate.findings.verdicts {
+    if verdict is :same_as(lookalikes) and lookalikes.dimensions.has(corrected) {
+      names.push(calibration.nominal.label(dimension))
+    }
+  }
+
+  first_few(names)
+}
+
+fn revealed_section(calibration: Calibration) -> Text {
+  nominal = calibration.nominal
+  estimate = calibration.estimate
+  var rows = List<List<Text>>()
+  for dimension, verdict in estimate.findings.verdicts {
+    :revealed(unit_error) = verdict else continue
+    was = nominal.values[dimension]
+    now = estimate.corrected.arm.values[dimension]
+    rows.push([
+      nominal.label(dimension),
+      fixed(was),
+      fixed(now),
+      signed(now - was),
+      fixed(unit_error * estimate.noise),
+      nominal.parameter(dimension).motion.unit,
+      absorbed_by(calibration, dimension),
+    ])
+  }
+
+  if rows.is_empty() { return "The poses reveal no dimension.\n" }
+  title = "Revealed by the poses ({rows.size})"
+  rows.insert(0, ["", "nominal", "fitted", "change", "+/-", "", "includes any error in"])
+  section(title, rows, [:left, :right, :right, :right, :right])
+}
+
+fn device_section(device: Frame) -> Text {
+  (yaw, pitch, roll) = device.turn.to_euler(:zyx)
+  angles = [roll, pitch, yaw].map(angle => fixed(angle.to_degrees()))
+  section("The device's frame, seen from the arm's base", [
+    ["x={fixed(device.at.x)}", "y={fixed(device.at.y)}", "z={fixed(device.at.z)}", "mm"],
+    ["roll={angles[0]}", "pitch={angles[1]}", "yaw={angles[2]}", "deg"],
+  ])
+}
+
+fn accuracy_row(title: Str, accuracy: Accuracy) -> List<Text> {
+  [title, fixed(accuracy.rms), fixed(accuracy.mean), fixed(accuracy.worst), "{accuracy.worst_line}"]
+}
+
+fn accuracy_section(calibration: Calibration) -> Text {
+  fitting = calibration.split.fitting
+  rows: List<List<Text>> = [
+    ["", "RMS", "mean", "worst", "on line"],
+    accuracy_row("fitting poses, before", calibration.estimate.baseline.accuracy(fitting)),
+    accuracy_row("fitting poses, after", calibration.estimate.corrected.accuracy(fitting)),
+    accuracy_row("checking poses, before", calibration.before),
+    accuracy_row("checking poses, after", calibration.after),
+  ]
+  section("Misses, in mm", rows, [:left, :right, :right, :right, :right])
+}
+
+fn counts(poses: [Pose]) -> Text {
+  measurements = poses.sum(pose => pose.samples.size)
+  "{poses.size} poses ({measurements} measurements)"
+}
+
+// A fit can make up for wrong units or a reversed joint, and the result is then no real arm. So a
+// change is suspect if it's above 5 degrees, or a twentieth of the arm's longest dimension. The
+// tool is left out, since its nominal position may be only a guess.
+fn suspect_labels(nominal: Arm, corrected: Arm) -> List<Text> {
+  lengths = nominal.dimensions().filter(each => nominal.parameter(each).motion == :slide)
+  longest = lengths.map(each => nominal.values[each].abs()).max() else panic("an arm has a joint")
+  suspects = nominal.dimensions().filter(each => {
+    limit = if lengths.has(each) { longest / 20.0 } else { 5.0 }
+    nominal.joint_of(each) is not none
+      and (corrected.values[each] - nominal.values[each]).abs() > limit
+  })
+
+  suspects.map(each => nominal.label(each))
+}
+
+fn warnings(calibration: Calibration) -> List<Text> {
+  var found = List<Text>()
+  if not calibration.estimate.is_settled {
+    found.push("Warning: the fit ran out of steps before it settled.\n")
+  }
+
+  suspects = suspect_labels(calibration.nominal, calibration.estimate.corrected.arm)
+  if not suspects.is_empty() {
+    found.push(
+      "Warning: the change in {first_few(suspects)} is too large for a factory error.\n"
+        + "Check the units (mm and degrees), the joints' directions and the arm file.\n"
+    )
+  }
+
+  found
+}
+
+pub fn for_terminal(calibration: Calibration) -> Text {
+  split = calibration.split
+  sections: List<Text> = [
+    "Fitted to {counts(split.fitting)}, and checked on {counts(split.checking)}.\n",
+    device_section(calibration.estimate.corrected.device),
+    revealed_section(calibration),
+    kept_section(calibration),
+    accuracy_section(calibration),
+  ]
+  (sections + warnings(calibration)).join("\n")
+}
+
+// Returns an arm file with the corrected dimensions, and the rest as comments.
+pub fn correction_file(calibration: Calibration) -> Text {
+  comments: List<Text> = [
+    "RMS miss on the checking poses: {fixed(calibration.before.rms)} mm before, "
+      + "{fixed(calibration.after.rms)} mm after\n",
+    device_section(calibration.estimate.corrected.device),
+    kept_section(calibration),
+  ]
+  "# Corrected dimensions, in mm and degrees\n{arm_file.format(calibration.estimate.corrected.arm)}\n"
+    + with_margin("# ", (comments + warnings(calibration)).join("\n"))
+}
