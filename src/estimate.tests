@@ -118,3 +118,18 @@ test "an angle that has no lever until the tool is located stays near its nomina
     expect value.is_near(nominal.values[at], 10.0)
   }
 }
+
+test "an error that a still joint hides isn't magnified by the dimensions that absorb it" {
+  var rng = random.new(each(0..20))
+  nominal = bench.arm_from(bench.six_axis.replace("x=60 y=25", each("x=60 y=25", "x=0 y=0")))
+  truth = Model {
+    arm: bench.with_errors(nominal, [("j4.d", 1.0)]),
+    device: bench.random_frame(edit rng),
+  }
+
+  var rows = bench.random_readings(nominal, 60, edit rng, span: 90.0)
+  for edit row in rows { row[3] = 0.0 }
+
+  found = from_poses(nominal, bench.measure(truth, rows, 0.0, edit rng))
+  for at, value in found.corrected.arm.values { expect value.is_near(nominal.values[at], 1.5) }
+}

@@ -9,7 +9,11 @@ import ./poses { Pose }
 import ./regression { Regression }
 
 // A preferred dimension gives way to one whose effect is this many times more its own.
-const preference_margin = 10.0
+// A wide margin would let a poor stand-in take a large correction for another's small error.
+const preference_margin = 2.0
+
+// Many controllers have no beta, so it needs this much more of a lead to push another aside.
+const beta_handicap = 5.0
 
 // A dimension is called a lookalike of others if less than this share of its effect is its own.
 const lookalike_share = 0.02
@@ -80,11 +84,16 @@ fn Survey.gain(self, dimension: Dimension) -> F64 {
   }
 }
 
+fn Survey.merit(self, dimension: Dimension) -> F64 {
+  share = @own_share(dimension)
+  if @arm.parameter(dimension) == :beta { share / beta_handicap } else { share }
+}
+
 fn Survey.next_choice(self, allowed: [Dimension], max_gain: F64) -> Dimension? {
   candidates = allowed.filter(each => @equations.is_independent(each) and @gain(each) <= max_gain)
-  best_share = @own_share(try candidates.max_by(each => @own_share(each)))
+  best_merit = try candidates.map(each => @merit(each)).max()
   candidates
-    .filter(each => @own_share(each) * preference_margin >= best_share)
+    .filter(each => @merit(each) * preference_margin >= best_merit)
     .min_by(each => preference(@arm.parameter(each)))
 }
 
