@@ -141,10 +141,18 @@ fn suspect_labels(nominal: Arm, corrected: Arm) -> List<Text> {
   suspects.map(each => nominal.label(each))
 }
 
+// Noise alone hardly ever makes one miss five times the mean. Below a micrometer, rounding might.
+fn has_outlier(accuracy: Accuracy) -> Bool { accuracy.worst > max(5.0 * accuracy.mean, 0.001) }
+
 fn warnings(calibration: Calibration) -> List<Text> {
   var found = List<Text>()
   if not calibration.estimate.is_settled {
     found.push("Warning: the fit ran out of steps before it settled.\n")
+  }
+
+  on_fitting = calibration.estimate.corrected.accuracy(calibration.split.fitting)
+  for accuracy in [on_fitting, calibration.after].filter(has_outlier) {
+    found.push("Warning: line {accuracy.worst_line} misses far more than most. Measure it again.\n")
   }
 
   suspects = suspect_labels(calibration.nominal, calibration.estimate.corrected.arm)

@@ -63,3 +63,14 @@ test "only a change that's too large for a factory error gets a warning" {
   text = each(for_terminal(result), correction_file(result))
   expect text.contains("Warning: the change in j1.a, j2.theta is too large")
 }
+
+test "one bad measurement is pointed out, whether it's fitted or checked" {
+  nominal = bench.arm_from(bench.planar)
+  var samples = bench.random_samples(bench.with_errors(nominal, [("j1.a", 2.0)]), 40, 0.02, 1)
+  expect warnings(calibrate(nominal, samples)).is_empty()
+
+  bad = each(0..40)
+  samples[bad].measured.x += 3.0
+  expect warnings(calibrate(nominal, samples))
+    == ["Warning: line {bad + 2} misses far more than most. Measure it again.\n"]
+}
