@@ -9,6 +9,8 @@
   measurements are repeats if every joint agrees within 0.1 degree or mm, ignoring whole turns.
 - **What is better accuracy?** A root mean square (RMS) miss on the checking poses that is lower by
   at least 0.0001 mm, the last digit of the report. The worst miss is shown, but doesn't decide.
+- **Should an implausible correction be refused?** Positions in meters can be "improved" by shrinking
+  the arm. The spec sets no limit on a correction, so such a file is written, with a warning.
 
 ## Rules that must always hold
 1. A dimension that my poses can't reveal keeps exactly its nominal value, and is listed.
@@ -18,3 +20,21 @@
 5. The accuracy that I'm shown is that of the dimensions in the file.
 6. With good poses I get my arm's true dimensions, wherever the measuring device stands.
 7. My input files are never overwritten, and a correction file is never left half written.
+
+## Other rules
+- A dimension is revealed only if its standard error is within both 50 times the measurements' noise
+  and the nominal arm's RMS miss. An angle's counts as a distance on the arm's longest lever.
+- Of dimensions that can't be told apart, the device's frame takes the error first. Then come the
+  tool, theta, a, d, alpha and beta, each from the base outward, unless a later one shows much better.
+- "Before" is the nominal arm with the device's frame that suits it best on the fitting poses.
+- A repeat of a repeat is the same pose, so a path that's logged in steps under 0.1 is one pose.
+- Each pose has the same weight in the fit and in the accuracy, however often it was measured.
+- The checking poses depend only on the joint readings, and not on the order of the rows.
+- Poses that keep the nominal tool on one line are refused, since they leave the device's frame open.
+- A warning doesn't stop the file or change the exit code, and is copied into the file. There's one
+  for a joint's dimension that changes by over 5 degrees or a twentieth of the longest length, for a
+  miss of over five times the mean, and for a fit that hasn't settled in 200 steps.
+- No measurement is ever dropped, and a damaged row stops the run.
+- Every number that's read is between -1e9 and 1e9. Corrected values are rounded to six decimals.
+- The poses may be separated by commas, semicolons or tabs. Columns are matched whatever their case,
+  and others are ignored. A joint can't be named x, y, z or tool.
