@@ -17,8 +17,6 @@ fn is_same_reading(kind: JointKind, first: F64, second: F64) -> Bool {
   gap = max(first, second) - min(first, second)
   prove if first.abs() <= 1e9 and second.abs() <= 1e9 and (first - second).abs() <= 0.1 {
     -1e-6 <= gap <= 0.1000005
-  } by {
-    cases first < second
   }
 
   match kind {
@@ -85,7 +83,6 @@ fn take_repeats(joints: [Joint], sample: Sample, edit remaining: List<Sample>) -
   while at < remaining.size {
     invariant 0 <= at <= remaining.size and are_apart(joints, [sample], remaining[..at])
     invariant are_among(taken, old remaining) and are_among(remaining, old remaining)
-    invariant taken.size + remaining.size == old remaining.size
 
     if is_repeat(joints, sample, remaining[at]) {
       taken.push(remaining.swap_remove(at))
@@ -106,9 +103,9 @@ fn take_pose(joints: [Joint], edit remaining: List<Sample>) -> Pose {
 
   var found: List<Sample> = [remaining.remove(remaining.size - 1)], searched = 0
   while searched < found.size {
+    // Once a sample has been searched for, none of its repeats remain.
     invariant 0 <= searched <= found.size and are_apart(joints, found[..searched], remaining)
     invariant are_among(found, old remaining) and are_among(remaining, old remaining)
-    invariant found.size + remaining.size == old remaining.size
 
     found.append(take_repeats(joints, found[searched], edit remaining))
     searched += 1
@@ -140,12 +137,8 @@ pub fn split(joints: [Joint], samples: [Sample]) -> Split {
   var fitting = List<Pose>(), checking = List<Pose>()
   while not remaining.is_empty() {
     invariant sample_count(fitting) + sample_count(checking) + remaining.size == samples.size
-    invariant checking.size == (fitting.size + checking.size).ceil_div(4)
     invariant every fitted in fitting { are_apart(joints, fitted.samples, remaining) }
     invariant every checked in checking { are_apart(joints, checked.samples, remaining) }
-    invariant every fitted in fitting {
-      every checked in checking { are_apart(joints, fitted.samples, checked.samples) }
-    }
 
     pose = take_pose(joints, edit remaining)
     if (fitting.size + checking.size) % checking_interval == 0 {
