@@ -2,7 +2,7 @@
 import ./arm { Arm }
 import ./estimate { Estimate, keeps_unrevealed }
 import ./model { Accuracy }
-import ./poses { Split, are_apart }
+import ./poses { Split, are_apart, uses_each_once }
 import ./samples { Sample }
 
 // The report's last digit, in millimeters. A smaller gain could be nothing but rounding.
@@ -37,6 +37,8 @@ pub fn calibrate(nominal: Arm, samples: [Sample]) -> Calibration {
       and identical(result.before, result.estimate.baseline.accuracy(result.split.checking))
       and identical(result.after, result.estimate.corrected.accuracy(result.split.checking))
   }
+
+  claim if succeeds { uses_each_once(result.split, samples) }
 
   split = poses.split(nominal.joints, samples)
   found = split.fitting.size + split.checking.size

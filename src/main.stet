@@ -20,6 +20,20 @@ claim before io.save(_, contents, _) {
 
 claim never uses files except [files.read, io.save]
 
+// What's calibrated is the arm and all the measurements that were read from the two files.
+claim before calibrate(nominal, measured) {
+  any cli.read<Options>(_, _, _, _, _) returned options {
+    (any io.read_text(path, _) returned text {
+      path == options.arm.path() and arm_file.parse(text) returns arm and identical(arm, nominal)
+    })
+      and any io.read_text(path, _) returned text {
+        path == options.poses.path()
+          and samples.parse(text, nominal.joints) returns rows
+          and identical(rows, measured)
+      }
+  }
+}
+
 // Estimates a robot arm's true dimensions from measured tool positions, in mm and degrees.
 data Options {
   arm: cli.File,    // a line for each joint, such as: revolute j1 theta=0 d=290 a=0 alpha=-90

@@ -72,17 +72,34 @@ spec fn are_among(these: [Sample], those: [Sample]) -> Bool {
 
 spec fn sample_count(poses: [Pose]) -> Int { poses.sum(pose => pose.samples.size) }
 
+spec fn uses_of(poses: [Pose], sample: Sample) -> Int {
+  poses.sum(pose => pose.samples.count_of(sample))
+}
+
 pub data Split { fitting: List<Pose>, checking: List<Pose> }
+
+// No measurement is dropped, changed, made up or used twice.
+pub spec fn uses_each_once(parts: Split, samples: [Sample]) -> Bool {
+  every sample: Sample {
+    uses_of(parts.fitting, sample) + uses_of(parts.checking, sample) == samples.count_of(sample)
+  }
+}
 
 fn take_repeats(joints: [Joint], sample: Sample, edit remaining: List<Sample>) -> List<Sample> {
   claim are_apart(joints, [sample], remaining)
   claim are_among(result, old remaining) and are_among(remaining, old remaining)
   claim result.size + remaining.size == old remaining.size
+  claim every one: Sample {
+    result.count_of(one) + remaining.count_of(one) == (old remaining).count_of(one)
+  }
 
   var taken = List<Sample>(), at = 0
   while at < remaining.size {
     invariant 0 <= at <= remaining.size and are_apart(joints, [sample], remaining[..at])
     invariant are_among(taken, old remaining) and are_among(remaining, old remaining)
+    invariant every one: Sample {
+      taken.count_of(one) + remaining.count_of(one) == (old remaining).count_of(one)
+    }
 
     if is_repeat(joints, sample, remaining[at]) {
       taken.push(remaining.swap_remove(at))
@@ -100,12 +117,18 @@ fn take_pose(joints: [Joint], edit remaining: List<Sample>) -> Pose {
   claim are_apart(joints, result.samples, remaining)
   claim are_among(result.samples, old remaining) and are_among(remaining, old remaining)
   claim result.samples.size + remaining.size == old remaining.size
+  claim every one: Sample {
+    result.samples.count_of(one) + remaining.count_of(one) == (old remaining).count_of(one)
+  }
 
   var found: List<Sample> = [remaining.remove(remaining.size - 1)], searched = 0
   while searched < found.size {
     // Once a sample has been searched for, none of its repeats remain.
     invariant 0 <= searched <= found.size and are_apart(joints, found[..searched], remaining)
     invariant are_among(found, old remaining) and are_among(remaining, old remaining)
+    invariant every one: Sample {
+      found.count_of(one) + remaining.count_of(one) == (old remaining).count_of(one)
+    }
 
     found.append(take_repeats(joints, found[searched], edit remaining))
     searched += 1
@@ -117,6 +140,8 @@ fn take_pose(joints: [Joint], edit remaining: List<Sample>) -> Pose {
 // Puts the samples in an order that has nothing to do with the file's. Otherwise a regular sweep
 // could leave one joint's position out of the fit, and sorting the rows could change the verdict.
 fn scramble(edit samples: List<Sample>) {
+  claim is_permutation(samples, old samples)
+
   samples.sort_by(sample => sample.readings[..])
   var rng = random.new(0)
   rng.shuffle(edit samples)
@@ -128,6 +153,7 @@ pub fn split(joints: [Joint], samples: [Sample]) -> Split {
     every checked in result.checking { are_apart(joints, fitted.samples, checked.samples) }
   }
 
+  claim uses_each_once(result, samples)
   claim sample_count(result.fitting) + sample_count(result.checking) == samples.size
   claim result.checking.size == (result.fitting.size + result.checking.size).ceil_div(4)
 
@@ -137,6 +163,11 @@ pub fn split(joints: [Joint], samples: [Sample]) -> Split {
   var fitting = List<Pose>(), checking = List<Pose>()
   while not remaining.is_empty() {
     invariant sample_count(fitting) + sample_count(checking) + remaining.size == samples.size
+    invariant every one: Sample {
+      uses_of(fitting, one) + uses_of(checking, one) + remaining.count_of(one)
+        == samples.count_of(one)
+    }
+
     invariant every fitted in fitting { are_apart(joints, fitted.samples, remaining) }
     invariant every checked in checking { are_apart(joints, checked.samples, remaining) }
 
