@@ -34,6 +34,11 @@ claim before calibrate(nominal, measured) {
   }
 }
 
+// Every reading is in the range for which repeats are proved to be found.
+claim before calibrate(nominal, measured) {
+  every sample in measured { samples.is_readable(nominal.joints, sample) }
+}
+
 // Estimates a robot arm's true dimensions from measured tool positions, in mm and degrees.
 data Options {
   arm: cli.File,    // a line for each joint, such as: revolute j1 theta=0 d=290 a=0 alpha=-90

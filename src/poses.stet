@@ -1,7 +1,9 @@
 // Gathers repeated measurements into poses, and keeps some of the poses out of the fit.
+part whole_turns
+
 import random
 import ./arm { Joint, JointKind }
-import ./samples { Sample }
+import ./samples { Sample, is_readable }
 
 // A tenth of a degree or millimeter. The extra millionth covers floats: 20.1 - 20 is above 0.1.
 const repeat_tolerance = 0.100001
@@ -9,41 +11,53 @@ const repeat_tolerance = 0.100001
 // One pose in this many is kept for checking.
 const checking_interval = 4
 
+// Enough turns to get from the lowest reading that a file may have to the highest.
+type Turns = Int where -6_000_000 <= it <= 6_000_000
+
+// What it means for two readings to agree, stated without the code that decides it.
+spec fn agree_within(limit: F64, kind: JointKind, first: F64, second: F64) -> Bool {
+  match kind {
+    :prismatic => (first - second).abs() <= limit
+    :revolute => any turns: Turns { (first - second - 360.0 * F64(turns)).abs() <= limit }
+  }
+}
+
+spec fn repeats_within(limit: F64, joints: [Joint], first: Sample, second: Sample) -> Bool {
+  is_readable(joints, first) and is_readable(joints, second) and every at in 0..joints.size {
+    agree_within(limit, joints[at].kind, first.readings[at], second.readings[at])
+  }
+}
+
+fn is_near_whole_turns(angle: F64) -> Bool {
+  (angle - 360.0 * (angle / 360.0).round()).abs() <= repeat_tolerance
+}
+
 fn is_same_reading(kind: JointKind, first: F64, second: F64) -> Bool {
   claim if first.abs() <= 1e9 and second.abs() <= 1e9 {
-    if (first - second).abs() <= 0.1 { result }
-  }
-
-  gap = max(first, second) - min(first, second)
-  prove if first.abs() <= 1e9 and second.abs() <= 1e9 and (first - second).abs() <= 0.1 {
-    -1e-6 <= gap <= 0.1000005
+    (if agree_within(0.1, kind, first, second) { result })
+      and (if agree_within(0.1, kind, second, first) { result })
+      and (if result { agree_within(0.10001, kind, first, second) })
+  } by {
+    agreement_is_found(first, second)
+    agreement_is_found(second, first)
+    only_agreement_is_found(first, second)
   }
 
   match kind {
-    :prismatic => gap <= repeat_tolerance
-    :revolute => (gap - 360.0 * (gap / 360.0).round()).abs() <= repeat_tolerance
+    :prismatic => (first - second).abs() <= repeat_tolerance
+    :revolute => is_near_whole_turns(first - second)
   }
-}
-
-spec fn repeats(joints: [Joint], first: Sample, second: Sample) -> Bool {
-  first.readings.size == joints.size
-    and second.readings.size == joints.size
-    and every at in 0..joints.size {
-      is_same_reading(joints[at].kind, first.readings[at], second.readings[at])
-    }
-}
-
-proof fn same_either_way(kind: JointKind, first: F64, second: F64) {
-  claim is_same_reading(kind, first, second) == is_same_reading(kind, second, first)
 }
 
 fn is_repeat(joints: [Joint], first: Sample, second: Sample) -> Bool {
   require first.readings.size == joints.size, second.readings.size == joints.size
-  claim result == repeats(joints, first, second)
-  claim result == repeats(joints, second, first)
+  claim if repeats_within(0.1, joints, first, second) { result }
+  claim if repeats_within(0.1, joints, second, first) { result }
+  claim if result and is_readable(joints, first) and is_readable(joints, second) {
+    repeats_within(0.10001, joints, first, second)
+  }
 
   for at, joint in joints {
-    proof same_either_way(joint.kind, first.readings[at], second.readings[at])
     if not is_same_reading(joint.kind, first.readings[at], second.readings[at]) { return false }
   }
 
@@ -59,7 +73,7 @@ pub fn Pose.sample_weight(self) -> F64 { 1.0 / F64(@samples.size) }
 pub spec fn are_apart(joints: [Joint], these: [Sample], those: [Sample]) -> Bool {
   every one in these {
     every other in those {
-      not repeats(joints, one, other) and not repeats(joints, other, one)
+      not repeats_within(0.1, joints, one, other) and not repeats_within(0.1, joints, other, one)
     }
   }
 }

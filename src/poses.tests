@@ -25,6 +25,15 @@ test "jitter and whole turns don't make a new pose" {
   expect pose_count([(359.97, 0.0), (0.03, 0.0)]) == 1
 }
 
+test "whole turns are ignored across the whole range of readings" {
+  expect pose_count([(-999_999_720.0, 0.0), (999_999_720.1, 0.0)]) == 1
+  expect pose_count([(-999_999_720.0, 0.0), (999_999_720.101, 0.0)]) == 2
+}
+
+test "half a turn makes a new pose" {
+  expect pose_count([(0.0, 0.0), (each(180.0, -180.0, 540.0), 0.0)]) == 2
+}
+
 test "one joint that differs makes a new pose" {
   expect pose_count([(20.0, 20.0), (20.11, 20.0), (20.0, 20.11), (20.0, 380.0)]) == 4
 }

@@ -8,13 +8,24 @@ import ./kinematics { Vector }
 // One row of the file: a reading for each joint, and the tool's position in the device's frame.
 pub data Sample { line: Int, readings: List<F64>, measured: Vector }
 
+// The rules about repeats are proved for such samples, and a file can give no others.
+pub spec fn is_readable(joints: [Joint], sample: Sample) -> Bool {
+  sample.readings.size == joints.size and every reading in sample.readings { reading.abs() <= 1e9 }
+}
+
 fn number_in(row: csv.Reader, column: Str) -> F64 {
+  claim if succeeds { result.abs() <= 1e9 }
+
   cell = row.get(column.lower_ascii())
     else fail Invalid { message: "the header has no column \"{column}\"" }
   input.number(cell, column, row.line)
 }
 
 fn parse_rows(text: Str, joints: [Joint]) -> List<Sample> {
+  claim if succeeds {
+    every sample in result { is_readable(joints, sample) }
+  }
+
   var reader = csv.named_reader(text, csv.guess_separator(text))
   reader.rename_columns(name => name.trim().lower_ascii())
 
@@ -29,6 +40,10 @@ fn parse_rows(text: Str, joints: [Joint]) -> List<Sample> {
 }
 
 pub fn parse(text: Str, joints: [Joint]) -> List<Sample> {
+  claim if succeeds {
+    every sample in result { is_readable(joints, sample) }
+  }
+
   parse_rows(text, joints) catch csv.ParseError(problem) {
     fail Invalid { line: problem.line, message: "{problem.kind.message()}" }
   }
