@@ -2,7 +2,7 @@
 import ./arm { Arm }
 import ./estimate { Estimate, keeps_unrevealed }
 import ./model { Accuracy }
-import ./poses { Split, are_apart, uses_each_once }
+import ./poses { Split, are_apart, are_gathered, uses_each_once }
 import ./samples { Sample }
 
 // The report's last digit, in millimeters. A smaller gain could be nothing but rounding.
@@ -24,6 +24,10 @@ pub type Calibration {
   claim every fitted in @split.fitting {
     every checked in @split.checking { are_apart(@nominal.joints, fitted.samples, checked.samples) }
   }
+
+  // Within a side, too, a pose counts once however often it was measured.
+  claim are_gathered(@nominal.joints, @split.fitting)
+    and are_gathered(@nominal.joints, @split.checking)
 
 // Positions determine up to 4 numbers for each joint and 3 more. With this many poses, the three
 // quarters that are fitted have coordinates to spare, without which noise would pass for geometry.

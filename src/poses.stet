@@ -28,6 +28,13 @@ spec fn repeats_within(limit: F64, joints: [Joint], first: Sample, second: Sampl
   }
 }
 
+// The most that the code may take for a repeat. The limit leaves room for the floats' rounding.
+spec fn may_repeat(joints: [Joint], first: Sample, second: Sample) -> Bool {
+  if is_readable(joints, first) and is_readable(joints, second) {
+    repeats_within(0.10001, joints, first, second)
+  }
+}
+
 fn is_near_whole_turns(angle: F64) -> Bool {
   (angle - 360.0 * (angle / 360.0).round()).abs() <= repeat_tolerance
 }
@@ -53,9 +60,7 @@ fn is_repeat(joints: [Joint], first: Sample, second: Sample) -> Bool {
   require first.readings.size == joints.size, second.readings.size == joints.size
   claim if repeats_within(0.1, joints, first, second) { result }
   claim if repeats_within(0.1, joints, second, first) { result }
-  claim if result and is_readable(joints, first) and is_readable(joints, second) {
-    repeats_within(0.10001, joints, first, second)
-  }
+  claim if result { may_repeat(joints, first, second) }
 
   for at, joint in joints {
     if not is_same_reading(joint.kind, first.readings[at], second.readings[at]) { return false }
@@ -75,6 +80,21 @@ pub spec fn are_apart(joints: [Joint], these: [Sample], those: [Sample]) -> Bool
     every other in those {
       not repeats_within(0.1, joints, one, other) and not repeats_within(0.1, joints, other, one)
     }
+  }
+}
+
+// Each measurement after the first repeats an earlier one.
+spec fn is_one_pose(joints: [Joint], samples: [Sample]) -> Bool {
+  samples.size > 0 and every later in 1..samples.size {
+    any earlier in 0..later { may_repeat(joints, samples[earlier], samples[later]) }
+  }
+}
+
+// Repeats are gathered into one pose, and nothing else is.
+pub spec fn are_gathered(joints: [Joint], poses: [Pose]) -> Bool {
+  every at, pose in poses {
+    is_one_pose(joints, pose.samples)
+      and every earlier in 0..at { are_apart(joints, poses[earlier].samples, pose.samples) }
   }
 }
 
@@ -101,6 +121,7 @@ pub spec fn uses_each_once(parts: Split, samples: [Sample]) -> Bool {
 
 fn take_repeats(joints: [Joint], sample: Sample, edit remaining: List<Sample>) -> List<Sample> {
   claim are_apart(joints, [sample], remaining)
+  claim every one in result { may_repeat(joints, sample, one) }
   claim are_among(result, old remaining) and are_among(remaining, old remaining)
   claim result.size + remaining.size == old remaining.size
   claim every one: Sample {
@@ -110,6 +131,7 @@ fn take_repeats(joints: [Joint], sample: Sample, edit remaining: List<Sample>) -
   var taken = List<Sample>(), at = 0
   while at < remaining.size {
     invariant 0 <= at <= remaining.size and are_apart(joints, [sample], remaining[..at])
+    invariant every one in taken { may_repeat(joints, sample, one) }
     invariant are_among(taken, old remaining) and are_among(remaining, old remaining)
     invariant every one: Sample {
       taken.count_of(one) + remaining.count_of(one) == (old remaining).count_of(one)
@@ -128,6 +150,7 @@ fn take_repeats(joints: [Joint], sample: Sample, edit remaining: List<Sample>) -
 // Removes the last sample along with its repeats, their repeats and so on.
 fn take_pose(joints: [Joint], edit remaining: List<Sample>) -> Pose {
   require not remaining.is_empty()
+  claim is_one_pose(joints, result.samples)
   claim are_apart(joints, result.samples, remaining)
   claim are_among(result.samples, old remaining) and are_among(remaining, old remaining)
   claim result.samples.size + remaining.size == old remaining.size
@@ -139,6 +162,7 @@ fn take_pose(joints: [Joint], edit remaining: List<Sample>) -> Pose {
   while searched < found.size {
     // Once a sample has been searched for, none of its repeats remain.
     invariant 0 <= searched <= found.size and are_apart(joints, found[..searched], remaining)
+    invariant is_one_pose(joints, found)
     invariant are_among(found, old remaining) and are_among(remaining, old remaining)
     invariant every one: Sample {
       found.count_of(one) + remaining.count_of(one) == (old remaining).count_of(one)
@@ -167,6 +191,7 @@ pub fn split(joints: [Joint], samples: [Sample]) -> Split {
     every checked in result.checking { are_apart(joints, fitted.samples, checked.samples) }
   }
 
+  claim are_gathered(joints, result.fitting) and are_gathered(joints, result.checking)
   claim uses_each_once(result, samples)
   claim sample_count(result.fitting) + sample_count(result.checking) == samples.size
   claim result.checking.size == (result.fitting.size + result.checking.size).ceil_div(4)
@@ -182,6 +207,7 @@ pub fn split(joints: [Joint], samples: [Sample]) -> Split {
         == samples.count_of(one)
     }
 
+    invariant are_gathered(joints, fitting) and are_gathered(joints, checking)
     invariant every fitted in fitting { are_apart(joints, fitted.samples, remaining) }
     invariant every checked in checking { are_apart(joints, checked.samples, remaining) }
 
