@@ -44,6 +44,10 @@ pub fn calibrate(nominal: Arm, samples: [Sample]) -> Calibration {
 
   claim if succeeds { uses_each_once(result.split, samples) }
 
+  spec parts = poses.split(nominal.joints, samples)
+  claim (fails TooFewPoses)
+    == (parts.fitting.size + parts.checking.size < 2 * nominal.joints.size + 4)
+
   split = poses.split(nominal.joints, samples)
   found = split.fitting.size + split.checking.size
   if found < poses_needed(nominal) { fail TooFewPoses { found, needed: poses_needed(nominal) } }
@@ -55,6 +59,7 @@ pub fn calibrate(nominal: Arm, samples: [Sample]) -> Calibration {
 }
 
 pub fn Calibration.is_improvement(self) -> Bool {
+  claim result == (@before.rms - @after.rms >= 0.0001)
   claim if result { @after.rms < @before.rms }
 
   @before.rms - @after.rms >= least_improvement

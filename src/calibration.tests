@@ -21,6 +21,17 @@ test "rounding doesn't count as improving an arm that's already right" (seed: u3
   expect not calibrate(planar(), bench.random_samples(planar(), 20, 0.0, seed)).is_improvement()
 }
 
+// The same poses of an arm with k times the error give k times the miss.
+test "the least improvement is 0.0001 mm" {
+  per_millimeter =
+    calibrate(planar(), bench.random_samples(stretched(), 20, 0.0, 1)).before.rms / 2.0
+  (gain, is_enough) = each((0.00009, false), (0.00011, true))
+  barely_stretched = bench.with_errors(planar(), [("j1.a", gain / per_millimeter)])
+  result = calibrate(planar(), bench.random_samples(barely_stretched, 20, 0.0, 1))
+  expect (result.before.rms - result.after.rms).is_near(gain, 2e-6)
+  expect result.is_improvement() == is_enough
+}
+
 test "repeats don't make up for too few poses" {
   samples = bench.random_samples(stretched(), 7, 0.0, 1)
   expect calibrate(planar(), samples + samples) fails TooFewPoses { found: 7, needed: 8 }

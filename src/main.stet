@@ -14,8 +14,18 @@ import ./survey { OnOneLine }
 claim before io.save(_, contents, _) {
   last calibrate returned calibrated
     and calibrated.after.rms < calibrated.before.rms
+    and calibrated.before.rms - calibrated.after.rms >= 0.0001
     and last report.correction_file(calibrated) returned text
     and contents == text.bytes
+}
+
+// It goes to --out, which has been found to be neither of the inputs.
+claim before io.save(path, _, _) {
+  any cli.read<Options>(_, _, _, _, _) returned options {
+    path == options.out.path()
+      and io.is_same_file(options.arm.path(), path) returned false
+      and io.is_same_file(options.poses.path(), path) returned false
+  }
 }
 
 claim never uses files except [files.read, io.save]
@@ -90,6 +100,16 @@ fn print(text: Str) {
 }
 
 fn run(options: Options) -> Exit {
+  // Unless the run stops with an error, an improvement is written, and the exit code says which.
+  claim if succeeds {
+    last calibrate returned calibrated
+      and if calibrated.before.rms - calibrated.after.rms >= 0.0001 {
+        result == :written and io.save returned _
+      } else {
+        result == :no_improvement and io.save never called
+      }
+  }
+
   out = options.out.path()
   refuse_overwriting(options.arm.path(), out)
   refuse_overwriting(options.poses.path(), out)
