@@ -4,7 +4,7 @@ import ./device
 import ./fit { Fit, device_unknowns, refine }
 import ./model { Model }
 import ./poses { Pose }
-import ./survey { Findings, Verdict, examine }
+import ./survey { Findings, Verdict, examine, gains_are_within }
 
 // However good the measurements are, a dimension that magnifies their noise by more than this would
 // also magnify what the model leaves out, such as sag and backlash.
@@ -14,12 +14,15 @@ const highest_gain = 50.0
 const decimal_places = 6
 
 // `baseline` is the nominal arm with the device's frame that suits it best. `noise` is the standard
-// deviation of one measured coordinate, judged by what the fit leaves unexplained.
+// deviation of one measured coordinate, judged by what the fit leaves unexplained. `trial_noise` is
+// the same for the trial fit, which frees more dimensions, so less of the arm's error passes for
+// noise.
 pub data Estimate {
   baseline: Model,
   corrected: Model,
   findings: Findings,
   noise: F64,
+  trial_noise: F64,
   is_settled: Bool,
 }
 
@@ -59,7 +62,11 @@ fn noise_left_by(fitted: Fit, findings: Findings, pose_count: Size) -> F64 {
 
 // A correction is only worth making if it's less uncertain than the nominal arm is wrong.
 fn worthwhile_gain(nominal_miss: F64, noise: F64) -> F64 {
-  if nominal_miss >= noise * highest_gain { highest_gain } else { nominal_miss / noise }
+  if noise == 0.0 or nominal_miss / noise > highest_gain {
+    highest_gain
+  } else {
+    nominal_miss / noise
+  }
 }
 
 // Takes from the other arm those of the dimensions that are the tool's.
@@ -75,6 +82,16 @@ pub fn from_poses(nominal: Arm, poses: [Pose]) -> Estimate {
   claim if succeeds { identical(result.baseline.arm, nominal) }
   claim if succeeds {
     keeps_unrevealed(nominal, result.corrected.arm, result.findings.verdicts)
+  }
+
+  // A revealed dimension's standard error is within 50 times the noise, and the nominal arm's miss.
+  claim if succeeds { gains_are_within(50.0, nominal, result.findings) }
+  claim if succeeds and result.trial_noise != 0.0 {
+    gains_are_within(
+      result.baseline.accuracy(poses).rms / result.trial_noise,
+      nominal,
+      result.findings,
+    )
   }
 
   baseline = Model { arm: nominal, device: device.locate(nominal, poses) }
@@ -97,6 +114,7 @@ pub fn from_poses(nominal: Arm, poses: [Pose]) -> Estimate {
     corrected: Model { arm: corrected_arm, device: fitted.model.device },
     findings,
     noise: noise_left_by(fitted, findings, poses.size),
+    trial_noise,
     is_settled: fitted.is_settled,
   }
 }

@@ -100,12 +100,19 @@ fn Survey.next_choice(self, allowed: [Dimension], max_gain: F64) -> Dimension? {
 // Chooses as many dimensions as it can. Each choice makes the earlier ones less certain, so if one
 // ends up above the limit, it's ruled out and the choosing starts again.
 fn Survey.with_choices(self, max_gain: F64) -> Survey {
+  claim identical(result.arm, @arm)
+  claim every dimension in 0..@arm.values.size {
+    if result.chosen.has(dimension) { result.gain(dimension) <= max_gain }
+  }
+
   var allowed = @arm.dimensions()
   loop {
     var attempt = copy self
     while attempt.next_choice(allowed, max_gain) is some(dimension) { attempt.choose(dimension) }
 
-    uncertain = allowed.filter(each => attempt.chosen.has(each) and attempt.gain(each) > max_gain)
+    // This is written so that a gain that isn't a number is uncertain too.
+    uncertain = @arm.dimensions()
+      .filter(each => attempt.chosen.has(each) and not (attempt.gain(each) <= max_gain))
     worst = uncertain.max_by(each => attempt.gain(each)) else return attempt
     allowed.retain(each => each != worst)
   }
@@ -124,14 +131,32 @@ fn Survey.lookalikes(self, dimension: Dimension) -> Lookalikes {
 }
 
 fn Survey.verdict(self, dimension: Dimension) -> Verdict {
+  claim (result is :revealed(_)) == @chosen.has(dimension)
+  claim if result is :revealed(unit_error) {
+    identical(unit_error, @equations.unit_error(dimension))
+  }
+
   if @chosen.has(dimension) { return :revealed(@equations.unit_error(dimension)) }
   if not @equations.has_effect(dimension) { return :no_effect }
   if @own_share(dimension) < lookalike_share { return :same_as(@lookalikes(dimension)) }
   :too_weak
 }
 
-// `verdicts` has one for each dimension.
-pub data Findings { verdicts: List<Verdict> }
+// `verdicts` has one for each dimension. `lever` is in millimeters for each degree.
+pub data Findings { verdicts: List<Verdict>, lever: F64 }
+
+// No dimension that's revealed magnifies the noise by more than the limit.
+pub spec fn gains_are_within(limit: F64, arm: Arm, findings: Findings) -> Bool {
+  findings.verdicts.size == arm.values.size and every at, verdict in findings.verdicts {
+    if verdict is :revealed(unit_error) {
+      if arm.parameter(at).motion == :turn {
+        unit_error * findings.lever <= limit
+      } else {
+        unit_error <= limit
+      }
+    }
+  }
+}
 
 pub fn Findings.revealed(self) -> List<Dimension> {
   var found = List<Dimension>()
@@ -143,6 +168,21 @@ pub fn Findings.revealed(self) -> List<Dimension> {
 }
 
 pub fn examine(model: Model, poses: [Pose], max_gain: F64) -> Findings {
+  claim if succeeds { gains_are_within(max_gain, model.arm, result) }
+
   survey = Survey.new(model, poses).with_choices(max_gain)
-  Findings { verdicts: model.arm.dimensions().map(dimension => survey.verdict(dimension)) }
+  var verdicts = List<Verdict>()
+  for dimension in 0..model.arm.values.size {
+    invariant verdicts.size == dimension
+    invariant every at, verdict in verdicts {
+      (verdict is :revealed(_)) == survey.chosen.has(at)
+        and if verdict is :revealed(unit_error) {
+          identical(unit_error, survey.equations.unit_error(at))
+        }
+    }
+
+    verdicts.push(survey.verdict(dimension))
+  }
+
+  Findings { verdicts, lever: survey.lever }
 }
