@@ -69,10 +69,22 @@ fn worthwhile_gain(nominal_miss: F64, noise: F64) -> F64 {
   }
 }
 
+spec fn has_joints_of(nominal: Arm, arm: Arm) -> Bool {
+  identical(arm.joints, nominal.joints)
+    and arm.values.size == nominal.values.size
+    and every at in 0..5 * nominal.joints.size { identical(arm.values[at], nominal.values[at]) }
+}
+
 // Takes from the other arm those of the dimensions that are the tool's.
 fn with_tool_of(take model: Model, other: Arm, dimensions: [Dimension]) -> Model {
+  claim has_joints_of((old model).arm, result.arm)
+
   for dimension in dimensions {
-    if other.joint_of(dimension) is none { model.arm.values[dimension] = other.values[dimension] }
+    invariant has_joints_of((old model).arm, model.arm)
+
+    if model.arm.joint_of(dimension) is none {
+      model.arm.values[dimension] = other.values[dimension]
+    }
   }
 
   model
@@ -82,6 +94,14 @@ pub fn from_poses(nominal: Arm, poses: [Pose]) -> Estimate {
   claim if succeeds { identical(result.baseline.arm, nominal) }
   claim if succeeds {
     keeps_unrevealed(nominal, result.corrected.arm, result.findings.verdicts)
+  }
+
+  // The verdicts are those of a survey of these poses, on an arm whose joints are nominal.
+  claim if succeeds {
+    last examine(surveyed, examined, _) returned findings
+      and identical(findings, result.findings)
+      and identical(examined, poses)
+      and has_joints_of(nominal, surveyed.arm)
   }
 
   // A revealed dimension's standard error is within 50 times the noise, and the nominal arm's miss.

@@ -51,6 +51,22 @@ pub fn Regression.sweep(edit self, unknown: Size) {
   @cells[unknown][unknown] = -1.0 / pivot
 }
 
+// Returns the equations after a sweep, or none if the unknown has no effect of its own.
+pub fn Regression.after_sweep(self, unknown: Size) -> Regression? {
+  if not @is_independent(unknown) { return none }
+
+  var swept = copy self
+  swept.sweep(unknown)
+  swept
+}
+
+// The same for several unknowns, each of which needs an effect that those before it can't imitate.
+pub spec fn after_sweeps(equations: Regression, unknowns: [Size]) -> Regression? {
+  last = unknowns.last() else return equations
+  earlier = try after_sweeps(equations, unknowns[..unknowns.size - 1])
+  earlier.after_sweep(last)
+}
+
 // The length of an unknown's column.
 pub fn Regression.effect(self, unknown: Size) -> F64 { @totals[unknown].sqrt() }
 

@@ -6,7 +6,7 @@ import ./arm { Arm, Dimension, Parameter }
 import ./fit { device_unknowns, linearize }
 import ./model { Model }
 import ./poses { Pose }
-import ./regression { Regression }
+import ./regression { Regression, after_sweeps }
 
 // A preferred dimension gives way to one whose effect is this many times more its own.
 // A wide margin would let a poor stand-in take a large correction for another's small error.
@@ -41,10 +41,23 @@ table preference(parameter: Parameter) -> Int {
 }
 
 // `lever` is in millimeters for each degree. `chosen` lists the unknowns that have been swept.
-type Survey { arm: Arm, equations: Regression, lever: F64, chosen: List<Size> }
+type Survey {
+  arm: Arm,
+  unswept: ProofOnly<Regression>,
+  equations: Regression,
+  lever: F64,
+  chosen: List<Size>,
+}
+  claim after_sweeps(@unswept, @chosen) is some(swept) and identical(swept, @equations)
 
 // The device's frame is chosen first, since it has no nominal value to keep.
 fn Survey.new(model: Model, poses: [Pose]) -> Survey {
+  claim if succeeds {
+    identical(result.arm, model.arm)
+      and identical(result.unswept, linearize(model, poses))
+      and result.chosen == device_unknowns(model.arm)
+  }
+
   equations = linearize(model, poses)
   var lever = 0.0
   for dimension in model.arm.dimensions() {
@@ -52,8 +65,19 @@ fn Survey.new(model: Model, poses: [Pose]) -> Survey {
     lever = max(lever, equations.effect(dimension) / F64(poses.size).sqrt())
   }
 
-  var survey = Survey { arm: model.arm, equations, lever, chosen: [] }
-  for unknown in device_unknowns(model.arm) {
+  var survey = Survey {
+    arm: model.arm,
+    unswept: proof_only(equations),
+    equations,
+    lever,
+    chosen: [],
+  }
+
+  for at, unknown in device_unknowns(model.arm) {
+    invariant identical(survey.unswept, linearize(model, poses))
+      and identical(survey.arm, model.arm)
+      and survey.chosen == device_unknowns(model.arm)[..at]
+
     if not survey.equations.is_independent(unknown) { fail OnOneLine {} }
     survey.choose(unknown)
   }
@@ -100,7 +124,9 @@ fn Survey.next_choice(self, allowed: [Dimension], max_gain: F64) -> Dimension? {
 // Chooses as many dimensions as it can. Each choice makes the earlier ones less certain, so if one
 // ends up above the limit, it's ruled out and the choosing starts again.
 fn Survey.with_choices(self, max_gain: F64) -> Survey {
-  claim identical(result.arm, @arm)
+  claim identical(result.arm, @arm) and @chosen.is_prefix_of(result.chosen)
+  claim identical(result.unswept, @unswept)
+
   claim every dimension in 0..@arm.values.size {
     if result.chosen.has(dimension) { result.gain(dimension) <= max_gain }
   }
@@ -108,7 +134,12 @@ fn Survey.with_choices(self, max_gain: F64) -> Survey {
   var allowed = @arm.dimensions()
   loop {
     var attempt = copy self
-    while attempt.next_choice(allowed, max_gain) is some(dimension) { attempt.choose(dimension) }
+    while attempt.next_choice(allowed, max_gain) is some(dimension) {
+      invariant identical(attempt.arm, @arm) and @chosen.is_prefix_of(attempt.chosen)
+      invariant identical(attempt.unswept, @unswept)
+
+      attempt.choose(dimension)
+    }
 
     // This is written so that a gain that isn't a number is uncertain too.
     uncertain = @arm.dimensions()
@@ -158,6 +189,21 @@ pub spec fn gains_are_within(limit: F64, arm: Arm, findings: Findings) -> Bool {
   }
 }
 
+// The revealed dimensions can all be fitted to these poses after the device's frame, each with an
+// effect of its own, and their standard errors are those of that fit.
+pub spec fn are_told_apart(findings: Findings, device: [Size], equations: Regression) -> Bool {
+  any order: List<Size> {
+    device.is_prefix_of(order)
+      and after_sweeps(equations, order) is some(fitted)
+      and every at, verdict in findings.verdicts {
+        (verdict is :revealed(_)) == order.has(at)
+          and if verdict is :revealed(unit_error) {
+            if fitted.unit_error(at) returns error { identical(unit_error, error) }
+          }
+      }
+  }
+}
+
 pub fn Findings.revealed(self) -> List<Dimension> {
   var found = List<Dimension>()
   for dimension, verdict in @verdicts {
@@ -168,6 +214,10 @@ pub fn Findings.revealed(self) -> List<Dimension> {
 }
 
 pub fn examine(model: Model, poses: [Pose], max_gain: F64) -> Findings {
+  claim if succeeds {
+    are_told_apart(result, device_unknowns(model.arm), linearize(model, poses))
+  }
+
   claim if succeeds { gains_are_within(max_gain, model.arm, result) }
 
   survey = Survey.new(model, poses).with_choices(max_gain)
