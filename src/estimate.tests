@@ -2,6 +2,7 @@ import random
 import ./arm { Joint, JointKind }
 import ./bench
 import ./kinematics
+import ./textbook
 
 const six_axis_errors: [(Str, F64)] = [
   ("j1.a", 0.4),
@@ -62,6 +63,61 @@ test "a noisier device reveals less from the same poses" {
   precise = from_poses(nominal, bench.measure(truth, rows, 0.01, edit rng))
   rough = from_poses(nominal, bench.measure(truth, rows, 1.0, edit rng))
   expect rough.findings.revealed().size < precise.findings.revealed().size
+}
+
+// The shorter the planar arm's second link is, the more that j2.theta magnifies the noise.
+fn with_stub(length: F64) -> Arm {
+  bench.with_errors(bench.arm_from(bench.planar), [("j2.a", length - 200.0)])
+}
+
+// Calibrates an arm whose j2.theta has this gain, and whose first link is 1 mm too long.
+fn calibrate_stub(gain: F64, noise: F64) -> (List<Pose>, Estimate) {
+  var rng = random.new(1)
+  rows = bench.random_readings(with_stub(1.0), 200, edit rng)
+  device = bench.random_frame(edit rng)
+  sampled = bench.measure(Model { arm: with_stub(1.0), device }, rows, 0.0, edit rng)
+  fitted = ["j2.theta", "j1.a", "j2.a"].map(label => bench.dimension_named(with_stub(1.0), label))
+  gain_at_one = textbook.unit_errors(with_stub(1.0), sampled, fitted)[0]
+    * textbook.longest_lever(with_stub(1.0), sampled)
+
+  nominal = with_stub(gain_at_one / gain)
+  truth = Model { arm: bench.with_errors(nominal, [("j1.a", 1.0)]), device }
+  measured = bench.measure(truth, rows, noise, edit rng)
+  (measured, from_poses(nominal, measured))
+}
+
+fn reveals_stub_angle(found: Estimate) -> Bool {
+  found.findings.revealed().has(bench.dimension_named(found.baseline.arm, "j2.theta"))
+}
+
+test "a dimension may magnify the noise 50 times, and no more" {
+  noise = each(0.0, 0.001)
+  expect reveals_stub_angle(calibrate_stub(49.0, noise).1)
+  expect not reveals_stub_angle(calibrate_stub(51.0, noise).1)
+}
+
+test "a dimension may be as uncertain as the nominal arm is wrong, and no more" {
+  (measured, found) = calibrate_stub(10.0, 0.04)
+  limit = found.baseline.accuracy(measured).rms / 0.04
+  expect 5.0 < limit < 30.0
+  expect reveals_stub_angle(calibrate_stub(limit * 0.9, 0.04).1)
+  expect not reveals_stub_angle(calibrate_stub(limit * 1.1, 0.04).1)
+}
+
+// The final fit leaves out dimensions that are wrong, so what it leaves is more than noise.
+test "in a small cluster of poses, the limit still goes by the device's real noise" {
+  var rng = random.new(1)
+  nominal = bench.arm_from(bench.six_axis)
+  var trial_total = 0.0, final_total = 0.0
+  for _ in 0..20 {
+    truth = bench.as_built(nominal, edit rng)
+    rows = bench.random_readings(nominal, 30, edit rng, span: 5.0)
+    found = from_poses(nominal, bench.measure(truth, rows, 0.02, edit rng))
+    trial_total += found.trial_noise
+    final_total += found.noise
+  }
+
+  expect (trial_total / 20.0).is_near(0.02, 0.002) and final_total / 20.0 > 0.024
 }
 
 // Zero lengths and right angles make the parallel and crossing axes that hide dimensions.

@@ -1,5 +1,6 @@
 import random
 import ./arm { Joint, JointKind }
+import ./textbook
 
 fn arm_of(kinds: [JointKind], values: [F64]) -> Arm {
   Arm { joints: kinds.map(kind => Joint { name: "joint", kind }), values }
@@ -22,6 +23,13 @@ test "a prismatic joint slides along a twisted axis, and carries the tool" {
 
 test "beta tilts about y, after alpha" {
   expect reaches(arm_of([:revolute], [0, 0, 0, 90, 90, 1, 2, 3]), [0], vec3(3.0, 1.0, 2.0))
+}
+
+test "any chain puts its tool where the textbook does" (kinds: [JointKind; 3], seed: u32) {
+  var rng = random.new(seed)
+  chain = arm_of(kinds, List.filled_by(each(15, 18), _ => rng.float() * 400.0 - 200.0))
+  readings = List.filled_by(3, _ => rng.float() * 720.0 - 360.0)
+  expect reaches(chain, readings, textbook.position(chain, readings))
 }
 
 test "each effect matches a small change of its dimension" (kinds: [JointKind; 3], seed: u32) {

@@ -1,6 +1,7 @@
 import random
 import extra/space
 import ./bench
+import ./textbook
 
 // Examines 40 random poses, after `adjust` has had its way with each one's readings.
 fn findings_for(arm: Arm, seed: u32, adjust: fn(edit List<F64>)) -> Findings {
@@ -75,5 +76,25 @@ test "in a small cluster of poses, nothing that's revealed is above the limit" (
   expect 0 < findings.revealed().size < 21
   for verdict in findings.verdicts {
     if verdict is :revealed(unit_error) { expect unit_error <= 50.0 }
+  }
+}
+
+test "the standard errors and the lever are the textbook's, and within the limit" (seed: u32) {
+  var rng = random.new(seed)
+  arm = bench.arm_from(each(bench.planar, bench.scara, bench.six_axis))
+  model = Model { arm, device: bench.random_frame(edit rng) }
+  rows = bench.random_readings(arm, 15, edit rng, span: each(5.0, 150.0))
+  var poses = bench.measure(model, rows, 0.0, edit rng)
+  poses[0].samples = List.filled(5, poses[0].samples[0])
+
+  findings = examine(model, poses, 20.0)
+  lever = textbook.longest_lever(arm, poses)
+  expect findings.lever.is_near(lever, 1e-6)
+
+  revealed = findings.revealed()
+  for at, expected in textbook.unit_errors(arm, poses, revealed) {
+    expect findings.verdicts[revealed[at]] is :revealed(found)
+      and (found / expected).is_near(1.0, 1e-4)
+    expect expected * (if textbook.is_angle(arm, revealed[at]) { lever } else { 1.0 }) < 20.002
   }
 }
