@@ -1,7 +1,11 @@
 import random
+import vectors { vec3 }
+import extra/space
 import ./bench
 import ./calibration { calibrate }
+import ./device
 import ./model { Model }
+import ./textbook { Misses, Point }
 
 fn calibrate_planar(errors: [(Str, F64)]) -> Calibration {
   nominal = bench.arm_from(bench.planar)
@@ -25,6 +29,128 @@ test "the file holds the arm that was checked, and lists each dimension that's k
     expect is_listed == (verdict is not :revealed(_))
     expect is_listed == (written.arm.values[dimension] == nominal.values[dimension])
   }
+}
+
+// Calibrates from 30 noisy poses, of which the first 10 are measured twice.
+fn calibrate_noisy(arm_text: Str, seed: Int) -> Calibration {
+  var rng = random.new(seed)
+  nominal = bench.arm_from(arm_text)
+  truth = bench.as_built(nominal, edit rng)
+  rows = bench.random_readings(nominal, 30, edit rng)
+  calibrate(
+    nominal,
+    bench.measure(truth, rows + rows[..10], 0.1, edit rng).flat_map(pose => pose.samples),
+  )
+}
+
+// Returns the numbers that follow a title, on the first line that has it. Words such as "x=1"
+// count.
+fn numbers_after(text: Str, title: Str) -> List<F64> {
+  rest = text.cut_text(title).1 else panic("there's no {title} in {text}")
+  rest.cut('\n').0.replace("=", " ").words().filter_map(word => word.to_float())
+}
+
+fn by_printed_frame(text: Str, measured: Point) -> Point {
+  section = text.cut_text("The device's frame").1 else panic("there's no frame in {text}")
+  origin = numbers_after(section, " x=")
+  angles = numbers_after(section, " roll=")
+  textbook.seen_from_base(
+    measured,
+    vec3(origin[0], origin[1], origin[2]),
+    angles[0],
+    angles[1],
+    angles[2],
+  )
+}
+
+fn rounds_to(exact: F64, shown: F64) -> Bool { shown.is_near(exact, 0.0000501) }
+
+fn misses_of(arm: Arm, frame: Frame, poses: [Pose]) -> Misses {
+  textbook.misses(arm, poses, measured => frame.transform_point(measured))
+}
+
+test "each accuracy that's shown is that of the arm and the poses that it names" (seed: u32) {
+  result = calibrate_noisy(each(bench.planar, bench.six_axis), seed)
+  (fitting, checking) = (result.split.fitting, result.split.checking)
+  file = correction_file(result)
+  (written, new_frame) = (arm_file.parse(file), result.estimate.corrected.device)
+  old_frame = device.locate(result.nominal, fitting)
+  before = misses_of(result.nominal, old_frame, checking)
+  after = misses_of(written, new_frame, checking)
+
+  report = for_terminal(result)
+  expect report.contains("RMS    mean   worst  on line\n")
+  for (title, expected) in [
+    ("fitting poses, before", misses_of(result.nominal, old_frame, fitting)),
+    ("fitting poses, after", misses_of(written, new_frame, fitting)),
+    ("checking poses, before", before),
+    ("checking poses, after", after),
+  ] {
+    [rms, mean, worst, line] = numbers_after(report, title) else panic("a row has four numbers")
+    expect rounds_to(expected.rms, rms) and rounds_to(expected.mean, mean)
+    expect rounds_to(expected.worst, worst) and line == F64(expected.worst_line)
+  }
+
+  expect file.contains(
+    "\n# RMS miss on the checking poses: {before.rms.to_fixed(4)} mm before, "
+      + "{after.rms.to_fixed(4)} mm after\n"
+  )
+}
+
+test "each correction that's shown is the file's, with its standard error" (seed: u32) {
+  result = calibrate_noisy(each(bench.planar, bench.six_axis), seed)
+  written = arm_file.parse(correction_file(result))
+  (fitting, revealed) = (result.split.fitting, result.estimate.findings.revealed())
+
+  // Each pose gives three coordinates. The device's frame takes six, and each dimension one.
+  rms = misses_of(written, result.estimate.corrected.device, fitting).rms
+  noise = rms * (F64(fitting.size) / F64(3 * fitting.size - 6 - revealed.size)).sqrt()
+  unit_errors = textbook.unit_errors(written, fitting, revealed)
+
+  report = for_terminal(result)
+  expect report.contains("Revealed by the poses ({revealed.size})\n")
+  for at, dimension in revealed {
+    (was, now) = (result.nominal.values[dimension], written.values[dimension])
+    shown = numbers_after(report, "\n  {written.label(dimension)} ")
+    expect rounds_to(was, shown[0]) and rounds_to(now, shown[1]) and rounds_to(now - was, shown[2])
+
+    // The program works this out for the nominal joints, which differ a little from the file's.
+    expect (shown[3] / (unit_errors[at] * noise)).is_near(1.0, 0.05)
+  }
+}
+
+// With a pitch of 90 degrees, roll and yaw turn about one axis.
+test "the frame that's shown is the device's, however it's tilted" (seed: u32) {
+  var rng = random.new(seed)
+  pitch = each(0.0, 40.0, 89.99, 89.99999, 90.0, -90.0, 180.0)
+  turns = [
+    vec3(0.0, 0.0, rng.float() * 360.0),
+    vec3(0.0, pitch, 0.0),
+    vec3(rng.float() * 360.0, 0.0, 0.0),
+  ].map(degrees => space.Quat.from_rotation_vector(degrees.map(F64.to_radians)))
+  frame = space.Pose { turn: turns[0].times(turns[1]).times(turns[2]), at: vec3(900.0, -40.0, 7.0) }
+
+  nominal = bench.arm_from(bench.planar)
+  truth = Model { arm: bench.with_errors(nominal, [("j2.theta", 2.0)]), device: frame }
+  measured = bench.measure(truth, bench.random_readings(nominal, 12, edit rng), 0.0, edit rng)
+  result = calibrate(nominal, measured.flat_map(pose => pose.samples))
+
+  // Three angles are each rounded by up to 0.00005 degree, on a lever of up to 1400 mm.
+  for text in [for_terminal(result), correction_file(result)] {
+    expect textbook.misses(truth.arm, measured, point => by_printed_frame(text, point)).worst
+      < 0.004
+  }
+}
+
+test "the report counts poses and measurements, and lists what's kept" {
+  nominal = bench.arm_from(bench.planar)
+  samples = bench.random_samples(nominal, 20, 0.0, 1)
+  result = calibrate(nominal, samples + samples)
+  report = for_terminal(result)
+  expect report.starts_with(
+    "Fitted to 15 poses (30 measurements), and checked on 5 poses (10 measurements).\n"
+  )
+  expect report.contains(kept_section(result))
 }
 
 test "the two lists of dimensions" {

@@ -30,6 +30,29 @@ pub fn position(arm: Arm, readings: [F64]) -> Point {
   point
 }
 
+// Takes a measured point to the base's frame, by the formula in README.md.
+pub fn seen_from_base(measured: Point, origin: Point, roll: F64, pitch: F64, yaw: F64) -> Point {
+  turned(turned(turned(measured, 0, roll), 1, pitch), 2, yaw) + origin
+}
+
+pub data Misses { rms: F64, mean: F64, worst: F64, worst_line: Int }
+
+fn average(values: [F64]) -> F64 { math.sum_of(values, value => value) / F64(values.size) }
+
+pub fn misses(arm: Arm, poses: [Pose], to_base: fn(Point) -> Point) -> Misses {
+  var means = List<F64>(), mean_squares = List<F64>(), by_line = List<(F64, Int)>()
+  for pose in poses {
+    distances =
+      pose.samples.map(each => (to_base(each.measured) - position(arm, each.readings)).length())
+    means.push(average(distances))
+    mean_squares.push(average(distances.map(distance => distance * distance)))
+    for at, sample in pose.samples { by_line.push((distances[at], sample.line)) }
+  }
+
+  (worst, worst_line) = by_line.max_by(entry => entry.0) else panic("there's a pose")
+  Misses { rms: average(mean_squares).sqrt(), mean: average(means), worst, worst_line }
+}
+
 // Returns how fast each coordinate of each pose changes, as something is nudged.
 fn rates(poses: [Pose], nudged: fn([F64], F64) -> Point) -> List<F64> {
   poses.flat_map(pose => {
