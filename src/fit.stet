@@ -81,6 +81,8 @@ pub data Fit { model: Model, rms: F64, is_settled: Bool }
 // Adjusts the free dimensions and the device's frame until they match the poses as well as they
 // can.
 pub fn refine(start: Model, free: [Dimension], poses: [Pose]) -> Fit {
+  claim step.calls.size <= 200 and (result.is_settled or step.calls.size == 200)
+
   var model = copy start, rms = start.accuracy(poses).rms, damping = 1e-4
   var equations = linearize(model, poses)
   for _ in 0..max_steps {

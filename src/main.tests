@@ -64,6 +64,31 @@ test "without an improvement, no file is made or replaced" with scenarios {
   })
 }
 
+// The fit shrinks the arm a thousandfold, and is still creeping along after its last step.
+test "positions in meters are written, with the warnings in the report and the file"
+    with scenarios {
+  var text = "j1,j2,j3,j4,x,y,z\n"
+  for sample in bench.random_samples(bench.arm_from(bench.scara), 20, 0.0, 1) {
+    point = sample.measured / 1000.0
+    text.add(
+      sample.readings.map(reading => "{reading},").join("") + "{point.x},{point.y},{point.z}\n"
+    )
+  }
+
+  with_tool(() => {
+    write_file("scara", bench.scara)
+    write_file("meters", text)
+    result = run_command("scara meters -o fixed")
+    expect result.exit_code == 0
+    for shown in [result.stdout, read_file("fixed") else ""] {
+      expect shown.contains("Warning: the fit ran out of steps before it settled.\n")
+      expect shown.contains("is too large for a factory error.\n")
+    }
+
+    expect arm_file.parse(read_file("fixed") else "").joints.size == 4
+  })
+}
+
 test "an input is never overwritten" with scenarios {
   with_tool(() => {
     expect run_command("arm stretched -o ./arm") == refusal("--out would overwrite the input arm")
