@@ -34,7 +34,8 @@
 - A warning doesn't stop the file or change the exit code, and is copied into the file. There's one
   for a joint's dimension that changes by over 5 degrees or a twentieth of the longest length, for a
   miss of over five times the mean, and for a fit that hasn't settled in 200 steps.
-- No measurement is ever dropped, and a damaged row stops the run.
+- No measurement is ever dropped, and a damaged row stops the run. So does a quoted cell with a line
+  break and a whole row's separators, which is what two ditto marks (") in a column of notes make.
 - Every number that's read is between -1e9 and 1e9. Corrected values are rounded to six decimals.
 - The poses may be separated by commas, semicolons or tabs. Columns are matched whatever their case,
   and others are ignored. A joint can't be named x, y, z or tool.

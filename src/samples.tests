@@ -1,3 +1,5 @@
+import arrays
+
 const joints: List<Joint> = [
   Joint { name: "Waist", kind: :revolute },
   Joint { name: "boom", kind: :prismatic },
@@ -23,4 +25,44 @@ test "a column that's there twice is refused" {
 test "a damaged row is refused, with its line" {
   row = each("1,2,3,4", "1,2,3,4,5,6", "1,2,,4,5", "inf,2,3,4,5", "1,2,3,4,1e300", `1,2,3,4,"5`)
   expect parse("waist,boom,x,y,z\n1,2,3,4,5\n{row}", joints) fails Invalid { line: 3, .. }
+}
+
+test "ditto marks don't make a measurement vanish" {
+  text = each(
+    "waist,boom,x,y,z,note\n1,2,3,4,5,\"\n6,7,8,9,10,\"\n",
+    "note,waist,boom,x,y,z\n\",1,2,3,4,5\n\",6,7,8,9,10\n",
+  )
+  expect parse(text.replace(",", each(",", ";", "\t")), joints) fails Invalid {
+    line: 2,
+    message: "a quote that opens here takes in the next row",
+  }
+}
+
+test "a quoted note may have several lines, or many commas" {
+  text = "waist,boom,x,y,z,note\n1,2,3,4,5,\"a,b,c\nd,e,f\"\n6,7,8,9,10,\"a,b,c,d,e,f,g\"\n"
+  expect parse(text, joints).map(sample => sample.line) == [2, 4]
+}
+
+// With so few values, rows often repeat.
+table Cell | value: F64 {
+  zero     | 0.0
+  fraction | -0.1
+  highest  | 1e9
+}
+
+test "every row is read, as it was written" (rows: List<([Cell; 5], Bool)>) {
+  var text = "waist,boom,x,y,z\n", expected = List<Sample>()
+  for (cells, is_doubled) in rows {
+    [waist, boom, x, y, z] = arrays.map(cells, cell => cell.value)
+    for _ in 0..if is_doubled { 2 } else { 1 } {
+      text.add("{waist},{boom},{x},{y},{z}\n")
+      expected.push(Sample {
+        line: expected.size + 2,
+        readings: [waist, boom],
+        measured: vec3(x, y, z),
+      })
+    }
+  }
+
+  expect parse(text, joints) == expected
 }

@@ -33,6 +33,8 @@ test ! -e again.txt
 # Many exact measurements from an independent simulator give its dimensions and its device's frame.
 python3 "$here/simulate.py" 10000 0 > exact.csv
 expect_exit 0 "$PROGRAM" arm.txt exact.csv -o exact.txt
+counted=$(sed -n '1s/.*(\([0-9]*\) measurements).*(\([0-9]*\) measurements).*/\1 + \2/p' out)
+test $(($counted)) = 10000 || { echo "expected 10000 measurements, but got $counted"; exit 1; }
 tr -s ' ' < exact.txt > squeezed
 expect_text squeezed 'x=1800.0000 y=-600.0000 z=350.0000 mm'
 expect_text squeezed 'roll=1.0000 pitch=-2.0000 yaw=160.0000 deg'
