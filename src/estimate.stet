@@ -35,9 +35,20 @@ pub spec fn keeps_unrevealed(nominal: Arm, corrected: Arm, verdicts: [Verdict]) 
     }
 }
 
+spec fn takes_revealed(fitted: Arm, corrected: Arm, verdicts: [Verdict]) -> Bool {
+  fitted.values.size == verdicts.size
+    and corrected.values.size == verdicts.size
+    and every at, verdict in verdicts {
+      if verdict is :revealed(_) {
+        identical(corrected.values[at], fitted.values[at].round_to(6) + 0.0)
+      }
+    }
+}
+
 fn apply_corrections(nominal: Arm, fitted: Arm, verdicts: [Verdict]) -> Arm {
   require verdicts.size == nominal.values.size, fitted.values.size == nominal.values.size
   claim keeps_unrevealed(nominal, result, verdicts)
+  claim takes_revealed(fitted, result, verdicts)
 
   var corrected = copy nominal
   for dimension, verdict in verdicts {
@@ -102,6 +113,16 @@ pub fn from_poses(nominal: Arm, poses: [Pose]) -> Estimate {
       and identical(findings, result.findings)
       and identical(examined, poses)
       and has_joints_of(nominal, surveyed.arm)
+  }
+
+  // The corrections, to six decimals, the device's frame and `is_settled` all come from the last
+  // fit.
+  claim if succeeds {
+    last refine(_, _, fitted_to) returned fitted
+      and identical(fitted_to, poses)
+      and takes_revealed(fitted.model.arm, result.corrected.arm, result.findings.verdicts)
+      and identical(result.corrected.device, fitted.model.device)
+      and result.is_settled == fitted.is_settled
   }
 
   // A revealed dimension's standard error is within 50 times the noise, and the nominal arm's miss.
