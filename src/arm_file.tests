@@ -32,6 +32,13 @@ test "each mistake is reported with its line" {
   expect parse("tool x=0 y=0 z=0") fails Invalid { line: none, message: "the arm has no joints" }
 }
 
+test "a joint can't be named after a coordinate or the tool, but may have _ and -" {
+  name = each("x", "Y", "z", "Tool")
+  expect complaint("revolute {name} theta=0 d=0 a=1 alpha=0")
+    == "2: the name \"{name}\" is already in use"
+  expect complaint("revolute {name}_axis-2 theta=0 d=0 a=1 alpha=0") == "accepted"
+}
+
 type Value = F64 where -1e9 <= it <= 1e9
 
 test "what's written reads back bit for bit" (kind: JointKind, values: [Value; 8], has_tool: Bool) {

@@ -56,7 +56,7 @@ test "without an improvement, no file is made or replaced" with scenarios {
   with_tool(() => {
     for out in ["fixed", "earlier"] {
       result = run_command("arm as_drawn --out {out}")
-      expect result.exit_code == 1
+      expect result.exit_code == 1 and result.stdout.contains("checking poses, after")
       expect result.stdout.ends_with("didn't improve, so {out} was not written.\n")
     }
 

@@ -55,6 +55,12 @@ test "the order of the rows doesn't choose the checking poses" {
     == split_readings(rows.reversed()).checking.map(pose => pose.samples[0].readings)
 }
 
+test "a regular sweep doesn't leave one of a joint's positions out of the fit" {
+  rows = List.filled_by(40, at => (F64(at / 4), F64(at % 4)))
+  extension = each(0.0, 1.0, 2.0, 3.0)
+  expect split_readings(rows).fitting.any(pose => pose.samples[0].readings[1] == extension)
+}
+
 // Readings are whole steps of 0.07, so those that are at most one step apart are repeats.
 type Steps = Int where -4 <= it <= 4
 data Visit { angle: Steps, extension: Steps, whole_turns: Steps }

@@ -180,6 +180,38 @@ test "a correction that stands for two dimensions says so" {
   carrier = bench.dimension_named(nominal, "j2.d")
   expect result.estimate.corrected.arm.values[carrier] == 1.0
   expect absorbed_by(result, carrier) == "j3.d"
+  expect revealed_section(result).contains("+1.0000  0.0000  mm   j3.d\n")
+  expect kept_section(result) == """
+    Not revealed, so kept at nominal (12)
+      j1.theta    0  deg  can't be told from the device's frame
+      j1.d      290  mm   can't be told from the device's frame
+      j1.beta     0  deg  can't be told from the device's frame
+      j3.d        0  mm   can't be told from j2.d
+      j3.beta     0  deg  can't be told from j3.theta, j4.d
+      j4.beta     0  deg  can't be told from j4.theta
+      j5.beta     0  deg  can't be told from j5.theta
+      j6.theta  180  deg  can't be told from tool.x, tool.y
+      j6.d       72  mm   can't be told from tool.z
+      j6.a        0  mm   can't be told from tool.x
+      j6.alpha    0  deg  can't be told from tool.y, tool.z
+      j6.beta     0  deg  can't be told from tool.x, tool.z
+
+    """
+}
+
+test "when noise swamps every dimension, all are listed and nothing improves" {
+  var rng = random.new(1)
+  nominal = bench.arm_from(bench.planar)
+  rows = bench.random_readings(nominal, 12, edit rng, span: 5.0)
+  measured = bench.measure(bench.as_built(nominal, edit rng), rows, 0.3, edit rng)
+  result = calibrate(nominal, measured.flat_map(pose => pose.samples))
+  expect result.estimate.corrected.arm == nominal and not result.is_improvement()
+
+  report = for_terminal(result)
+  expect report.contains(
+    "The poses reveal no dimension.\n\nNot revealed, so kept at nominal (10)\n"
+  )
+  expect report.contains("  j1.a      300  mm   shows too weakly in these poses\n")
 }
 
 test "only a change that's too large for a factory error gets a warning" {

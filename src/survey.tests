@@ -57,6 +57,19 @@ test "a joint that's still, or only jitters, reveals nothing about its axis" (se
   expect findings.revealed().size == 1
 }
 
+test "the order of preference is the tool, theta, a, d, alpha and beta" {
+  order: List<Parameter> = [:x, :theta, :a, :d, :alpha, :beta]
+  for at in 1..order.size { expect preference(order[at - 1]) < preference(order[at]) }
+  expect preference(each(Parameter.y, Parameter.z)) == preference(:x)
+}
+
+// With the elbow at a right angle, j1.a, j2.theta and j2.a all just change the radius of a circle.
+test "of dimensions that show about equally well, the preferred one is corrected" {
+  planar = bench.arm_from(bench.planar)
+  findings = findings_for(planar, 1, (edit row) => { row[1] = 90.0 })
+  expect findings.revealed() == [bench.dimension_named(planar, "j2.theta")]
+}
+
 test "an angle with almost no lever is too weak" {
   stubby = bench.with_errors(bench.arm_from(bench.planar), [("j2.a", -199.9)])
   verdicts = findings_for(stubby, 1, (edit _row) => {}).verdicts
