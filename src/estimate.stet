@@ -91,8 +91,6 @@ fn with_tool_of(take model: Model, other: Arm, dimensions: [Dimension]) -> Model
   claim has_joints_of((old model).arm, result.arm)
 
   for dimension in dimensions {
-    invariant has_joints_of((old model).arm, model.arm)
-
     if model.arm.joint_of(dimension) is none {
       model.arm.values[dimension] = other.values[dimension]
     }

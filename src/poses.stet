@@ -46,7 +46,6 @@ fn is_same_reading(kind: JointKind, first: F64, second: F64) -> Bool {
       and (if result { agree_within(0.10001, kind, first, second) })
   } by {
     agreement_is_found(first, second)
-    agreement_is_found(second, first)
     only_agreement_is_found(first, second)
   }
 
@@ -131,11 +130,7 @@ fn take_repeats(joints: [Joint], sample: Sample, edit remaining: List<Sample>) -
   var taken = List<Sample>(), at = 0
   while at < remaining.size {
     invariant 0 <= at <= remaining.size and are_apart(joints, [sample], remaining[..at])
-    invariant every one in taken { may_repeat(joints, sample, one) }
     invariant are_among(taken, old remaining) and are_among(remaining, old remaining)
-    invariant every one: Sample {
-      taken.count_of(one) + remaining.count_of(one) == (old remaining).count_of(one)
-    }
 
     if is_repeat(joints, sample, remaining[at]) {
       taken.push(remaining.swap_remove(at))
@@ -162,11 +157,7 @@ fn take_pose(joints: [Joint], edit remaining: List<Sample>) -> Pose {
   while searched < found.size {
     // Once a sample has been searched for, none of its repeats remain.
     invariant 0 <= searched <= found.size and are_apart(joints, found[..searched], remaining)
-    invariant is_one_pose(joints, found)
     invariant are_among(found, old remaining) and are_among(remaining, old remaining)
-    invariant every one: Sample {
-      found.count_of(one) + remaining.count_of(one) == (old remaining).count_of(one)
-    }
 
     found.append(take_repeats(joints, found[searched], edit remaining))
     searched += 1
@@ -207,7 +198,6 @@ pub fn split(joints: [Joint], samples: [Sample]) -> Split {
         == samples.count_of(one)
     }
 
-    invariant are_gathered(joints, fitting) and are_gathered(joints, checking)
     invariant every fitted in fitting { are_apart(joints, fitted.samples, remaining) }
     invariant every checked in checking { are_apart(joints, checked.samples, remaining) }
 

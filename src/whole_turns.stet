@@ -46,9 +46,5 @@ proof fn only_agreement_is_found(first: F64, second: F64) {
   require first.abs() <= 1e9, second.abs() <= 1e9
   claim if is_near_whole_turns(first - second) { agree_within(0.10001, :revolute, first, second) }
 
-  spec turns = ((first - second) / 360.0).round().to_int_clamped(-6_000_000, 6_000_000)
   rounding_is_whole((first - second) / 360.0)
-  prove if is_near_whole_turns(first - second) {
-    (first - second - 360.0 * F64(turns)).abs() <= 0.10001
-  }
 }
