@@ -11,6 +11,11 @@
   at least 0.0001 mm, the last digit of the report. The worst miss is shown, but doesn't decide.
 - **Should an implausible correction be refused?** Positions in meters can be "improved" by shrinking
   the arm. The spec sets no limit on a correction, so such a file is written, with a warning.
+- **Which noise decides what's revealed?** The limits below go by the noise that a trial fit finds,
+  which is close to the device's own. The report's +/- goes by all that the final fit leaves
+  unexplained, which includes the errors of dimensions that stay nominal. So with poses a few degrees
+  apart, a +/- can be several times the nominal arm's RMS miss. Holding that figure to the limit too
+  revealed less and predicted new poses worse, and showing the smaller one would flatter the fit.
 
 ## Rules that must always hold
 1. A dimension that my poses can't reveal keeps exactly its nominal value, and is listed.
@@ -33,7 +38,7 @@
 - Poses that keep the nominal tool on one line are refused, since they leave the device's frame open.
 - A warning doesn't stop the file or change the exit code, and is copied into the file. There's one
   for a joint's dimension that changes by over 5 degrees or a twentieth of the longest length, for a
-  miss of over five times the mean, and for a fit that hasn't settled in 200 steps.
+  miss of over both five times the mean and 0.001 mm, and for a fit that hasn't settled in 200 steps.
 - No measurement is ever dropped, and a damaged row stops the run. So does a quoted cell with a line
   break and a whole row's separators, which is what two ditto marks (") in a column of notes make.
 - Every number that's read is between -1e9 and 1e9. Corrected values are rounded to six decimals.

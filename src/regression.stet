@@ -51,7 +51,7 @@ pub fn Regression.sweep(edit self, unknown: Size) {
   @cells[unknown][unknown] = -1.0 / pivot
 }
 
-// Returns the equations after a sweep, or none if the unknown has no effect of its own.
+// For claims. Returns the equations after a sweep, or none if the unknown has no effect of its own.
 pub fn Regression.after_sweep(self, unknown: Size) -> Regression? {
   if not @is_independent(unknown) { return none }
 

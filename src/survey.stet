@@ -40,7 +40,8 @@ table preference(parameter: Parameter) -> Int {
   :beta          => 5
 }
 
-// `lever` is in millimeters for each degree. `chosen` lists the unknowns that have been swept.
+// `lever` is in millimeters for each degree. `chosen` lists the unknowns that have been swept,
+// and `unswept` has the equations from before the first of them.
 type Survey {
   arm: Arm,
   unswept: ProofOnly<Regression>,
