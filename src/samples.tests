@@ -1,5 +1,3 @@
-import arrays
-
 const joints: List<Joint> = [
   Joint { name: "Waist", kind: :revolute },
   Joint { name: "boom", kind: :prismatic },
@@ -53,7 +51,7 @@ table Cell | value: F64 {
 test "every row is read, as it was written" (rows: List<([Cell; 5], Bool)>) {
   var text = "waist,boom,x,y,z\n", expected = List<Sample>()
   for (cells, is_doubled) in rows {
-    [waist, boom, x, y, z] = arrays.map(cells, cell => cell.value)
+    [waist, boom, x, y, z] = cells.map(cell => cell.value) else panic("a row has five cells")
     for _ in 0..if is_doubled { 2 } else { 1 } {
       text.add("{waist},{boom},{x},{y},{z}\n")
       expected.push(Sample {
