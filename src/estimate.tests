@@ -189,3 +189,17 @@ test "an error that a still joint hides isn't magnified by the dimensions that a
   found = from_poses(nominal, bench.measure(truth, rows, 0.0, edit rng))
   for at, value in found.corrected.arm.values { expect value.is_near(nominal.values[at], 1.5) }
 }
+
+// The encoder reports turns that the joint never made, so the best fit puts the tool on its axis.
+test "thousands of poses don't make a still joint's jitter reveal where the tool is" {
+  var rng = random.new(1)
+  nominal = bench.arm_from(bench.six_axis)
+  var rows = bench.random_readings(nominal, 5000, edit rng)
+  for edit row in rows { row[5] = 0.0 }
+
+  var measured = bench.measure(bench.as_built(nominal, edit rng), rows, 0.02, edit rng)
+  for edit pose in measured { pose.samples[0].readings[5] = rng.float() * 0.1 - 0.05 }
+
+  found = from_poses(nominal, measured)
+  for at, value in found.corrected.arm.values { expect value.is_near(nominal.values[at], 3.0) }
+}
