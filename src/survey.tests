@@ -111,3 +111,32 @@ test "the standard errors and the lever are the textbook's, and within the limit
     expect expected * (if textbook.is_angle(arm, revealed[at]) { lever } else { 1.0 }) < 20.002
   }
 }
+
+// A joint is parked, has two stops, follows the one before it as in a parallelogram, or is free.
+type Use = parked | two_stops | coupled | free
+
+// Enough poses would meet any limit on the gain, so there's none here.
+test "jitter reveals nothing that the same poses wouldn't without it" (uses: [Use; 6], seed: u32) {
+  var rng = random.new(seed)
+  arm = bench.arm_from(each(bench.planar, bench.scara, bench.six_axis))
+  model = Model { arm, device: space.Pose.identity() }
+  var rows = bench.random_readings(arm, 60, edit rng)
+  for edit row in rows {
+    for at in 1..row.size {
+      row[at] = match uses[at] {
+        :parked => 40.0
+        :two_stops => if row[at] < 0.0 { -20.0 } else { 70.0 }
+        :coupled => 30.0 - row[at - 1]
+        :free => row[at]
+      }
+    }
+  }
+
+  var measured = bench.measure(model, rows, 0.0, edit rng)
+  steady = examine(model, measured, F64.infinity())
+  for edit pose in measured {
+    for edit reading in pose.samples[0].readings { reading += rng.float() * 0.1 - 0.05 }
+  }
+
+  expect examine(model, measured, F64.infinity()).revealed().size <= steady.revealed().size
+}
