@@ -71,9 +71,9 @@ fn with_stub(length: F64) -> Arm {
 }
 
 // Calibrates an arm whose j2.theta has this gain, and whose first link is 1 mm too long.
-fn calibrate_stub(gain: F64, noise: F64) -> (List<Pose>, Estimate) {
+fn calibrate_stub(gain: F64, noise: F64, count: Size = 200) -> (List<Pose>, Estimate) {
   var rng = random.new(1)
-  rows = bench.random_readings(with_stub(1.0), 200, edit rng)
+  rows = bench.random_readings(with_stub(1.0), count, edit rng)
   device = bench.random_frame(edit rng)
   sampled = bench.measure(Model { arm: with_stub(1.0), device }, rows, 0.0, edit rng)
   fitted = ["j2.theta", "j1.a", "j2.a"].map(label => bench.dimension_named(with_stub(1.0), label))
@@ -92,8 +92,14 @@ fn reveals_stub_angle(found: Estimate) -> Bool {
 
 test "a dimension may magnify the noise 50 times, and no more" {
   noise = each(0.0, 0.001)
-  expect reveals_stub_angle(calibrate_stub(49.0, noise).1)
-  expect not reveals_stub_angle(calibrate_stub(51.0, noise).1)
+  expect reveals_stub_angle(calibrate_stub(49.0, noise, 125).1)
+  expect not reveals_stub_angle(calibrate_stub(51.0, noise, 125).1)
+}
+
+// A tenth of a degree is 1/573 of a radian, and 573 over the root of 400 is 28.6.
+test "however many poses there are, a dimension has to show more than jitter could" {
+  expect reveals_stub_angle(calibrate_stub(28.0, 0.0, 400).1)
+  expect not reveals_stub_angle(calibrate_stub(29.0, 0.0, 400).1)
 }
 
 test "a dimension may be as uncertain as the nominal arm is wrong, and no more" {

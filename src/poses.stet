@@ -6,7 +6,7 @@ import ./arm { Joint, JointKind }
 import ./samples { Sample, is_readable }
 
 // A tenth of a degree or millimeter. The extra millionth covers floats: 20.1 - 20 is above 0.1.
-const repeat_tolerance = 0.100001
+pub const repeat_tolerance = 0.100001
 
 // One pose in this many is kept for checking.
 const checking_interval = 4

@@ -5,7 +5,7 @@
 import ./arm { Arm, Dimension, Parameter }
 import ./fit { device_unknowns, linearize }
 import ./model { Model }
-import ./poses { Pose }
+import ./poses { Pose, repeat_tolerance }
 import ./regression { Regression, after_sweeps }
 
 // A preferred dimension gives way to one whose effect is this many times more its own.
@@ -214,6 +214,13 @@ pub fn Findings.revealed(self) -> List<Dimension> {
   found
 }
 
+// Readings that are as close as repeats may differ by nothing but the encoders' jitter, and that
+// can lend a dimension an effect of its own. Enough poses would add it up to meet any fixed limit.
+// A dimension with this gain shows, in an average pose, just as much as the jitter could make it.
+fn gain_from_jitter(pose_count: Size) -> F64 {
+  1.0 / (repeat_tolerance.to_radians() * F64(pose_count).sqrt())
+}
+
 pub fn examine(model: Model, poses: [Pose], max_gain: F64) -> Findings {
   claim if succeeds {
     are_told_apart(result, device_unknowns(model.arm), linearize(model, poses))
@@ -221,7 +228,8 @@ pub fn examine(model: Model, poses: [Pose], max_gain: F64) -> Findings {
 
   claim if succeeds { gains_are_within(max_gain, model.arm, result) }
 
-  survey = Survey.new(model, poses).with_choices(max_gain)
+  limit = min(max_gain, gain_from_jitter(poses.size))
+  survey = Survey.new(model, poses).with_choices(limit)
   var verdicts = List<Verdict>()
   for dimension in 0..model.arm.values.size {
     invariant verdicts.size == dimension
