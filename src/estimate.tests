@@ -209,3 +209,21 @@ test "thousands of poses don't make a still joint's jitter reveal where the tool
   found = from_poses(nominal, measured)
   for at, value in found.corrected.arm.values { expect value.is_near(nominal.values[at], 3.0) }
 }
+
+// Returns the readings that put the planar arm's tool at a point.
+fn planar_readings(x: F64, y: F64) -> List<F64> {
+  elbow = ((x * x + y * y - 300.0 * 300.0 - 200.0 * 200.0) / (2.0 * 300.0 * 200.0)).acos()
+  shoulder = y.atan2(x) - (200.0 * elbow.sin()).atan2(300.0 + 200.0 * elbow.cos())
+  [shoulder.to_degrees(), elbow.to_degrees()]
+}
+
+test "a straight move is refused, even if its readings were rounded" {
+  var rng = random.new(1)
+  nominal = bench.arm_from(bench.planar)
+  rows = List.filled_by(30, at => {
+    planar_readings(300.0, 15.0 * F64(at - 15)).map(reading => reading.round_to(2))
+  })
+
+  measured = bench.measure(bench.as_built(nominal, edit rng), rows, 0.01, edit rng)
+  expect from_poses(nominal, measured) fails survey.OnOneLine {}
+}
