@@ -140,3 +140,32 @@ test "jitter reveals nothing that the same poses wouldn't without it" (uses: [Us
 
   expect examine(model, measured, F64.infinity()).revealed().size <= steady.revealed().size
 }
+
+const gantry = """
+  prismatic j1 theta=0 d=0 a=0 alpha=-90
+  prismatic j2 theta=-90 d=0 a=0 alpha=-90
+  prismatic j3 theta=0 d=0 a=0 alpha=0
+  """
+
+// Examines a move in any direction, whose readings stray from the line by up to `wobble`.
+fn findings_along_line(length: F64, wobble: F64, seed: u32) -> Findings {
+  var rng = random.new(seed)
+  model = Model { arm: bench.arm_from(gantry), device: space.Pose.identity() }
+  start = bench.random_vector(edit rng) * length / 4.0
+  heading = bench.random_vector(edit rng)
+  rows = List.filled_by(each(20, 400), _ => {
+    point = start + heading * (rng.float() * length / heading.length())
+    [point.x, point.y, point.z].map(reading => reading + (rng.float() * 2.0 - 1.0) * wobble)
+  })
+
+  examine(model, bench.measure(model, rows, 0.0, edit rng), 50.0)
+}
+
+test "jitter doesn't take the tool off a line in any direction" (seed: u32) {
+  expect findings_along_line(each(5.0, 1000.0), each(0.0, 0.001, 0.05), seed) fails OnOneLine {}
+}
+
+test "a narrow band of poses isn't a line" (seed: u32) {
+  (length, wobble) = each((5.0, 0.5), (1000.0, 10.0))
+  _ = findings_along_line(length, wobble, seed)
+}
