@@ -38,6 +38,7 @@
 - Each pose has the same weight in the fit and in the accuracy, however often it was measured.
 - The checking poses depend only on the joint readings, and not on the order of the rows.
 - Poses that keep the nominal tool on one line are refused, since they leave the device's frame open.
+  So are those that take it no farther from the line than a jitter of 0.1 in each joint would.
 - A warning doesn't stop the file or change the exit code, and is copied into the file. There's one
   for a joint's dimension that changes by over 5 degrees or a twentieth of the longest length, for a
   miss of over both five times the mean and 0.001 mm, and for a fit that hasn't settled in 200 steps.

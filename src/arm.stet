@@ -56,6 +56,12 @@ pub fn Arm.parameter(self, dimension: Dimension) -> Parameter {
   if @joint_of(dimension) is none { tool_parameters[place] } else { joint_parameters[place] }
 }
 
+// Says whether a joint's reading is added to this dimension.
+pub fn Arm.is_driven(self, dimension: Dimension) -> Bool {
+  joint = @joint_of(dimension) else return false
+  @joints[joint].kind.drives == @parameter(dimension)
+}
+
 // Returns a name such as "elbow.alpha" or "tool.z".
 pub fn Arm.label(self, dimension: Dimension) -> Text {
   require dimension < @values.size

@@ -29,8 +29,7 @@ pub fn MotionAxis.effect_on(self, point: Vector) -> Vector {
 fn travel(arm: Arm, readings: [F64], dimension: Dimension) -> F64 {
   value = arm.values[dimension]
   joint = arm.joint_of(dimension) else return value
-  is_driven = arm.joints[joint].kind.drives == arm.parameter(dimension)
-  if is_driven { value + readings[joint] } else { value }
+  if arm.is_driven(dimension) { value + readings[joint] } else { value }
 }
 
 // Visits each dimension's axis from the base outward, and returns the tool's position.

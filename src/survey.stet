@@ -3,6 +3,7 @@
 // A dimension's gain is its standard error divided by the measurements' noise. An angle's error
 // counts as the distance that it would move the tool on the arm's longest lever.
 import ./arm { Arm, Dimension, Parameter }
+import ./device { is_on_one_line }
 import ./fit { device_unknowns, linearize }
 import ./model { Model }
 import ./poses { Pose, repeat_tolerance }
@@ -58,6 +59,8 @@ fn Survey.new(model: Model, poses: [Pose]) -> Survey {
       and identical(result.unswept, linearize(model, poses))
       and result.chosen == device_unknowns(model.arm)
   }
+
+  if is_on_one_line(model.arm, poses) { fail OnOneLine {} }
 
   equations = linearize(model, poses)
   var lever = 0.0
