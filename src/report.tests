@@ -199,6 +199,26 @@ test "a correction that stands for two dimensions says so" {
     """
 }
 
+// With the elbow nearly straight, the two links do much the same.
+test "a correction that stands in for a dimension that shows too weakly says so" {
+  var rng = random.new(1)
+  nominal = bench.arm_from(bench.planar)
+  truth = Model {
+    arm: bench.with_errors(nominal, [("j2.a", 1.0)]),
+    device: bench.random_frame(edit rng),
+  }
+
+  var rows = bench.random_readings(nominal, 20, edit rng)
+  for edit row in rows { row[1] /= 30.0 }
+
+  measured = bench.measure(truth, rows, 0.3, edit rng)
+  result = calibrate(nominal, measured.flat_map(pose => pose.samples))
+  carrier = bench.dimension_named(nominal, "j1.a")
+  expect result.estimate.corrected.arm.values[carrier].is_near(301.0, 0.2)
+  expect kept_section(result).contains("  j2.a      200  mm   shows too weakly in these poses\n")
+  expect absorbed_by(result, carrier).contains("j2.a")
+}
+
 test "when noise swamps every dimension, all are listed and nothing improves" {
   var rng = random.new(1)
   nominal = bench.arm_from(bench.planar)
