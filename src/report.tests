@@ -5,6 +5,7 @@ import ./bench
 import ./calibration { calibrate }
 import ./device
 import ./model { Model }
+import ./samples { Sample }
 import ./textbook { Misses, Point }
 
 fn calibrate_planar(errors: [(Str, F64)]) -> Calibration {
@@ -217,6 +218,39 @@ test "a correction that stands in for a dimension that shows too weakly says so"
   expect result.estimate.corrected.arm.values[carrier].is_near(301.0, 0.2)
   expect kept_section(result).contains("  j2.a      200  mm   shows too weakly in these poses\n")
   expect absorbed_by(result, carrier).contains("j2.a")
+}
+
+test "wherever one dimension's error ends up, the report says so" (seed: u32) {
+  var rng = random.new(seed)
+  nominal = bench.arm_from(each(bench.planar, bench.scara, bench.six_axis))
+  wrong = rng.below(nominal.values.size)
+  truth = Model {
+    arm: bench.with_errors(nominal, [(nominal.label(wrong), 0.01)]),
+    device: bench.random_frame(edit rng),
+  }
+
+  var rows = bench.random_readings(nominal, 20, edit rng, span: each(3.0, 10.0, 150.0))
+  for edit row in rows { row = row.map(reading => reading + 40.0) }
+
+  // Opposite errors in a pose's two measurements are noise to the survey, but cancel in the fit.
+  var samples = List<Sample>()
+  for pose in bench.measure(truth, rows, 0.0, edit rng) {
+    (exact, error) = (pose.samples[0], bench.random_vector(edit rng) * 0.002)
+    for sign in [1.0, -1.0] {
+      samples.push(Sample { ..exact, measured: exact.measured + error * sign })
+    }
+  }
+
+  result = calibrate(nominal, samples)
+  fitting = result.split.fitting
+  whole = 0.01 * textbook.effect(nominal, fitting, wrong)
+  for at, value in result.estimate.corrected.arm.values {
+    part = (value - nominal.values[at]).abs() * textbook.effect(nominal, fitting, at)
+    if at == wrong or part <= 0.03 * whole + 1e-5 { continue }
+
+    named = absorbed_by(result, at)
+    expect named.contains(nominal.label(wrong)) or named.ends_with(" more")
+  }
 }
 
 test "when noise swamps every dimension, all are listed and nothing improves" {

@@ -108,13 +108,17 @@ pub fn is_angle(arm: Arm, dimension: Dimension) -> Bool {
   dimension < 5 * arm.joints.size and dimension % 5 is 0 | 3 | 4
 }
 
-// Returns the most that a degree in any one angle moves the tool, as an RMS over the poses.
+// Returns how far a millimeter or degree of a dimension moves the tool, as an RMS over the poses.
+pub fn effect(arm: Arm, poses: [Pose], dimension: Dimension) -> F64 {
+  column = dimension_rates(arm, poses, dimension)
+  (math.dot(column, column) / F64(poses.size)).sqrt()
+}
+
+// Returns the largest effect of any one angle.
 pub fn longest_lever(arm: Arm, poses: [Pose]) -> F64 {
   var longest = 0.0
   for dimension in 0..arm.values.size {
-    if not is_angle(arm, dimension) { continue }
-    column = dimension_rates(arm, poses, dimension)
-    longest = max(longest, (math.dot(column, column) / F64(poses.size)).sqrt())
+    if is_angle(arm, dimension) { longest = max(longest, effect(arm, poses, dimension)) }
   }
 
   longest
