@@ -43,7 +43,7 @@ fn reason_to_keep(arm: Arm, verdict: Verdict) -> Text? {
     :revealed(_) => none
     :no_effect => "doesn't move the tool in these poses"
     :same_as(lookalikes) => "can't be told from {lookalike_names(arm, lookalikes)}"
-    :too_weak => "shows too weakly in these poses"
+    :too_weak(_) => "shows too weakly in these poses"
   }
 }
 
@@ -63,9 +63,12 @@ fn kept_section(calibration: Calibration) -> Text {
 fn absorbed_by(calibration: Calibration, corrected: Dimension) -> Text {
   var names = List<Text>()
   for dimension, verdict in calibration.estimate.findings.verdicts {
-    if verdict is :same_as(lookalikes) and lookalikes.dimensions.has(corrected) {
-      names.push(calibration.nominal.label(dimension))
+    is_absorbed = match verdict {
+      :same_as(lookalikes) | :too_weak(lookalikes) => lookalikes.dimensions.has(corrected)
+      :revealed(_) | :no_effect => false
     }
+
+    if is_absorbed { names.push(calibration.nominal.label(dimension)) }
   }
 
   first_few(names)

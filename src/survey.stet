@@ -29,7 +29,7 @@ pub type Verdict =
   | revealed(F64)  // with its standard error for a millimeter of noise
   | no_effect
   | same_as(Lookalikes)
-  | too_weak
+  | too_weak(Lookalikes)  // which take in some of its error, too
 
 // Of dimensions that have the same effect, the one that's likeliest to be wrong gets corrected.
 table preference(parameter: Parameter) -> Int {
@@ -174,7 +174,7 @@ fn Survey.verdict(self, dimension: Dimension) -> Verdict {
   if @chosen.has(dimension) { return :revealed(@equations.unit_error(dimension)) }
   if not @equations.has_effect(dimension) { return :no_effect }
   if @own_share(dimension) < lookalike_share { return :same_as(@lookalikes(dimension)) }
-  :too_weak
+  :too_weak(@lookalikes(dimension))
 }
 
 // `verdicts` has one for each dimension. `lever` is in millimeters for each degree.

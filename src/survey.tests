@@ -73,7 +73,7 @@ test "of dimensions that show about equally well, the preferred one is corrected
 test "an angle with almost no lever is too weak" {
   stubby = bench.with_errors(bench.arm_from(bench.planar), [("j2.a", -199.9)])
   verdicts = findings_for(stubby, 1, (edit _row) => {}).verdicts
-  expect verdicts[bench.dimension_named(stubby, "j2.theta")] == :too_weak
+  expect verdicts[bench.dimension_named(stubby, "j2.theta")] is :too_weak(_)
 }
 
 test "points on one line don't determine the device's frame" {
