@@ -36,6 +36,13 @@ test "ditto marks don't make a measurement vanish" {
   }
 }
 
+test "a stray quote in the header doesn't make the first measurement vanish" {
+  expect parse("waist,boom,x,y,z,\"note\n1,2,3,4,5,\"\n6,7,8,9,10,cold\n", joints) fails Invalid {
+    line: 1,
+    message: "a quote that opens here takes in the next row",
+  }
+}
+
 test "a quoted note may have several lines, or many commas" {
   text = "waist,boom,x,y,z,note\n1,2,3,4,5,\"a,b,c\nd,e,f\"\n6,7,8,9,10,\"a,b,c,d,e,f,g\"\n"
   expect parse(text, joints).map(sample => sample.line) == [2, 4]
