@@ -71,3 +71,28 @@ test "every row is read, as it was written" (rows: List<([Cell; 5], Bool)>) {
 
   expect parse(text, joints) == expected
 }
+
+table Note | text: Str {
+  plain    | "cold"
+  ditto    | `"`
+  opening  | `"cold`
+  closing  | `cold"`
+  quoted   | `"cold, wet"`
+}
+
+// The first notes are the header's.
+test "whatever quotes the notes have, the file is refused or every row is read" (notes: [Note; 4]) {
+  is_first = each(true, false)
+  var text = ""
+  for at, note in notes {
+    cells: Str = if at == 0 { "waist,boom,x,y,z" } else { "1,2,3,4,5" }
+    text.add(if is_first { "{note.text},{cells}\n" } else { "{cells},{note.text}\n" })
+  }
+
+  read = parse(text, joints) catch _ {
+    expect notes.any(note => note is :ditto | :opening | :closing)
+    return
+  }
+
+  expect read.map(sample => sample.line) == [2, 3, 4]
+}
