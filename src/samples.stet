@@ -23,8 +23,12 @@ fn number_in(row: csv.Reader, column: Str) -> F64 {
 
 // Ditto marks in a column of notes read as the quotes around one cell, which then holds all that's
 // between them. That has a line break and a whole row's separators.
-fn hides_a_row(cell: Str, separator: u8, columns: Size) -> Bool {
-  cell.has('\n') and cell.bytes.count(byte => byte == separator) >= columns - 1
+fn refuse_hidden_rows(cells: [Text], separator: u8, line: Int) {
+  for cell in cells {
+    if cell.has('\n') and cell.bytes.count(byte => byte == separator) >= cells.size - 1 {
+      fail Invalid { line, message: "a quote that opens here takes in the next row" }
+    }
+  }
 }
 
 fn parse_rows(text: Str, joints: [Joint]) -> List<Sample> {
@@ -34,14 +38,12 @@ fn parse_rows(text: Str, joints: [Joint]) -> List<Sample> {
 
   separator = csv.guess_separator(text)
   var reader = csv.named_reader(text, separator)
+  refuse_hidden_rows(reader.names, separator, reader.line)
   reader.rename_columns(name => name.trim().lower_ascii())
 
   var samples = List<Sample>()
   while reader.next() {
-    if reader.row.any(cell => hides_a_row(cell, separator, reader.names.size)) {
-      fail Invalid { line: reader.line, message: "a quote that opens here takes in the next row" }
-    }
-
+    refuse_hidden_rows(reader.row, separator, reader.line)
     readings = joints.map(joint => number_in(reader, joint.name))
     measured = vec3(number_in(reader, "x"), number_in(reader, "y"), number_in(reader, "z"))
     samples.push(Sample { line: reader.line, readings, measured })
