@@ -20,6 +20,11 @@ test "a column that's there twice is refused" {
   expect parse("waist,boom,x,y,z,X\n1,2,3,4,5,6", joints) fails Invalid { line: 1, .. }
 }
 
+test "columns that are ignored may have the same name" {
+  expect parse("waist,boom,x,sigma,y,sigma,z,sigma\n1,2,3,0.01,4,0.01,5,0.02", joints)
+    == [Sample { line: 2, readings: [1, 2], measured: vec3(3.0, 4.0, 5.0) }]
+}
+
 test "a damaged row is refused, with its line" {
   row = each("1,2,3,4", "1,2,3,4,5,6", "1,2,,4,5", "inf,2,3,4,5", "1,2,3,4,1e300", `1,2,3,4,"5`)
   expect parse("waist,boom,x,y,z\n1,2,3,4,5\n{row}", joints) fails Invalid { line: 3, .. }
