@@ -101,3 +101,23 @@ test "whatever quotes the notes have, the file is refused or every row is read" 
 
   expect read.map(sample => sample.line) == [2, 3, 4]
 }
+
+table Extra | heading: Str {
+  blank     | ""
+  note      | "note"
+  capitals  | " NOTE"
+  longer    | "x2"
+}
+
+test "other columns change nothing, wherever they are" (extras: List<(Extra, u8)>) {
+  var header: List<Text> = ["waist", "boom", "x", "y", "z"]
+  var row: List<Text> = ["1", "2", "3", "4", "5"]
+  for (extra, place) in extras {
+    at = Int(place) % (header.size + 1)
+    header.insert(at, extra.heading)
+    row.insert(at, "9")
+  }
+
+  expect parse("{header.join(",")}\n{row.join(",")}\n", joints)
+    == [Sample { line: 2, readings: [1, 2], measured: vec3(3.0, 4.0, 5.0) }]
+}
