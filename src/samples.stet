@@ -13,12 +13,24 @@ pub spec fn is_readable(joints: [Joint], sample: Sample) -> Bool {
   sample.readings.size == joints.size and every reading in sample.readings { reading.abs() <= 1e9 }
 }
 
-fn number_in(row: csv.Reader, column: Str) -> F64 {
+data Column { name: Text, at: Size }
+
+// Only a column that's used needs a name of its own.
+fn find_column(header: csv.Reader, name: Str) -> Column {
+  headings = header.row.map(cell => cell.trim().lower_ascii())
+  wanted = name.lower_ascii()
+  at = headings.find(wanted) else fail Invalid { message: "the header has no column \"{name}\"" }
+  if headings[at + 1..].has(wanted) {
+    fail Invalid { line: header.line, message: "two columns are named \"{name}\"" }
+  }
+
+  Column { name, at }
+}
+
+fn number_in(reader: csv.Reader, column: Column) -> F64 {
   claim if succeeds { result.abs() <= 1e9 }
 
-  cell = row.get(column.lower_ascii())
-    else fail Invalid { message: "the header has no column \"{column}\"" }
-  input.number(cell, column, row.line)
+  input.number(reader.row[column.at], column.name, reader.line)
 }
 
 // Ditto marks in a column of notes read as the quotes around one cell, which then holds all that's
@@ -37,15 +49,24 @@ fn parse_rows(text: Str, joints: [Joint]) -> List<Sample> {
   }
 
   separator = csv.guess_separator(text)
-  var reader = csv.named_reader(text, separator)
-  refuse_hidden_rows(reader.names, separator, reader.line)
-  reader.rename_columns(name => name.trim().lower_ascii())
+  var reader = csv.reader(text, separator)
+  if not reader.next() { fail Invalid { message: "the file is empty" } }
+
+  refuse_hidden_rows(reader.row, separator, reader.line)
+  width = reader.row.size
+  joint_columns = joints.map(joint => find_column(reader, joint.name))
+  (x, y, z) = (find_column(reader, "x"), find_column(reader, "y"), find_column(reader, "z"))
 
   var samples = List<Sample>()
   while reader.next() {
+    if reader.row.size != width {
+      message = "the header has {width} cells, but this row has {reader.row.size}"
+      fail Invalid { line: reader.line, message }
+    }
+
     refuse_hidden_rows(reader.row, separator, reader.line)
-    readings = joints.map(joint => number_in(reader, joint.name))
-    measured = vec3(number_in(reader, "x"), number_in(reader, "y"), number_in(reader, "z"))
+    readings = joint_columns.map(column => number_in(reader, column))
+    measured = vec3(number_in(reader, x), number_in(reader, y), number_in(reader, z))
     samples.push(Sample { line: reader.line, readings, measured })
   }
 

@@ -16,6 +16,10 @@ test "a missing column is named" {
   }
 }
 
+test "an empty file is refused" {
+  expect parse(each("", "\n\n"), joints) fails Invalid { line: none, message: "the file is empty" }
+}
+
 test "a column that's there twice is refused" {
   expect parse("waist,boom,x,y,z,X\n1,2,3,4,5,6", joints) fails Invalid { line: 1, .. }
 }
