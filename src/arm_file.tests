@@ -32,6 +32,12 @@ test "each mistake is reported with its line" {
   expect parse("tool x=0 y=0 z=0") fails Invalid { line: none, message: "the arm has no joints" }
 }
 
+test "a comment that ends in a lone CR doesn't hide the joints after it" {
+  expect complaint(
+    "revolute j2 theta=0 d=0 a=1 alpha=0 # elbow\rrevolute j3 theta=0 d=0 a=1 alpha=0"
+  ) == "2: a line ends in CR alone, but should end in LF or CR LF"
+}
+
 test "a joint can't be named after a coordinate or the tool, but may have _ and -" {
   name = each("x", "Y", "z", "Tool")
   expect complaint("revolute {name} theta=0 d=0 a=1 alpha=0")
