@@ -62,3 +62,26 @@ test "awkward numbers survive being written" {
   original = parse("revolute j1 theta=-0 d=0.30000000000000004 a=5e-324 alpha=-999999999.9999999")
   expect parse(format(original)).values.map(F64.bits) == original.values.map(F64.bits)
 }
+
+table Ending | text: Str {
+  unix       | "\n"
+  windows    | "\r\n"
+  doubled    | "\r\r\n"
+  lone_cr    | "\r"
+}
+
+test "however its lines end, an arm is refused or has every joint" (lines: [(Bool, Ending); 3]) {
+  var text = ""
+  for at, (has_comment, ending) in lines {
+    text.add("revolute j{at} theta=0 d=0 a=1 alpha=0")
+    if has_comment { text.add(" # a joint") }
+    text.add(ending.text)
+  }
+
+  read = parse(text) catch _ {
+    expect lines.any(((_, ending)) => ending == :lone_cr)
+    return
+  }
+
+  expect read.joints.size == 3
+}
