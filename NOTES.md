@@ -44,6 +44,7 @@
   miss of over both five times the mean and 0.001 mm, and for a fit that hasn't settled in 200 steps.
 - No measurement is ever dropped, and a damaged row stops the run. So does a quoted cell with a line
   break and a whole row's separators, which is what two ditto marks (") in a column of notes make.
+- In both files, lines end in LF or CR LF. A line that ends in CR alone is refused.
 - Every number that's read is between -1e9 and 1e9. Corrected values are rounded to six decimals.
 - The poses may be separated by commas, semicolons or tabs. Columns are matched whatever their case,
   and others are ignored. A joint can't be named x, y, z or tool.

@@ -55,6 +55,10 @@ pub fn parse(text: Str) -> Arm {
   var joints = List<Joint>(), values = List<F64>(), has_tool = false
   for index, whole_line in text.trim_prefix("\u{feff}").lines() {
     line = index + 1
+    if whole_line.trim().has('\r') {
+      fail Invalid { line, message: "a line ends in CR alone, but should end in LF or CR LF" }
+    }
+
     words = whole_line.cut('#').0.words().list()
     keyword = words.first() else continue
     if has_tool {
