@@ -294,6 +294,18 @@ test "the tool may be anywhere, and an angle isn't the longest length" {
   expect suspect_labels(small, bench.with_errors(small, [("j1.a", 1.5)])) == ["j1.a"]
 }
 
+const cylindrical = """
+  revolute j1 theta=0 d=0 a=0 alpha=0
+  prismatic j2 theta=0 d=0 a=0 alpha=-90
+  prismatic j3 theta=0 d=0 a=0 alpha=0
+  """
+
+test "a small change isn't too large for an arm whose length is all in its slides" {
+  nominal = bench.arm_from(cylindrical)
+  samples = bench.random_samples(bench.with_errors(nominal, [("j3.d", 0.3)]), 20, 0.0, 1)
+  expect warnings(calibrate(nominal, samples)) == []
+}
+
 test "an outlier misses by over five times the mean, and over a micrometer" {
   (mean, limit) = each((2.0, 10.0), (1e-6, 0.001))
   expect not has_outlier(Accuracy { rms: 3.0 * mean, mean, worst: limit, worst_line: 2 })
