@@ -306,6 +306,39 @@ test "a small change isn't too large for an arm whose length is all in its slide
   expect warnings(calibrate(nominal, samples)) == []
 }
 
+const polar = """
+  revolute j1 theta=0 d=0 a=0 alpha=-90
+  revolute j2 theta=0 d=2 a=0 alpha=90
+  prismatic j3 theta=0 d=0 a=0 alpha=0
+  """
+
+const on_rail = "prismatic rail theta=0 d=0 a=0 alpha=90\n{bench.planar}"
+
+test "on any kind of arm, factory errors aren't too large, and 40 mm is" (seed: u32) {
+  var rng = random.new(seed)
+  (text, length) = each(
+    (cylindrical, "j3.d"),
+    (polar, "j3.d"),
+    (on_rail, "j1.a"),
+    (bench.scara, "j1.a"),
+    (bench.six_axis, "j2.a"),
+  )
+
+  nominal = bench.arm_from(text)
+  var rows = bench.random_readings(nominal, 40, edit rng)
+
+  // However far a rail carries the arm, the arm is no longer for it.
+  if text == on_rail {
+    for edit row in rows { row[0] *= 20.0 }
+  }
+
+  error = each(0.0, 40.0)
+  truth = bench.as_built(bench.with_errors(nominal, [(length, error)]), edit rng)
+  measured = bench.measure(truth, rows, 0.02, edit rng)
+  report = for_terminal(calibrate(nominal, measured.flat_map(pose => pose.samples)))
+  expect report.contains("too large for a factory error") == (error > 0.0)
+}
+
 test "an outlier misses by over five times the mean, and over a micrometer" {
   (mean, limit) = each((2.0, 10.0), (1e-6, 0.001))
   expect not has_outlier(Accuracy { rms: 3.0 * mean, mean, worst: limit, worst_line: 2 })
