@@ -42,6 +42,7 @@
 - A warning doesn't stop the file or change the exit code, and is copied into the file. There's one
   for a joint's dimension that changes by over 5 degrees or a twentieth of the longest length, for a
   miss of over both five times the mean and 0.001 mm, and for a fit that hasn't settled in 200 steps.
+  A prismatic joint's farthest extension counts as a length if a revolute joint comes before it.
 - No measurement is ever dropped, and a damaged row stops the run. So does a quoted cell with a line
   break and a whole row's separators, which is what two ditto marks (") in a column of notes make.
 - In both files, lines end in LF or CR LF. A line that ends in CR alone is refused.
