@@ -143,6 +143,25 @@ test "the frame that's shown is the device's, however it's tilted" (seed: u32) {
   }
 }
 
+// Returns the worst miss of exact measurements, by the arm and the frame that are in the file.
+fn miss_by_file(distance: F64, seed: Int) -> F64 {
+  var rng = random.new(seed)
+  nominal = bench.arm_from(bench.planar)
+  frame = bench.random_frame(edit rng)
+  truth = Model {
+    arm: bench.with_errors(nominal, [("j1.a", 1.0)]),
+    device: space.Pose { ..frame, at: frame.at * (distance / frame.at.length()) },
+  }
+
+  measured = bench.measure(truth, bench.random_readings(nominal, 12, edit rng), 0.0, edit rng)
+  file = correction_file(calibrate(nominal, measured.flat_map(pose => pose.samples)))
+  textbook.misses(arm_file.parse(file), measured, point => by_printed_frame(file, point)).worst
+}
+
+test "the file's frame holds for positions in a plant's coordinates" {
+  expect miss_by_file(300_000.0, 1) < 0.007
+}
+
 test "the report counts poses and measurements, and lists what's kept" {
   nominal = bench.arm_from(bench.planar)
   samples = bench.random_samples(nominal, 20, 0.0, 1)
