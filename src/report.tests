@@ -162,6 +162,10 @@ test "the file's frame holds for positions in a plant's coordinates" {
   expect miss_by_file(300_000.0, 1) < 0.007
 }
 
+test "the file's frame holds however far away the positions' origin is" (seed: u32) {
+  expect miss_by_file(each(1.0, 1999.0, 2001.0, 19_999.0, 1e6, 9e8), seed) < 0.007
+}
+
 test "the report counts poses and measurements, and lists what's kept" {
   nominal = bench.arm_from(bench.planar)
   samples = bench.random_samples(nominal, 20, 0.0, 1)
