@@ -47,5 +47,6 @@
   break and a whole row's separators, which is what two ditto marks (") in a column of notes make.
 - In both files, lines end in LF or CR LF. A line that ends in CR alone is refused.
 - Every number that's read is between -1e9 and 1e9. Corrected values are rounded to six decimals.
+- The device's angles have four decimals, and beyond 2 m from the base, one more for each factor of 10.
 - The poses may be separated by commas, semicolons or tabs. Columns are matched whatever their case,
   and others are ignored. A joint can't be named x, y, z or tool.

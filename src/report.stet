@@ -8,7 +8,7 @@ import ./model { Accuracy }
 import ./poses { Pose }
 import ./survey { Lookalikes, Verdict }
 
-fn fixed(value: F64) -> Text { value.round_to(4).to_fixed(4) }
+fn fixed(value: F64, places: Int = 4) -> Text { value.round_to(places).to_fixed(places) }
 
 fn signed(value: F64) -> Text {
   if value.round_to(4) > 0.0 { "+{fixed(value)}" } else { fixed(value) }
@@ -99,9 +99,15 @@ fn revealed_section(calibration: Calibration) -> Text {
   section(title, rows, [:left, :right, :right, :right, :right])
 }
 
+// The frame's angles turn positions on a lever as long as its distance from the base. So beyond two
+// meters, they need another decimal for each factor of ten.
+fn angle_places(device: Frame) -> Int {
+  4 + (device.at.length() / 2000.0).log10().ceil().to_int_clamped(0, 10)
+}
+
 fn device_section(device: Frame) -> Text {
   (yaw, pitch, roll) = device.turn.to_euler(:zyx)
-  angles = [roll, pitch, yaw].map(angle => fixed(angle.to_degrees()))
+  angles = [roll, pitch, yaw].map(angle => fixed(angle.to_degrees(), angle_places(device)))
   section("The device's frame, seen from the arm's base", [
     ["x={fixed(device.at.x)}", "y={fixed(device.at.y)}", "z={fixed(device.at.z)}", "mm"],
     ["roll={angles[0]}", "pitch={angles[1]}", "yaw={angles[2]}", "deg"],
