@@ -118,6 +118,26 @@ test "input that can't be used is refused, with the reason" with scenarios {
   })
 }
 
+test "a pan-tilt head whose tool is given as zeros is told what's missing" with scenarios {
+  head = "revolute j1 theta=0 d=200 a=0 alpha=90\nrevolute j2 theta=0 d=0 a=0 alpha=0\n"
+  var text = "j1,j2,x,y,z\n"
+  for sample in bench.random_samples(bench.arm_from("{head}tool x=150 y=20 z=30"), 20, 0.0, 1) {
+    point = sample.measured
+    text.add("{sample.readings[0]},{sample.readings[1]},{point.x},{point.y},{point.z}\n")
+  }
+
+  with_tool(() => {
+    write_file("sphere", text)
+    write_file("head", "{head}tool x=0 y=0 z=0")
+    result = run_command("head sphere -o fixed")
+    expect result.exit_code == 2 and result.stderr.contains("give the tool's rough position")
+
+    write_file("head", "{head}tool x=100 y=0 z=0")
+    expect run_command("head sphere -o fixed").exit_code == 0
+    expect (read_file("fixed") else "").contains("0.0000 mm after")
+  })
+}
+
 test "a file that can't be written is reported" with scenarios {
   with_tool(() => {
     result = run_command("arm stretched -o nowhere/fixed")
