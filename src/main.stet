@@ -88,7 +88,8 @@ fn calibrate_files(options: Options) -> Calibration {
   calibrate(nominal, measured) catch e {
     fail bad_input(match e {
       TooFewPoses(count) => "this arm needs {count.needed} different poses, but got {count.found}"
-      OnOneLine(_) => "the poses keep the tool on one line, so the device's frame can't be found"
+      OnOneLine(_) => "the poses keep the nominal tool on one line, so the device's frame can't be "
+        + "found. Spread them out, or give the tool's rough position in the arm file"
     })
   }
 }

@@ -112,8 +112,10 @@ test "input that can't be used is refused, with the reason" with scenarios {
     expect run_command("arm bad -o fixed") == refusal("this arm needs 8 different poses, but got 7")
 
     write_file("bad", "prismatic j1 theta=0 d=0 a=0 alpha=0")
-    expect run_command("bad stretched -o fixed")
-      == refusal("the poses keep the tool on one line, so the device's frame can't be found")
+    expect run_command("bad stretched -o fixed") == refusal(
+      "the poses keep the nominal tool on one line, so the device's frame can't be found. "
+        + "Spread them out, or give the tool's rough position in the arm file"
+    )
     expect read_file("fixed") is none
   })
 }
