@@ -89,6 +89,9 @@ spec fn has_joints_of(nominal: Arm, arm: Arm) -> Bool {
 // Takes from the other arm those of the dimensions that are the tool's.
 fn with_tool_of(take model: Model, other: Arm, dimensions: [Dimension]) -> Model {
   claim has_joints_of((old model).arm, result.arm)
+  claim every at in 0..result.arm.values.size {
+    dimensions.has(at) or identical(result.arm.values[at], (old model).arm.values[at])
+  }
 
   for dimension in dimensions {
     if model.arm.joint_of(dimension) is none {
@@ -121,6 +124,16 @@ pub fn from_poses(nominal: Arm, poses: [Pose]) -> Estimate {
       and takes_revealed(fitted.model.arm, result.corrected.arm, result.findings.verdicts)
       and identical(result.corrected.device, fitted.model.device)
       and result.is_settled == fitted.is_settled
+  }
+
+  // That fit is given just the revealed dimensions to adjust, and the others at their nominal
+  // values.
+  claim if succeeds {
+    last refine(start_of_fit, free, _) returned _
+      and keeps_unrevealed(nominal, start_of_fit.arm, result.findings.verdicts)
+      and every at, verdict in result.findings.verdicts {
+        free.has(at) == (verdict is :revealed(_))
+      }
   }
 
   // A revealed dimension's standard error is within 50 times the noise, and the nominal arm's miss.
