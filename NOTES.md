@@ -16,6 +16,13 @@
   unexplained, which includes the errors of dimensions that stay nominal. So with poses a few degrees
   apart, a +/- can be several times the nominal arm's RMS miss. Holding that figure to the limit too
   revealed less and predicted new poses worse, and showing the smaller one would flatter the fit.
+- **Should a small run warn of a bad measurement too?** A miss is compared with the mean of its own
+  set, and of five misses none can be over five times the mean. So with 20 poses or fewer, each
+  measured once, a checking pose that's 50 mm off gets no warning. The table shows its miss and line.
+  Comparing with the median would catch it, but could warn of honest measurements too.
+- **Should a tool that's given as zeros count against the nominal arm?** "Before" then includes the
+  tool's whole offset, so nearly any fit is an improvement. Zeros can also leave a poorer fit than a
+  rough position does, where two joints share an axis or the tool is very long. They're allowed.
 
 ## Rules that must always hold
 1. A dimension that my poses can't reveal keeps exactly its nominal value, and is listed.
