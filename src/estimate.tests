@@ -227,3 +227,18 @@ test "a straight move is refused, even if its readings were rounded" {
   measured = bench.measure(bench.as_built(nominal, edit rng), rows, 0.01, edit rng)
   expect from_poses(nominal, measured) fails survey.OnOneLine {}
 }
+
+test "the jitter of five still joints doesn't add up to reveal where the tool is" {
+  var rng = random.new(1)
+  nominal = bench.arm_from(bench.six_axis)
+  var rows = bench.random_readings(nominal, 1000, edit rng)
+  for edit row in rows { row = [row[0], 40.0, 40.0, -10.0, 40.0, 40.0] }
+
+  var measured = bench.measure(bench.as_built(nominal, edit rng), rows, 0.02, edit rng)
+  for edit pose in measured {
+    for edit reading in pose.samples[0].readings { reading += rng.float() * 0.1 - 0.05 }
+  }
+
+  found = from_poses(nominal, measured)
+  for at, value in found.corrected.arm.values { expect value.is_near(nominal.values[at], 3.0) }
+}
