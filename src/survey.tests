@@ -116,7 +116,7 @@ test "the standard errors and the lever are the textbook's, and within the limit
 type Use = parked | two_stops | coupled | free
 
 // Enough poses would meet any limit on the gain, so there's none here.
-test "jitter reveals nothing that the same poses wouldn't without it" (uses: [Use; 6], seed: u32) {
+test "jitter reveals nothing that the same poses couldn't without it" (uses: [Use; 6], seed: u32) {
   var rng = random.new(seed)
   arm = bench.arm_from(each(bench.planar, bench.scara, bench.six_axis))
   model = Model { arm, device: space.Pose.identity() }
@@ -133,12 +133,19 @@ test "jitter reveals nothing that the same poses wouldn't without it" (uses: [Us
   }
 
   var measured = bench.measure(model, rows, 0.0, edit rng)
-  steady = examine(model, measured, F64.infinity())
+  steady = Survey.new(model, measured).with_choices(F64.infinity())
+  possible = steady.chosen.size - device_unknowns(arm).size
+
+  // The worst jitter is that of an encoder that flips between two counts.
+  flips = each(false, true)
   for edit pose in measured {
-    for edit reading in pose.samples[0].readings { reading += rng.float() * 0.1 - 0.05 }
+    for edit reading in pose.samples[0].readings {
+      share = if flips { F64(rng.below(2)) } else { rng.float() }
+      reading += share * 0.1 - 0.05
+    }
   }
 
-  expect examine(model, measured, F64.infinity()).revealed().size <= steady.revealed().size
+  expect examine(model, measured, F64.infinity()).revealed().size <= possible
 }
 
 const gantry = """
