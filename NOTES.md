@@ -36,8 +36,9 @@
 ## Other rules
 - A dimension is revealed only if its standard error is within both 50 times the measurements' noise
   and the nominal arm's RMS miss. An angle's counts as a distance on the arm's longest lever.
-- Nor is it revealed if it shows no more than 0.1 degree of jitter could make it: 0.0017 mm of effect
-  of its own for each mm of error, in an average pose. This matters from 132 fitting poses up.
+- Nor is it revealed if it shows no more than 0.1 degree of jitter in each of the n joints could make
+  it: 0.0017 times the root of n, in mm of effect of its own for each mm of error, in an average
+  pose. This is the tighter limit from 132 / n fitting poses up.
 - Of dimensions that can't be told apart, the device's frame takes the error first. Then come the
   tool, theta, a, d, alpha and beta, each from the base outward, unless a later one shows much better.
 - "Before" is the nominal arm with the device's frame that suits it best on the fitting poses.

@@ -92,14 +92,14 @@ fn reveals_stub_angle(found: Estimate) -> Bool {
 
 test "a dimension may magnify the noise 50 times, and no more" {
   noise = each(0.0, 0.001)
-  expect reveals_stub_angle(calibrate_stub(49.0, noise, 125).1)
-  expect not reveals_stub_angle(calibrate_stub(51.0, noise, 125).1)
+  expect reveals_stub_angle(calibrate_stub(49.0, noise, 60).1)
+  expect not reveals_stub_angle(calibrate_stub(51.0, noise, 60).1)
 }
 
-// A tenth of a degree is 1/573 of a radian, and 573 over the root of 400 is 28.6.
+// A tenth of a degree is 1/573 of a radian, and 573 over the root of 2 joints times 400 is 20.3.
 test "however many poses there are, a dimension has to show more than jitter could" {
-  expect reveals_stub_angle(calibrate_stub(28.0, 0.0, 400).1)
-  expect not reveals_stub_angle(calibrate_stub(29.0, 0.0, 400).1)
+  expect reveals_stub_angle(calibrate_stub(20.0, 0.0, 400).1)
+  expect not reveals_stub_angle(calibrate_stub(20.5, 0.0, 400).1)
 }
 
 test "a dimension may be as uncertain as the nominal arm is wrong, and no more" {
@@ -235,10 +235,11 @@ test "the jitter of five still joints doesn't add up to reveal where the tool is
   for edit row in rows { row = [row[0], 40.0, 40.0, -10.0, 40.0, 40.0] }
 
   var measured = bench.measure(bench.as_built(nominal, edit rng), rows, 0.02, edit rng)
+  steady = from_poses(nominal, measured).corrected.arm
   for edit pose in measured {
-    for edit reading in pose.samples[0].readings { reading += rng.float() * 0.1 - 0.05 }
+    for edit reading in pose.samples[0].readings { reading += F64(rng.below(2)) * 0.1 - 0.05 }
   }
 
   found = from_poses(nominal, measured)
-  for at, value in found.corrected.arm.values { expect value.is_near(nominal.values[at], 3.0) }
+  for at, value in found.corrected.arm.values { expect value.is_near(steady.values[at], 0.1) }
 }

@@ -221,9 +221,10 @@ pub fn Findings.revealed(self) -> List<Dimension> {
 
 // Readings that are as close as repeats may differ by nothing but the encoders' jitter, and that
 // can lend a dimension an effect of its own. Enough poses would add it up to meet any fixed limit.
-// A dimension with this gain shows, in an average pose, just as much as the jitter could make it.
-fn gain_from_jitter(pose_count: Size) -> F64 {
-  1.0 / (repeat_tolerance.to_radians() * F64(pose_count).sqrt())
+// A dimension with this gain shows, in an average pose, just as much as the jitter of all the
+// joints together could make it.
+fn gain_from_jitter(joint_count: Size, pose_count: Size) -> F64 {
+  1.0 / (repeat_tolerance.to_radians() * (F64(joint_count) * F64(pose_count)).sqrt())
 }
 
 pub fn examine(model: Model, poses: [Pose], max_gain: F64) -> Findings {
@@ -233,7 +234,7 @@ pub fn examine(model: Model, poses: [Pose], max_gain: F64) -> Findings {
 
   claim if succeeds { gains_are_within(max_gain, model.arm, result) }
 
-  limit = min(max_gain, gain_from_jitter(poses.size))
+  limit = min(max_gain, gain_from_jitter(model.arm.joints.size, poses.size))
   survey = Survey.new(model, poses).with_choices(limit)
   var verdicts = List<Verdict>()
   for dimension in 0..model.arm.values.size {
