@@ -246,6 +246,13 @@ pub fn examine(model: Model, poses: [Pose], max_gain: F64) -> Findings {
         }
     }
 
+    // The angles' case needs a long search unless it's spelled out.
+    invariant every at, verdict in verdicts {
+      if verdict is :revealed(unit_error) and model.arm.parameter(at).motion == :turn {
+        unit_error * survey.lever <= max_gain
+      }
+    }
+
     verdicts.push(survey.verdict(dimension))
   }
 
