@@ -1,6 +1,7 @@
 // A whole calibration: splits the poses, fits one part, and judges the result on the other.
 import ./arm { Arm }
 import ./estimate { Estimate, keeps_unrevealed }
+import ./factory_error
 import ./model { Accuracy }
 import ./poses { Split, are_apart, are_gathered, uses_each_once }
 import ./samples { Sample }
@@ -63,4 +64,9 @@ pub fn Calibration.is_improvement(self) -> Bool {
   claim if result { @after.rms < @before.rms }
 
   @before.rms - @after.rms >= least_improvement
+}
+
+// Names the dimensions whose change is too large for a factory error.
+pub fn Calibration.suspect_labels(self) -> List<Text> {
+  factory_error.suspect_labels(@nominal, @estimate.corrected.arm, @split.fitting)
 }

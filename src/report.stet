@@ -135,41 +135,6 @@ fn counts(poses: [Pose]) -> Text {
   "{poses.size} poses ({measurements} measurements)"
 }
 
-// Returns the longest of the arm's dimensions and its slides' extensions. A slide with no revolute
-// joint before it is a rail, which carries the arm and makes it no longer.
-fn longest_length(nominal: Arm, poses: [Pose]) -> F64 {
-  var longest = 0.0
-  for dimension, value in nominal.values {
-    if nominal.parameter(dimension).motion != :slide { continue }
-    longest = max(longest, value.abs())
-
-    joint = nominal.joint_of(dimension) else continue
-    is_on_arm = nominal.joints[..joint].any(earlier => earlier.kind == :revolute)
-    if not (is_on_arm and nominal.is_driven(dimension)) { continue }
-    for pose in poses {
-      for sample in pose.samples {
-        longest = max(longest, (value + sample.readings[joint]).abs())
-      }
-    }
-  }
-
-  longest
-}
-
-// A fit can make up for wrong units or a reversed joint, and the result is then no real arm. So a
-// change is suspect if it's above 5 degrees, or a twentieth of the arm's longest length. The tool
-// is left out, since its nominal position may be only a guess.
-fn suspect_labels(nominal: Arm, corrected: Arm, poses: [Pose]) -> List<Text> {
-  longest = longest_length(nominal, poses)
-  suspects = nominal.dimensions().filter(each => {
-    limit = if nominal.parameter(each).motion == :slide { longest / 20.0 } else { 5.0 }
-    nominal.joint_of(each) is not none
-      and (corrected.values[each] - nominal.values[each]).abs() > limit
-  })
-
-  suspects.map(each => nominal.label(each))
-}
-
 // Noise alone hardly ever makes one miss five times the mean. Below a micrometer, rounding might.
 fn has_outlier(accuracy: Accuracy) -> Bool { accuracy.worst > max(5.0 * accuracy.mean, 0.001) }
 
@@ -184,9 +149,7 @@ fn warnings(calibration: Calibration) -> List<Text> {
     found.push("Warning: line {accuracy.worst_line} misses far more than most. Measure it again.\n")
   }
 
-  suspects = suspect_labels(
-    calibration.nominal, calibration.estimate.corrected.arm, calibration.split.fitting,
-  )
+  suspects = calibration.suspect_labels()
   if not suspects.is_empty() {
     found.push(
       "Warning: the change in {first_few(suspects)} is too large for a factory error.\n"

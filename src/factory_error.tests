@@ -1,0 +1,19 @@
+import ./bench
+
+test "a change is too large above 5 degrees, or a twentieth of the longest length" {
+  nominal = bench.with_errors(bench.arm_from(bench.scara), [("j1.d", each(0.0, -800.0))])
+  (label, limit) =
+    each(("j2.theta", 5.0), ("j1.beta", 5.0), ("j4.alpha", 5.0), ("j3.d", 20.0), ("j2.a", 20.0))
+  sign = each(1.0, -1.0)
+  expect suspect_labels(nominal, bench.with_errors(nominal, [(label, sign * limit)]), []).is_empty()
+  expect suspect_labels(nominal, bench.with_errors(nominal, [(label, sign * (limit + 0.01))]), [])
+    == [label]
+}
+
+test "the tool may be anywhere, and an angle isn't the longest length" {
+  scara = bench.arm_from(bench.scara)
+  expect suspect_labels(scara, bench.with_errors(scara, [("tool.x", 500.0)]), []).is_empty()
+
+  small = bench.arm_from("revolute j1 theta=180 d=0 a=20 alpha=0")
+  expect suspect_labels(small, bench.with_errors(small, [("j1.a", 1.5)]), []) == ["j1.a"]
+}
