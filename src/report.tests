@@ -311,6 +311,21 @@ test "a small change isn't too large for an arm whose length is all in its slide
   expect warnings(calibrate(nominal, samples)) == []
 }
 
+const gantry = """
+  prismatic j1 theta=0 d=0 a=0 alpha=-90
+  prismatic j2 theta=-90 d=0 a=0 alpha=-90
+  prismatic j3 theta=0 d=0 a=0 alpha=0
+  revolute j4 theta=0 d=0 a=0 alpha=90
+  revolute j5 theta=0 d=0 a=0 alpha=0
+  tool x=0 y=0 z=0
+  """
+
+test "a small change isn't too large for a gantry whose nominal lengths are all zero" {
+  nominal = bench.arm_from(gantry)
+  truth = bench.with_errors(nominal, [("j4.a", -0.8), ("tool.x", 80.0)])
+  expect warnings(calibrate(nominal, bench.random_samples(truth, 24, 0.0, 1))) == []
+}
+
 const polar = """
   revolute j1 theta=0 d=0 a=0 alpha=-90
   revolute j2 theta=0 d=2 a=0 alpha=90
