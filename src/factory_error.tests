@@ -17,3 +17,13 @@ test "the tool may be anywhere, and an angle isn't the longest length" {
   small = bench.arm_from("revolute j1 theta=180 d=0 a=20 alpha=0")
   expect suspect_labels(small, bench.with_errors(small, [("j1.a", 1.5)]), []) == ["j1.a"]
 }
+
+test "however small the arm is, a length may change by 5 mm" (lengths: [i8; 3], hundredths: i16) {
+  [d, a, z] = lengths
+  nominal = bench.arm_from("revolute j1 theta=0 d={d} a={a} alpha=0\ntool x=0 y=0 z={z}")
+  (label, change) = (each("j1.d", "j1.a"), each(5.0, -5.0, F64(hundredths % 800) / 100.0 + 0.005))
+  is_allowed =
+    change.abs() <= 5.0 or lengths.any(length => 20.0 * change.abs() <= F64(length).abs())
+  suspects = suspect_labels(nominal, bench.with_errors(nominal, [(label, change)]), [])
+  expect suspects.is_empty() == is_allowed
+}
