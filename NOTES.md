@@ -48,8 +48,9 @@
 - Poses that keep the nominal tool on one line are refused, since they leave the device's frame open.
   So are those that take it no farther from the line than a jitter of 0.1 in each joint would.
 - A warning doesn't stop the file or change the exit code, and is copied into the file. There's one
-  for a joint's dimension that changes by over 5 degrees or a twentieth of the longest length, for a
-  miss of over both five times the mean and 0.001 mm, and for a fit that hasn't settled in 200 steps.
+  for a joint's dimension that changes by over 5 degrees, or both 5 mm and a twentieth of the longest
+  length, for a miss of over both five times the mean and 0.001 mm, and for a fit that hasn't settled
+  in 200 steps.
   A prismatic joint's farthest extension counts as a length if a revolute joint comes before it.
 - No measurement is ever dropped, and a damaged row stops the run. So does a quoted cell with a line
   break and a whole row's separators, which is what two ditto marks (") in a column of notes make.

@@ -24,12 +24,12 @@ fn longest_length(nominal: Arm, poses: [Pose]) -> F64 {
 }
 
 // A fit can make up for wrong units or a reversed joint, and the result is then no real arm. So a
-// change is suspect if it's above 5 degrees, or a twentieth of the arm's longest length. The tool
-// is left out, since its nominal position may be only a guess.
+// change is suspect if it's above 5 degrees, or both 5 mm and a twentieth of the arm's longest
+// length. The tool is left out, since its nominal position may be only a guess.
 pub fn suspect_labels(nominal: Arm, corrected: Arm, poses: [Pose]) -> List<Text> {
-  longest = longest_length(nominal, poses)
+  length_limit = max(longest_length(nominal, poses) / 20.0, 5.0)
   suspects = nominal.dimensions().filter(each => {
-    limit = if nominal.parameter(each).motion == :slide { longest / 20.0 } else { 5.0 }
+    limit = if nominal.parameter(each).motion == :slide { length_limit } else { 5.0 }
     nominal.joint_of(each) is not none
       and (corrected.values[each] - nominal.values[each]).abs() > limit
   })

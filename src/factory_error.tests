@@ -15,7 +15,7 @@ test "the tool may be anywhere, and an angle isn't the longest length" {
   expect suspect_labels(scara, bench.with_errors(scara, [("tool.x", 500.0)]), []).is_empty()
 
   small = bench.arm_from("revolute j1 theta=180 d=0 a=20 alpha=0")
-  expect suspect_labels(small, bench.with_errors(small, [("j1.a", 1.5)]), []) == ["j1.a"]
+  expect suspect_labels(small, bench.with_errors(small, [("j1.a", 5.5)]), []) == ["j1.a"]
 }
 
 test "however small the arm is, a length may change by 5 mm" (lengths: [i8; 3], hundredths: i16) {
