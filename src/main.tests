@@ -64,6 +64,37 @@ test "without an improvement, no file is made or replaced" with scenarios {
   })
 }
 
+// Each case is a folder with the two inputs, the report, and out.txt if a file is to be written.
+const cases: [(Str, Str)] = embed "../test/cases/"
+
+fn case_file(case: Str, name: Str) -> Text? {
+  (_, contents) = try cases.first_where(((path, _)) => path == "{case}/{name}")
+  contents
+}
+
+fn check_case(case: Str) {
+  with_tool(() => {
+    for name in ["arm.txt", "poses.csv"] {
+      write_file(name, case_file(case, name) else panic("{case} has no {name}"))
+    }
+
+    expected = case_file(case, "out.txt")
+    expect run_command("arm.txt poses.csv --out out.txt") == CommandResult {
+      exit_code: if expected is none { 1 } else { 0 },
+      stdout: case_file(case, "report.txt") else panic("{case} has no report"),
+    }
+
+    expect read_file("out.txt") == expected
+
+    _ = run_command("arm.txt poses.csv --out earlier")
+    expect read_file("earlier") == (expected else "old")
+  })
+}
+
+test "a change that's too large isn't written, however much it improves" with scenarios {
+  check_case(each("inches", "angle_over_limit", "angle_within_limit"))
+}
+
 // The fit shrinks the arm a thousandfold, and is still creeping along after its last step.
 test "positions in meters are written, with the warnings in the report and the file"
     with scenarios {
