@@ -2,6 +2,42 @@
 import ./arm { Arm }
 import ./poses { Pose }
 
+// The lengths are each joint's d and a, and the tool's coordinates.
+spec fn is_length(arm: Arm, at: Int) -> Bool { at >= 5 * arm.joints.size or at % 5 is 1 | 2 }
+
+spec fn is_slide_on_arm(arm: Arm, joint: Int) -> Bool {
+  0 <= joint < arm.joints.size
+    and arm.joints[joint].kind == :prismatic
+    and any earlier in arm.joints[..joint] { earlier.kind == :revolute }
+}
+
+spec fn extends_to(length: F64, offset: F64, joint: Int, poses: [Pose]) -> Bool {
+  any pose in poses {
+    any sample in pose.samples {
+      sample.readings.get(joint) is some(reading) and identical(length, (offset + reading).abs())
+    }
+  }
+}
+
+spec fn has_length(arm: Arm, poses: [Pose], length: F64) -> Bool {
+  any at, value in arm.values {
+    (is_length(arm, at) and identical(length, value.abs()))
+      or (at % 5 == 1 and is_slide_on_arm(arm, at / 5) and extends_to(length, value, at / 5, poses))
+  }
+}
+
+// Each joint's dimension has changed by at most 5 degrees or mm, or is a length that has changed by
+// at most a twentieth of one that the nominal arm has.
+pub spec fn is_within_limits(nominal: Arm, corrected: Arm, poses: [Pose]) -> Bool {
+  corrected.values.size == nominal.values.size and every at in 0..5 * nominal.joints.size {
+    change = (corrected.values[at] - nominal.values[at]).abs()
+    change <= 5.0
+      or (is_length(nominal, at) and any length: F64 {
+        has_length(nominal, poses, length) and change <= length / 20.0
+      })
+  }
+}
+
 // Returns the longest of the arm's dimensions and its slides' extensions. A slide with no revolute
 // joint before it is a rail, which carries the arm and makes it no longer.
 fn longest_length(nominal: Arm, poses: [Pose]) -> F64 {

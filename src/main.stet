@@ -4,6 +4,7 @@ import io
 import system
 import ./arm_file
 import ./calibration { Calibration, TooFewPoses, calibrate }
+import ./factory_error { is_within_limits }
 import ./input { Invalid }
 import ./report
 import ./samples
@@ -17,6 +18,14 @@ claim before io.save(_, contents, _) {
     and calibrated.before.rms - calibrated.after.rms >= 0.0001
     and last report.correction_file(calibrated) returned text
     and contents == text.bytes
+}
+
+// No joint's dimension in it has changed by more than its limit.
+claim before io.save(_, _, _) {
+  last calibrate returned calibrated
+    and is_within_limits(
+      calibrated.nominal, calibrated.estimate.corrected.arm, calibrated.split.fitting,
+    )
 }
 
 // It goes to --out, which has been found to be neither of the inputs.
