@@ -9,8 +9,6 @@
   measurements are repeats if every joint agrees within 0.1 degree or mm, ignoring whole turns.
 - **What is better accuracy?** A root mean square (RMS) miss on the checking poses that is lower by
   at least 0.0001 mm, the last digit of the report. The worst miss is shown, but doesn't decide.
-- **Should an implausible correction be refused?** Positions in meters can be "improved" by shrinking
-  the arm. The spec sets no limit on a correction, so such a file is written, with a warning.
 - **Which noise decides what's revealed?** The limits below go by the noise that a trial fit finds,
   which is close to the device's own. The report's +/- goes by all that the final fit leaves
   unexplained, which includes the errors of dimensions that stay nominal. So with poses a few degrees
@@ -32,6 +30,7 @@
 5. The accuracy that I'm shown is that of the dimensions in the file.
 6. With good poses I get my arm's true dimensions, wherever the measuring device stands.
 7. My input files are never overwritten, and a correction file is never left half written.
+8. No correction file is written in which a joint's dimension has changed by more than its limit.
 
 ## Other rules
 - A dimension is revealed only if its standard error is within both 50 times the measurements' noise
@@ -47,11 +46,8 @@
 - The checking poses depend only on the joint readings, and not on the order of the rows.
 - Poses that keep the nominal tool on one line are refused, since they leave the device's frame open.
   So are those that take it no farther from the line than a jitter of 0.1 in each joint would.
-- A warning doesn't stop the file or change the exit code, and is copied into the file. There's one
-  for a joint's dimension that changes by over 5 degrees, or both 5 mm and a twentieth of the longest
-  length, for a miss of over both five times the mean and 0.001 mm, and for a fit that hasn't settled
-  in 200 steps.
-  A prismatic joint's farthest extension counts as a length if a revolute joint comes before it.
+- Only the warning of a change that's too large stops the file. The others are copied into it: for a
+  miss of over both five times the mean and 0.001 mm, and for a fit that hasn't settled in 200 steps.
 - No measurement is ever dropped, and a damaged row stops the run. So does a quoted cell with a line
   break and a whole row's separators, which is what two ditto marks (") in a column of notes make.
 - In both files, lines end in LF or CR LF. A line that ends in CR alone is refused.

@@ -41,6 +41,8 @@ pub spec fn is_within_limits(nominal: Arm, corrected: Arm, poses: [Pose]) -> Boo
 // Returns the longest of the arm's dimensions and its slides' extensions. A slide with no revolute
 // joint before it is a rail, which carries the arm and makes it no longer.
 fn longest_length(nominal: Arm, poses: [Pose]) -> F64 {
+  claim result == 0.0 or has_length(nominal, poses, result)
+
   var longest = 0.0
   for dimension, value in nominal.values {
     if nominal.parameter(dimension).motion != :slide { continue }
@@ -63,11 +65,16 @@ fn longest_length(nominal: Arm, poses: [Pose]) -> F64 {
 // change is suspect if it's above 5 degrees, or both 5 mm and a twentieth of the arm's longest
 // length. The tool is left out, since its nominal position may be only a guess.
 pub fn suspect_labels(nominal: Arm, corrected: Arm, poses: [Pose]) -> List<Text> {
+  require corrected.values.size == nominal.values.size
+  claim if result.is_empty() { is_within_limits(nominal, corrected, poses) }
+
   length_limit = max(longest_length(nominal, poses) / 20.0, 5.0)
   suspects = nominal.dimensions().filter(each => {
     limit = if nominal.parameter(each).motion == :slide { length_limit } else { 5.0 }
+
+    // This is written so that a change that isn't a number is suspect too.
     nominal.joint_of(each) is not none
-      and (corrected.values[each] - nominal.values[each]).abs() > limit
+      and not ((corrected.values[each] - nominal.values[each]).abs() <= limit)
   })
 
   suspects.map(each => nominal.label(each))

@@ -67,11 +67,11 @@ data Options {
 
 Options is cli.Cli { arm as "ARM", poses as "POSES", out as "-o --out FILE" }
 
-table Exit       | code: u8 {
-  written        | 0
-  no_improvement | 1
-  bad_input      | 2
-  output_failed  | 3
+table Exit      | code: u8 {
+  written       | 0
+  not_written   | 1
+  bad_input     | 2
+  output_failed | 3
 }
 
 data Stop { exit: Exit, message: Text }
@@ -110,14 +110,16 @@ fn print(text: Str) {
 }
 
 fn run(options: Options) -> Exit {
-  // Unless the run stops with an error, an improvement is written, and the exit code says which.
+  // Unless the run stops with an error, an improvement with no suspect change is written, and the
+  // exit code says which.
   claim if succeeds {
     last calibrate returned calibrated
-      and if calibrated.before.rms - calibrated.after.rms >= 0.0001 {
-        result == :written and io.save returned _
-      } else {
-        result == :no_improvement and io.save never called
-      }
+      and if calibrated.before.rms - calibrated.after.rms >= 0.0001
+          and calibrated.suspect_labels().is_empty() {
+            result == :written and io.save returned _
+          } else {
+            result == :not_written and io.save never called
+          }
   }
 
   out = options.out.path()
@@ -128,7 +130,12 @@ fn run(options: Options) -> Exit {
   print(report.for_terminal(calibrated))
   if not calibrated.is_improvement() {
     print("\nAccuracy on the checking poses didn't improve, so {out} was not written.\n")
-    return :no_improvement
+    return :not_written
+  }
+
+  if not calibrated.suspect_labels().is_empty() {
+    print("\nA change is too large to trust, so {out} was not written.\n")
+    return :not_written
   }
 
   io.save(out, report.correction_file(calibrated)) catch e {

@@ -4,6 +4,7 @@ import server/scenarios {
   CommandResult, check_all_or_nothing, check_concurrent, read_file, run_command, write_file,
 }
 import ./bench
+import ./poses
 
 // Returns exact measurements of the planar arm, with its first link too long by this much.
 fn poses_csv(stretch: F64, count: Size = 12) -> Text {
@@ -96,8 +97,7 @@ test "a change that's too large isn't written, however much it improves" with sc
 }
 
 // The fit shrinks the arm a thousandfold, and is still creeping along after its last step.
-test "positions in meters are written, with the warnings in the report and the file"
-    with scenarios {
+test "positions in meters aren't written, and the report has the warnings" with scenarios {
   var text = "j1,j2,j3,j4,x,y,z\n"
   for sample in bench.random_samples(bench.arm_from(bench.scara), 20, 0.0, 1) {
     point = sample.measured / 1000.0
@@ -110,13 +110,45 @@ test "positions in meters are written, with the warnings in the report and the f
     write_file("scara", bench.scara)
     write_file("meters", text)
     result = run_command("scara meters -o fixed")
-    expect result.exit_code == 0
-    for shown in [result.stdout, read_file("fixed") else ""] {
-      expect shown.contains("Warning: the fit ran out of steps before it settled.\n")
-      expect shown.contains("is too large for a factory error.\n")
-    }
+    expect result.exit_code == 1 and read_file("fixed") is none
+    expect result.stdout.contains("Warning: the fit ran out of steps before it settled.\n")
+    expect result.stdout.contains("is too large for a factory error.\n")
+  })
 
-    expect arm_file.parse(read_file("fixed") else "").joints.size == 4
+  // A fit that hasn't settled stops nothing by itself, so a file has to say so too.
+  scara = bench.arm_from(bench.scara)
+  file = report.correction_file(calibrate(scara, samples.parse(text, scara.joints)))
+  expect file.contains("Warning: the fit ran out of steps before it settled.\n")
+  expect arm_file.parse(file).joints.size == 4
+}
+
+test "a large change that's real is written once the arm file has its rough value" with scenarios {
+  with_tool(() => {
+    write_file("long", poses_csv(42.0))
+    expect run_command("arm long -o fixed").exit_code == 1
+
+    write_file("arm", bench.planar.replace("a=300", "a=340"))
+    expect run_command("arm long -o fixed").exit_code == 0
+    expect (read_file("fixed") else "").contains(" a=342 ")
+  })
+}
+
+test "a change that's too large and no improvement ends as any that's no improvement"
+    with scenarios {
+  // The fitting poses are of a longer arm, and the checking poses of the arm as it was drawn.
+  joints = bench.arm_from(bench.planar).joints
+  (long, as_drawn) = (poses_csv(42.0), poses_csv(0.0))
+  var rows = long.lines()
+  for pose in poses.split(joints, samples.parse(long, joints)).checking {
+    at = pose.samples[0].line - 1
+    rows[at] = as_drawn.lines()[at]
+  }
+
+  with_tool(() => {
+    write_file("mixed", rows.join("\n"))
+    result = run_command("arm mixed -o fixed")
+    expect result.exit_code == 1 and result.stdout.contains("j1.a is too large")
+    expect result.stdout.ends_with("didn't improve, so fixed was not written.\n")
   })
 }
 
