@@ -96,6 +96,10 @@ test "a change that's too large isn't written, however much it improves" with sc
   check_case(each("inches", "angle_over_limit", "angle_within_limit"))
 }
 
+test "a fit has to beat the nominal joints with the tool located" with scenarios {
+  check_case(each("zero_tool_bad_row", "only_the_tool", "rough_tool", "gantry"))
+}
+
 // The fit shrinks the arm a thousandfold, and is still creeping along after its last step.
 test "positions in meters aren't written, and the report has the warnings" with scenarios {
   var text = "j1,j2,j3,j4,x,y,z\n"
