@@ -98,6 +98,70 @@ test "each accuracy that's shown is that of the arm and the poses that it names"
   )
 }
 
+// Calibrates with the tool as zeros, from 16 poses of which one is 5 mm off. Also returns the
+// nominal joints, with the true values of the tool's revealed coordinates.
+fn calibrate_guessed(arm_text: Str, tool_size: F64, span: F64, seed: Int) -> (Calibration, Arm) {
+  var rng = random.new(seed)
+  nominal = bench.arm_from("{arm_text.cut_text("\ntool").0}\ntool x=0 y=0 z=0")
+  var truth = bench.as_built(nominal, edit rng)
+  for edit value in truth.arm.values[5 * nominal.joints.size..] { value = rng.normal() * tool_size }
+
+  rows = bench.random_readings(nominal, 16, edit rng, span)
+  var samples = bench.measure(truth, rows, 0.02, edit rng).flat_map(pose => pose.samples)
+  samples[0].measured.x += 5.0
+
+  result = calibrate(nominal, samples)
+  var with_true_tool = copy nominal
+  for at in revealed_of_tool(result) { with_true_tool.values[at] = truth.arm.values[at] }
+  (result, with_true_tool)
+}
+
+fn revealed_of_tool(result: Calibration) -> List<Dimension> {
+  result.estimate.findings.revealed().filter(at => result.nominal.label(at).starts_with("tool."))
+}
+
+// A slow least squares, which fits the frame and each of the coordinates in turn. The mean square
+// is a parabola in one coordinate, so three points give its lowest.
+fn locate_slowly(take arm: Arm, coordinates: [Dimension], poses: [Pose]) -> Model {
+  loop {
+    frame = device.locate(arm, poses)
+    var moved = 0.0
+    for at in coordinates {
+      [low, middle, high] = [-1.0, 0.0, 1.0].map(nudge => {
+        misses_of(bench.with_errors(arm, [(arm.label(at), nudge)]), frame, poses).rms.powi(2)
+      }) else panic("there are three points")
+
+      change = (low - high) / (2.0 * (low - 2.0 * middle + high))
+      arm.values[at] += change
+      moved += change.abs()
+    }
+
+    if moved < 1e-8 { return Model { arm, device: frame } }
+  }
+}
+
+test "a fit is an improvement just when it beats the nominal joints with the tool located" (
+  seed: u32,
+) {
+  (result, with_true_tool) = calibrate_guessed(each(bench.scara, bench.six_axis), 60.0, 150.0, seed)
+  rival = locate_slowly(with_true_tool, revealed_of_tool(result), result.split.fitting)
+  to_beat = misses_of(rival.arm, rival.device, result.split.checking).rms
+  expect result.is_improvement() == (to_beat - result.after.rms >= 0.0001)
+  expect result.before.rms.is_near(to_beat, 0.00001)
+}
+
+// With a long tool and poses that are close together, a fit from zeros can end in a false minimum.
+test "however far off the guess is, the tool's true position fits no better than before" (
+  seed: u32,
+) {
+  arm_text = each(bench.planar, bench.scara, bench.six_axis)
+  (result, with_true_tool) = calibrate_guessed(arm_text, 1000.0, each(20.0, 150.0), seed)
+  fitting = result.split.fitting
+  by_true_tool = misses_of(with_true_tool, device.locate(with_true_tool, fitting), fitting).rms
+  shown = numbers_after(for_terminal(result), "fitting poses, before")[0]
+  expect shown <= by_true_tool or rounds_to(by_true_tool, shown)
+}
+
 test "each correction that's shown is the file's, with its standard error" (seed: u32) {
   result = calibrate_noisy(each(bench.planar, bench.six_axis), seed)
   written = arm_file.parse(correction_file(result))
