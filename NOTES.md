@@ -18,9 +18,6 @@
   set, and of five misses none can be over five times the mean. So with 20 poses or fewer, each
   measured once, a checking pose that's 50 mm off gets no warning. The table shows its miss and line.
   Comparing with the median would catch it, but could warn of honest measurements too.
-- **Should a tool that's given as zeros count against the nominal arm?** "Before" then includes the
-  tool's whole offset, so nearly any fit is an improvement. Zeros can also leave a poorer fit than a
-  rough position does, where two joints share an axis or the tool is very long. They're allowed.
 
 ## Rules that must always hold
 1. A dimension that my poses can't reveal keeps exactly its nominal value, and is listed.
@@ -31,16 +28,19 @@
 6. With good poses I get my arm's true dimensions, wherever the measuring device stands.
 7. My input files are never overwritten, and a correction file is never left half written.
 8. No correction file is written in which a joint's dimension has changed by more than its limit.
+9. No correction file is written unless it does better on the checking poses than my nominal joints
+   do with the tool located.
+10. The checking poses have no say in where "before" puts the tool or the device.
 
 ## Other rules
 - A dimension is revealed only if its standard error is within both 50 times the measurements' noise
   and the nominal arm's RMS miss. An angle's counts as a distance on the arm's longest lever.
+  That miss is with the tool as it was given, so it can be far above the report's "before".
 - Nor is it revealed if it shows no more than 0.1 degree of jitter in each of the n joints could make
   it: 0.0017 times the root of n, in mm of effect of its own for each mm of error, in an average
   pose. This is the tighter limit from 132 / n fitting poses up.
 - Of dimensions that can't be told apart, the device's frame takes the error first. Then come the
   tool, theta, a, d, alpha and beta, each from the base outward, unless a later one shows much better.
-- "Before" is the nominal arm with the device's frame that suits it best on the fitting poses.
 - A repeat of a repeat is the same pose, so a path that's logged in steps under 0.1 is one pose.
 - Each pose has the same weight in the fit and in the accuracy, however often it was measured.
 - The checking poses depend only on the joint readings, and not on the order of the rows.

@@ -39,7 +39,7 @@ pub fn calibrate(nominal: Arm, samples: [Sample]) -> Calibration {
   claim if succeeds {
     identical(result.nominal, nominal)
       and identical(result.estimate, estimate.from_poses(nominal, result.split.fitting))
-      and identical(result.before, result.estimate.baseline.accuracy(result.split.checking))
+      and identical(result.before, result.estimate.uncorrected.accuracy(result.split.checking))
       and identical(result.after, result.estimate.corrected.accuracy(result.split.checking))
   }
 
@@ -54,7 +54,7 @@ pub fn calibrate(nominal: Arm, samples: [Sample]) -> Calibration {
   if found < poses_needed(nominal) { fail TooFewPoses { found, needed: poses_needed(nominal) } }
 
   estimated = estimate.from_poses(nominal, split.fitting)
-  before = estimated.baseline.accuracy(split.checking)
+  before = estimated.uncorrected.accuracy(split.checking)
   after = estimated.corrected.accuracy(split.checking)
   Calibration { nominal, split, estimate: estimated, before, after }
 }

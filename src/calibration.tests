@@ -53,6 +53,20 @@ test "the checking poses can refuse a correction, but can't change it" (seed: u3
   expect refused.estimate == accepted.estimate
 }
 
+test "the checking poses have no say in where the tool is located" (seed: u32) {
+  nominal = bench.arm_from(each(bench.scara, bench.six_axis))
+  var samples = bench.random_samples(bench.with_errors(nominal, [("tool.x", 30.0)]), 20, 0.01, seed)
+  honest = calibrate(nominal, samples)
+
+  checking_lines = lines_of(honest.split.checking)
+  for edit sample in samples {
+    if checking_lines.has(sample.line) { sample.measured.x += 50.0 }
+  }
+
+  shifted = calibrate(nominal, samples)
+  expect shifted.estimate == honest.estimate and shifted.before.rms.is_near(50.0, 0.1)
+}
+
 table Extreme | value: F64 {
   zero        | 0.0
   tiny        | 1e-160

@@ -5,6 +5,7 @@ import ./fit { Fit, device_unknowns, refine }
 import ./model { Model }
 import ./poses { Pose }
 import ./survey { Findings, Verdict, examine, gains_are_within }
+import ./tool
 
 // However good the measurements are, a dimension that magnifies their noise by more than this would
 // also magnify what the model leaves out, such as sag and backlash.
@@ -13,12 +14,15 @@ const highest_gain = 50.0
 // Corrected values are rounded to a millionth of a millimeter or degree.
 const decimal_places = 6
 
-// `baseline` is the nominal arm with the device's frame that suits it best. `noise` is the standard
-// deviation of one measured coordinate, judged by what the fit leaves unexplained. `trial_noise` is
-// the same for the trial fit, which frees more dimensions, so less of the arm's error passes for
-// noise.
+// `baseline` is the nominal arm with the device's frame that suits it best, and its miss limits
+// what's revealed. `uncorrected` has the tool located too, and is what a correction has to beat.
+//
+// `noise` is the standard deviation of one measured coordinate, judged by what the fit leaves
+// unexplained. `trial_noise` is the same for the trial fit, which frees more dimensions, so less of
+// the arm's error passes for noise.
 pub data Estimate {
   baseline: Model,
+  uncorrected: Model,
   corrected: Model,
   findings: Findings,
   noise: F64,
@@ -108,6 +112,26 @@ pub fn from_poses(nominal: Arm, poses: [Pose]) -> Estimate {
     keeps_unrevealed(nominal, result.corrected.arm, result.findings.verdicts)
   }
 
+  // In the arm to beat, every joint is nominal, and so is each coordinate that isn't revealed.
+  claim if succeeds {
+    has_joints_of(nominal, result.uncorrected.arm)
+      and keeps_unrevealed(nominal, result.uncorrected.arm, result.findings.verdicts)
+  }
+
+  // The tool's other coordinates are located on these poses. With no tool, nothing is.
+  claim if succeeds {
+    every at in 5 * nominal.joints.size..result.findings.verdicts.size {
+      if result.findings.verdicts[at] is :revealed(_) {
+        last tool.locate(_, coordinates, located_on) returned located
+          and coordinates.has(at)
+          and identical(located_on, poses)
+          and identical(located, result.uncorrected)
+      }
+    }
+  }
+
+  claim if succeeds and not nominal.has_tool() { identical(result.uncorrected, result.baseline) }
+
   // The verdicts are those of a survey of these poses, on an arm whose joints are nominal.
   claim if succeeds {
     last examine(surveyed, examined, _) returned findings
@@ -158,11 +182,15 @@ pub fn from_poses(nominal: Arm, poses: [Pose]) -> Estimate {
   with_located_tool = with_tool_of(baseline, trial.model.arm, nominal.dimensions())
   findings = examine(with_located_tool, poses, max_gain)
 
+  of_tool = findings.revealed().filter(each => nominal.joint_of(each) is none)
+  uncorrected = if of_tool.is_empty() { baseline } else { tool.locate(baseline, of_tool, poses) }
+
   start = with_tool_of(baseline, trial.model.arm, findings.revealed())
   fitted = refine(start, findings.revealed(), poses)
   corrected_arm = apply_corrections(nominal, fitted.model.arm, findings.verdicts)
   Estimate {
     baseline,
+    uncorrected,
     corrected: Model { arm: corrected_arm, device: fitted.model.device },
     findings,
     noise: noise_left_by(fitted, findings, poses.size),

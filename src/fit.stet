@@ -78,10 +78,19 @@ fn step(model: Model, free: [Dimension], take equations: Regression, damping: F6
 // `is_settled` is false if the fit was still improving when it ran out of steps.
 pub data Fit { model: Model, rms: F64, is_settled: Bool }
 
+pub spec fn changes_only(free: [Dimension], start: Arm, end: Arm) -> Bool {
+  identical(end.joints, start.joints)
+    and end.values.size == start.values.size
+    and every at in 0..start.values.size {
+      free.has(at) or identical(end.values[at], start.values[at])
+    }
+}
+
 // Adjusts the free dimensions and the device's frame until they match the poses as well as they
 // can.
 pub fn refine(start: Model, free: [Dimension], poses: [Pose]) -> Fit {
   claim step.calls.size <= 200 and (result.is_settled or step.calls.size == 200)
+  claim changes_only(free, start.arm, result.model.arm)
 
   var model = copy start, rms = start.accuracy(poses).rms, damping = 1e-4
   var equations = linearize(model, poses)

@@ -190,7 +190,8 @@ test "input that can't be used is refused, with the reason" with scenarios {
 test "a pan-tilt head whose tool is given as zeros is told what's missing" with scenarios {
   head = "revolute j1 theta=0 d=200 a=0 alpha=90\nrevolute j2 theta=0 d=0 a=0 alpha=0\n"
   var text = "j1,j2,x,y,z\n"
-  for sample in bench.random_samples(bench.arm_from("{head}tool x=150 y=20 z=30"), 20, 0.0, 1) {
+  truth = bench.with_errors(bench.arm_from("{head}tool x=150 y=20 z=30"), [("j1.a", 0.5)])
+  for sample in bench.random_samples(truth, 20, 0.0, 1) {
     point = sample.measured
     text.add("{sample.readings[0]},{sample.readings[1]},{point.x},{point.y},{point.z}\n")
   }

@@ -1,6 +1,7 @@
 // Linear least squares by the sweep operator, which brings unknowns into the fit one at a time.
 // Between sweeps, one matrix says both how well the fitted unknowns are known, and how much each of
 // the others could add.
+import math
 
 // An unknown is lost in rounding if less than this share of its effect is its own.
 const rounding_share = 1e-5
@@ -91,3 +92,28 @@ pub fn Regression.estimate(self, fitted: Size) -> F64 { @cells[fitted][@cells.si
 
 // The standard error of that estimate, if each target has a standard deviation of one.
 pub fn Regression.unit_error(self, fitted: Size) -> F64 { (-@cells[fitted][fitted]).sqrt() }
+
+// A mix is a sum of the last few columns, which aren't fitted, and is given by a factor for each.
+pub fn Regression.imitation_of_mix(self, fitted: Size, mix: [F64]) -> F64 {
+  math.dot(@cells[fitted].last_items(mix.size), mix)
+}
+
+// The dot product of the parts of two mixes that the fitted unknowns can't imitate.
+pub fn Regression.own_product(self, first: [F64], second: [F64]) -> F64 {
+  var total = 0.0
+  for at, row in @cells.last_items(first.size) {
+    total += first[at] * math.dot(row.last_items(second.size), second)
+  }
+
+  total
+}
+
+// Returns new equations, whose columns are those parts of some mixes. The last is the target.
+pub fn Regression.mixed(self, mixes: [List<F64>]) -> Regression {
+  cells = mixes.map(first => mixes.map(second => @own_product(first, second)))
+  Regression {
+    cells,
+    totals: List.filled_by(mixes.size, at => cells[at][at]),
+    total_weight: @total_weight,
+  }
+}

@@ -122,7 +122,7 @@ fn accuracy_section(calibration: Calibration) -> Text {
   fitting = calibration.split.fitting
   rows: List<List<Text>> = [
     ["", "RMS", "mean", "worst", "on line"],
-    accuracy_row("fitting poses, before", calibration.estimate.baseline.accuracy(fitting)),
+    accuracy_row("fitting poses, before", calibration.estimate.uncorrected.accuracy(fitting)),
     accuracy_row("fitting poses, after", calibration.estimate.corrected.accuracy(fitting)),
     accuracy_row("checking poses, before", calibration.before),
     accuracy_row("checking poses, after", calibration.after),

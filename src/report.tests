@@ -75,14 +75,18 @@ test "each accuracy that's shown is that of the arm and the poses that it names"
   (fitting, checking) = (result.split.fitting, result.split.checking)
   file = correction_file(result)
   (written, new_frame) = (arm_file.parse(file), result.estimate.corrected.device)
-  old_frame = device.locate(result.nominal, fitting)
-  before = misses_of(result.nominal, old_frame, checking)
+  (old_arm, old_frame) = (result.estimate.uncorrected.arm, result.estimate.uncorrected.device)
+  if not result.nominal.has_tool() {
+    expect old_arm == result.nominal and old_frame == device.locate(result.nominal, fitting)
+  }
+
+  before = misses_of(old_arm, old_frame, checking)
   after = misses_of(written, new_frame, checking)
 
   report = for_terminal(result)
   expect report.contains("RMS    mean   worst  on line\n")
   for (title, expected) in [
-    ("fitting poses, before", misses_of(result.nominal, old_frame, fitting)),
+    ("fitting poses, before", misses_of(old_arm, old_frame, fitting)),
     ("fitting poses, after", misses_of(written, new_frame, fitting)),
     ("checking poses, before", before),
     ("checking poses, after", after),

@@ -210,6 +210,7 @@ pub spec fn are_told_apart(findings: Findings, device: [Size], equations: Regres
 
 pub fn Findings.revealed(self) -> List<Dimension> {
   claim every at in 0..@verdicts.size { result.has(at) == (@verdicts[at] is :revealed(_)) }
+  claim every dimension in result { dimension < @verdicts.size }
 
   var found = List<Dimension>()
   for dimension, verdict in @verdicts {
