@@ -166,6 +166,14 @@ test "however far off the guess is, the tool's true position fits no better than
   expect shown <= by_true_tool or rounds_to(by_true_tool, shown)
 }
 
+// With the first seed the fit ends in a false minimum, and with the second just short of the true
+// one.
+test "finding the tool alone is no improvement, even if the checking poses happen to favor it" {
+  (result, _) = calibrate_guessed(bench.planar, 300.0, 5.0, each(186, 3000))
+  expect revealed_of_tool(result) == result.estimate.findings.revealed()
+  expect result.before.rms - result.after.rms >= 0.0001 and not result.is_improvement()
+}
+
 test "each correction that's shown is the file's, with its standard error" (seed: u32) {
   result = calibrate_noisy(each(bench.planar, bench.six_axis), seed)
   written = arm_file.parse(correction_file(result))
