@@ -59,9 +59,15 @@ pub fn calibrate(nominal: Arm, samples: [Sample]) -> Calibration {
   Calibration { nominal, split, estimate: estimated, before, after }
 }
 
+pub spec fn changes_a_joint(nominal: Arm, corrected: Arm) -> Bool {
+  corrected.values.size == nominal.values.size
+    and any at in 0..5 * nominal.joints.size { corrected.values[at] != nominal.values[at] }
+}
+
 pub fn Calibration.is_improvement(self) -> Bool {
   claim result == (@before.rms - @after.rms >= 0.0001)
   claim if result { @after.rms < @before.rms }
+  claim if result { changes_a_joint(@nominal, @estimate.corrected.arm) }
 
   @before.rms - @after.rms >= least_improvement
 }
