@@ -41,6 +41,7 @@
   pose. This is the tighter limit from 132 / n fitting poses up.
 - Of dimensions that can't be told apart, the device's frame takes the error first. Then come the
   tool, theta, a, d, alpha and beta, each from the base outward, unless a later one shows much better.
+- A fit that changes no joint's dimension is no improvement, even if its miss is lower by chance.
 - A repeat of a repeat is the same pose, so a path that's logged in steps under 0.1 is one pose.
 - Each pose has the same weight in the fit and in the accuracy, however often it was measured.
 - The checking poses depend only on the joint readings, and not on the order of the rows.

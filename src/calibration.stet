@@ -64,12 +64,16 @@ pub spec fn changes_a_joint(nominal: Arm, corrected: Arm) -> Bool {
     and any at in 0..5 * nominal.joints.size { corrected.values[at] != nominal.values[at] }
 }
 
+// If no joint changes, both accuracies are of fits of the tool alone, and any gain is chance.
 pub fn Calibration.is_improvement(self) -> Bool {
-  claim result == (@before.rms - @after.rms >= 0.0001)
+  claim result
+    == (@before.rms - @after.rms >= 0.0001 and changes_a_joint(@nominal, @estimate.corrected.arm))
   claim if result { @after.rms < @before.rms }
-  claim if result { changes_a_joint(@nominal, @estimate.corrected.arm) }
 
-  @before.rms - @after.rms >= least_improvement
+  @before.rms - @after.rms >= least_improvement and @nominal.dimensions().any(each => {
+    @nominal.joint_of(each) is not none
+      and @estimate.corrected.arm.values[each] != @nominal.values[each]
+  })
 }
 
 // Names the dimensions whose change is too large for a factory error.

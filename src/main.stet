@@ -3,7 +3,7 @@ import cli
 import io
 import system
 import ./arm_file
-import ./calibration { Calibration, TooFewPoses, calibrate }
+import ./calibration { Calibration, TooFewPoses, calibrate, changes_a_joint }
 import ./factory_error { is_within_limits }
 import ./input { Invalid }
 import ./report
@@ -115,6 +115,7 @@ fn run(options: Options) -> Exit {
   claim if succeeds {
     last calibrate returned calibrated
       and if calibrated.before.rms - calibrated.after.rms >= 0.0001
+          and changes_a_joint(calibrated.nominal, calibrated.estimate.corrected.arm)
           and calibrated.suspect_labels().is_empty() {
             result == :written and io.save returned _
           } else {
