@@ -100,6 +100,11 @@ test "a fit has to beat the nominal joints with the tool located" with scenarios
   check_case(each("zero_tool_bad_row", "only_the_tool", "rough_tool", "gantry"))
 }
 
+test "a bad row among four checking poses is pointed out, in the report and the file"
+    with scenarios {
+  check_case("bad_checking_row")
+}
+
 // The fit shrinks the arm a thousandfold, and is still creeping along after its last step.
 test "positions in meters aren't written, and the report has the warnings" with scenarios {
   var text = "j1,j2,j3,j4,x,y,z\n"
