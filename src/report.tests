@@ -456,3 +456,18 @@ test "one bad measurement is pointed out, whether it's fitted or checked" {
   expect warnings(calibrate(nominal, samples))
     == ["Warning: line {bad + 2} misses far more than most. Measure it again.\n"]
 }
+
+// From nine poses up, at least three are for checking.
+type PoseCount = Int where 9 <= it <= 40
+
+test "a bad checking row is pointed out, however small the run is" (count: PoseCount, seed: u32) {
+  var rng = random.new(seed)
+  nominal = bench.arm_from(bench.planar)
+  once = bench.random_samples(bench.with_errors(nominal, [("j1.a", 2.0)]), count, 0.02, seed)
+  var samples = once + once[..rng.below(count)]
+  checked = calibrate(nominal, samples).split.checking.flat_map(pose => pose.samples)
+  bad_line = checked[rng.below(checked.size)].line
+  samples[bad_line - 2].measured.x += 50.0
+  expect warnings(calibrate(nominal, samples))
+    .has("Warning: line {bad_line} misses far more than most. Measure it again.\n")
+}
