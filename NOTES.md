@@ -1,23 +1,8 @@
 # Notes
 
 ## Open questions
-- **What if the poses reveal only the sum of several dimensions?** The offsets along two parallel
-  axes are an example. Keeping them all nominal would leave a real, measurable error in the arm. So
-  one of them takes the whole correction, and the report says so. The others keep their nominal
-  values and are listed.
-- **What is a repeat?** Encoders jitter, so equal readings would be too narrow a test. Two
-  measurements are repeats if every joint agrees within 0.1 degree or mm, ignoring whole turns.
-- **What is better accuracy?** A root mean square (RMS) miss on the checking poses that is lower by
-  at least 0.0001 mm, the last digit of the report. The worst miss is shown, but doesn't decide.
-- **Which noise decides what's revealed?** The limits below go by the noise that a trial fit finds,
-  which is close to the device's own. The report's +/- goes by all that the final fit leaves
-  unexplained, which includes the errors of dimensions that stay nominal. So with poses a few degrees
-  apart, a +/- can be several times the nominal arm's RMS miss. Holding that figure to the limit too
-  revealed less and predicted new poses worse, and showing the smaller one would flatter the fit.
-- **Should a small run warn of a bad measurement too?** A miss is compared with the mean of its own
-  set, and of five misses none can be over five times the mean. So with 20 poses or fewer, each
-  measured once, a checking pose that's 50 mm off gets no warning. The table shows its miss and line.
-  Comparing with the median would catch it, but could warn of honest measurements too.
+- **Should a bad checking row stop the file?** It only gets a warning. But it then makes up nearly all
+  of both RMS misses, so which of them is lower says little about the other poses.
 
 ## Rules that must always hold
 1. A dimension that my poses can't reveal keeps exactly its nominal value, and is listed.
@@ -33,6 +18,19 @@
 10. The checking poses have no say in where "before" puts the tool or the device.
 
 ## Other rules
+The owner has settled these:
+- If the poses reveal only the sum of several dimensions, such as the offsets along two parallel axes,
+  one of them takes the whole correction, and the report says so. The others stay nominal.
+- Two measurements are repeats if every joint agrees within 0.1 degree or mm, ignoring whole turns.
+  A repeat of a repeat is the same pose, so a path that's logged in steps under 0.1 is one pose.
+  Finding repeats may take quadratic time.
+- The root mean square (RMS) miss on the checking poses decides improvement. It has to fall by at
+  least 0.0001 mm, the last digit of the report. The worst miss is shown, but doesn't decide.
+- The noise that a trial fit finds decides what's revealed. The report's +/- goes by all that the
+  final fit leaves unexplained, which includes the errors of dimensions that stay nominal. So with
+  poses a few degrees apart, a +/- can be several times the nominal arm's RMS miss.
+
+The rest:
 - A dimension is revealed only if its standard error is within both 50 times the measurements' noise
   and the nominal arm's RMS miss. An angle's counts as a distance on the arm's longest lever.
   That miss is with the tool as it was given, so it can be far above the report's "before".
@@ -42,13 +40,13 @@
 - Of dimensions that can't be told apart, the device's frame takes the error first. Then come the
   tool, theta, a, d, alpha and beta, each from the base outward, unless a later one shows much better.
 - A fit that changes no joint's dimension is no improvement, even if its miss is lower by chance.
-- A repeat of a repeat is the same pose, so a path that's logged in steps under 0.1 is one pose.
 - Each pose has the same weight in the fit and in the accuracy, however often it was measured.
 - The checking poses depend only on the joint readings, and not on the order of the rows.
 - Poses that keep the nominal tool on one line are refused, since they leave the device's frame open.
   So are those that take it no farther from the line than a jitter of 0.1 in each joint would.
-- Only the warning of a change that's too large stops the file. The others are copied into it: for a
-  miss of over both five times the mean and 0.001 mm, and for a fit that hasn't settled in 200 steps.
+- For the median miss, each pose counts once, by the mean miss of its measurements. With an even
+  count, it's the mean of the middle two.
+- A fit that hasn't settled in 200 steps gets a warning, which is copied into the file and stops nothing.
 - No measurement is ever dropped, and a damaged row stops the run. So does a quoted cell with a line
   break and a whole row's separators, which is what two ditto marks (") in a column of notes make.
 - In both files, lines end in LF or CR LF. A line that ends in CR alone is refused.

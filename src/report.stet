@@ -135,8 +135,8 @@ fn counts(poses: [Pose]) -> Text {
   "{poses.size} poses ({measurements} measurements)"
 }
 
-// Noise alone hardly ever makes one miss five times the mean. Below a micrometer, rounding might.
-fn has_outlier(accuracy: Accuracy) -> Bool { accuracy.worst > max(5.0 * accuracy.mean, 0.001) }
+// Noise alone seldom makes one miss five times the median. Below a micrometer, rounding might.
+fn is_outlier(miss: F64, median: F64) -> Bool { miss > max(5.0 * median, 0.001) }
 
 fn warnings(calibration: Calibration) -> List<Text> {
   var found = List<Text>()
@@ -144,8 +144,10 @@ fn warnings(calibration: Calibration) -> List<Text> {
     found.push("Warning: the fit ran out of steps before it settled.\n")
   }
 
-  on_fitting = calibration.estimate.corrected.accuracy(calibration.split.fitting)
-  for accuracy in [on_fitting, calibration.after].filter(has_outlier) {
+  corrected = calibration.estimate.corrected
+  for poses in [calibration.split.fitting[..], calibration.split.checking[..]] {
+    accuracy = corrected.accuracy(poses)
+    if not is_outlier(accuracy.worst, corrected.median_miss(poses)) { continue }
     found.push("Warning: line {accuracy.worst_line} misses far more than most. Measure it again.\n")
   }
 

@@ -435,10 +435,9 @@ test "on any kind of arm, factory errors aren't too large, and 40 mm is" (seed: 
   expect report.contains("too large for a factory error") == (error > 0.0)
 }
 
-test "an outlier misses by over five times the mean, and over a micrometer" {
-  (mean, limit) = each((2.0, 10.0), (1e-6, 0.001))
-  expect not has_outlier(Accuracy { rms: 3.0 * mean, mean, worst: limit, worst_line: 2 })
-  expect has_outlier(Accuracy { rms: 3.0 * mean, mean, worst: limit * 1.001, worst_line: 2 })
+test "an outlier misses by over five times the median, and over a micrometer" {
+  (median, limit) = each((2.0, 10.0), (1e-6, 0.001))
+  expect not is_outlier(limit, median) and is_outlier(limit * 1.001, median)
 }
 
 test "a long list of names is cut short" {
