@@ -1,6 +1,9 @@
 # Notes
 
 ## Open questions
+- **Should the tool, or the miss that's left, have a limit too?** Neither has. On an arm with few
+  joints, the tool can take in positions that are in the wrong units, while every joint stays within
+  its limit. That file is written if it beats "before", even if it still misses by meters.
 - **Should a bad checking row stop the file?** It only gets a warning. But it then makes up nearly all
   of both RMS misses, so which of them is lower says little about the other poses.
 
