@@ -1,24 +1,24 @@
 # Notes
 
 ## Open questions
-- **Should the tool, or the miss that's left, have a limit too?** Neither has. On an arm with few
-  joints, the tool can take in positions that are in the wrong units, while every joint stays within
-  its limit. That file is written if it beats "before", even if it still misses by meters.
-- **Should a bad checking row stop the file?** It only gets a warning. But it then makes up nearly all
-  of both RMS misses, so which of them is lower says little about the other poses.
+None.
 
 ## Rules that must always hold
 1. A dimension that my poses can't reveal keeps exactly its nominal value, and is listed.
 2. Repeats of one pose are never used for both fitting and checking.
 3. No correction file is written unless accuracy on the checking poses improves.
 4. The checking poses have no say in the corrections or in the device's frame.
-5. The accuracy that I'm shown is that of the dimensions in the file.
-6. With good poses I get my arm's true dimensions, wherever the measuring device stands.
+5. The accuracy that I'm shown as "after" is that of the dimensions in the file.
+6. With good poses I get my arm's true dimensions, wherever the measuring device stands, unless I hold
+   one that's wrong.
 7. My input files are never overwritten, and a correction file is never left half written.
-8. No correction file is written in which a joint's dimension has changed by more than its limit.
+8. No correction file is written if a joint's dimension has changed by more than its limit, in either
+   the held fit or the full fit.
 9. No correction file is written unless it does better on the checking poses than my nominal joints
-   do with the tool located.
+   do with the tool located. A coordinate of the tool that I hold stays nominal there too.
 10. The checking poses have no say in where "before" puts the tool or the device.
+11. A dimension that I hold keeps exactly its nominal value, in the fit and in the file, and is listed.
+12. Holding never changes which poses are for checking, and those have no say in either fit.
 
 ## Other rules
 The owner has settled these:
@@ -32,6 +32,11 @@ The owner has settled these:
 - The noise that a trial fit finds decides what's revealed. The report's +/- goes by all that the
   final fit leaves unexplained, which includes the errors of dimensions that stay nominal. So with
   poses a few degrees apart, a +/- can be several times the nominal arm's RMS miss.
+- The held fit chooses what's revealed among the dimensions that aren't held, with the full fit's
+  noise, miss, lever and tool position. That's the trial fit's position, even if the tool is held.
+- Each dimension is in exactly one list: revealed, not revealed or held.
+- If either fit hasn't settled, there's one warning. One warning names the changes that are too large
+  in either fit, once each, in the arm's order.
 
 The rest:
 - A dimension is revealed only if its standard error is within both 50 times the measurements' noise
@@ -42,6 +47,8 @@ The rest:
   pose. This is the tighter limit from 132 / n fitting poses up.
 - Of dimensions that can't be told apart, the device's frame takes the error first. Then come the
   tool, theta, a, d, alpha and beta, each from the base outward, unless a later one shows much better.
+- An item of `--hold` or `--only` has to match in case, and a space is part of it. `tool` names nothing
+  in an arm with no tool line, and `x`, `y` and `z` name nothing by themselves.
 - A fit that changes no joint's dimension is no improvement, even if its miss is lower by chance.
 - Each pose has the same weight in the fit and in the accuracy, however often it was measured.
 - The checking poses depend only on the joint readings, and not on the order of the rows.
