@@ -71,6 +71,16 @@ pub fn dimension_named(arm: Arm, label: Str) -> Dimension {
   panic("there's no {label}")
 }
 
+pub fn dimensions_named(arm: Arm, labels: [Str]) -> List<Dimension> {
+  labels.map(label => dimension_named(arm, label))
+}
+
+// Picks any share of the dimensions, from none to all.
+pub fn random_dimensions(arm: Arm, edit rng: Rng) -> List<Dimension> {
+  share = rng.float()
+  arm.dimensions().filter(_ => rng.float() < share)
+}
+
 // Returns the arm as it left the factory, with errors such as ("j2.a", 0.8).
 pub fn with_errors(take arm: Arm, errors: [(Str, F64)]) -> Arm {
   for (label, error) in errors { arm.values[dimension_named(arm, label)] += error }

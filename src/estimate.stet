@@ -4,7 +4,7 @@ import ./device
 import ./fit { Fit, device_unknowns, refine }
 import ./model { Model }
 import ./poses { Pose }
-import ./survey { Findings, Verdict, examine, gains_are_within }
+import ./survey { Findings, Verdict, examine, gains_are_within, holds_just }
 import ./tool
 
 // However good the measurements are, a dimension that magnifies their noise by more than this would
@@ -106,11 +106,14 @@ fn with_tool_of(take model: Model, other: Arm, dimensions: [Dimension]) -> Model
   model
 }
 
-pub fn from_poses(nominal: Arm, poses: [Pose]) -> Estimate {
+// The held dimensions stay nominal, and the rest are fitted around them.
+pub fn from_poses(nominal: Arm, poses: [Pose], held: [Dimension] = []) -> Estimate {
   claim if succeeds { identical(result.baseline.arm, nominal) }
   claim if succeeds {
     keeps_unrevealed(nominal, result.corrected.arm, result.findings.verdicts)
   }
+
+  claim if succeeds { holds_just(held, result.findings.verdicts) }
 
   // In the arm to beat, every joint is nominal, and so is each coordinate that isn't revealed.
   claim if succeeds {
@@ -134,7 +137,7 @@ pub fn from_poses(nominal: Arm, poses: [Pose]) -> Estimate {
 
   // The verdicts are those of a survey of these poses, on an arm whose joints are nominal.
   claim if succeeds {
-    last examine(surveyed, examined, _) returned findings
+    last examine(surveyed, examined, _, _) returned findings
       and identical(findings, result.findings)
       and identical(examined, poses)
       and has_joints_of(nominal, surveyed.arm)
@@ -174,13 +177,14 @@ pub fn from_poses(nominal: Arm, poses: [Pose]) -> Estimate {
 
   // What the poses reveal depends on the noise and on where the tool really is, so a trial fit
   // finds those. The joints stay nominal for the second look, since their small errors would make
-  // axes that are parallel by design seem distinguishable.
+  // axes that are parallel by design seem distinguishable. The trial holds nothing, or the errors
+  // of what's held would pass for noise.
   trial_findings = examine(baseline, poses, highest_gain)
   trial = refine(baseline, trial_findings.revealed(), poses)
   trial_noise = noise_left_by(trial, trial_findings, poses.size)
   max_gain = worthwhile_gain(baseline.accuracy(poses).rms, trial_noise)
   with_located_tool = with_tool_of(baseline, trial.model.arm, nominal.dimensions())
-  findings = examine(with_located_tool, poses, max_gain)
+  findings = examine(with_located_tool, poses, max_gain, held)
 
   of_tool = findings.revealed().filter(each => nominal.joint_of(each) is none)
   uncorrected = if of_tool.is_empty() { baseline } else { tool.locate(baseline, of_tool, poses) }

@@ -243,3 +243,78 @@ test "the jitter of five still joints doesn't add up to reveal where the tool is
   found = from_poses(nominal, measured)
   for at, value in found.corrected.arm.values { expect value.is_near(steady.values[at], 0.1) }
 }
+
+// Estimates the six-axis arm from 40 exact poses.
+fn estimate_holding(labels: [Str], errors: [(Str, F64)]) -> Estimate {
+  var rng = random.new(1)
+  nominal = bench.arm_from(bench.six_axis)
+  truth = Model { arm: bench.with_errors(nominal, errors), device: bench.random_frame(edit rng) }
+  measured = bench.measure(truth, bench.random_readings(nominal, 40, edit rng), 0.0, edit rng)
+  from_poses(nominal, measured, bench.dimensions_named(nominal, labels))
+}
+
+test "holding one of two parallel offsets lets the other take the correction" {
+  found = estimate_holding(["j2.d"], [("j2.d", 1.0)])
+  expect is_near(found.corrected.arm, bench.with_errors(found.baseline.arm, [("j3.d", 1.0)]))
+}
+
+test "holding a tool that was measured reveals the last joint's offset" {
+  errors: [(Str, F64)] = [("j6.theta", 0.4), ("j3.theta", -0.2)]
+  found = estimate_holding(["tool.x", "tool.y", "tool.z"], errors)
+  expect is_near(found.corrected.arm, bench.with_errors(found.baseline.arm, errors))
+}
+
+test "a held coordinate of the tool stays nominal in the arm to beat, and the others are located" {
+  found = estimate_holding(["tool.z"], [("tool.x", 20.0), ("tool.z", 0.1)])
+  [x, _, z] = found.uncorrected.arm.values.last_items(3) else panic("the tool has three")
+  expect x.is_near(80.0, 0.05) and z == 90.0
+}
+
+// The tool's true position gives j6.theta a lever, and j2.a's error leaves a large miss.
+test "a held error doesn't change the noise, the lever or the tool that the choice goes by" {
+  var rng = random.new(1)
+  nominal = bench.arm_from(bench.six_axis.replace("x=60 y=25", "x=0 y=0"))
+  true_arm = bench.with_errors(nominal, [("j2.a", 10.0), ("tool.x", 100.0)])
+  truth = Model { arm: true_arm, device: bench.random_frame(edit rng) }
+  measured = bench.measure(truth, bench.random_readings(nominal, 40, edit rng), 0.02, edit rng)
+
+  free = bench.dimensions_named(nominal, ["j2.theta", "j6.theta"])
+  full = from_poses(nominal, measured)
+  found = from_poses(nominal, measured, nominal.dimensions().filter(at => not free.has(at)))
+  expect found.trial_noise == full.trial_noise and found.findings.lever == full.findings.lever
+  expect found.findings.revealed() == free
+}
+
+test "on any chain, what's held stays nominal, and the rest is the least squares around it" (
+  chain: Chain,
+  tool: [Multiple; 3],
+  seed: u32,
+) {
+  var rng = random.new(seed)
+
+  // These nominal values have more digits than a correction is rounded to.
+  nominal = bench.as_built(arm_of(chain, tool), edit rng).arm
+  truth = bench.as_built(nominal, edit rng)
+  measured = bench.measure(truth, bench.random_readings(nominal, 30, edit rng), 0.02, edit rng)
+  held = bench.random_dimensions(nominal, edit rng)
+  if device.is_on_one_line(nominal, measured) {
+    expect from_poses(nominal, measured, held) fails survey.OnOneLine {}
+    return
+  }
+
+  found = from_poses(nominal, measured, held)
+  for at in held {
+    expect found.corrected.arm.values[at] == nominal.values[at]
+    expect found.uncorrected.arm.values[at] == nominal.values[at]
+  }
+
+  frame = found.corrected.device
+  best = textbook.misses(found.corrected.arm, measured, point => frame.transform_point(point)).rms
+  for at in found.findings.revealed() {
+    for nudge in [-0.001, 0.001] {
+      var nudged = copy found.corrected.arm
+      nudged.values[at] += nudge
+      expect textbook.misses(nudged, measured, point => frame.transform_point(point)).rms > best
+    }
+  }
+}

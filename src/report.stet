@@ -37,10 +37,10 @@ fn lookalike_names(arm: Arm, lookalikes: Lookalikes) -> Text {
   first_few(names)
 }
 
-// Returns why a dimension keeps its nominal value, or none if it doesn't.
+// Returns why the poses don't reveal a dimension, or none if they do or it's held.
 fn reason_to_keep(arm: Arm, verdict: Verdict) -> Text? {
   match verdict {
-    :revealed(_) => none
+    :revealed(_) | :held(_) => none
     :no_effect => "doesn't move the tool in these poses"
     :same_as(lookalikes) => "can't be told from {lookalike_names(arm, lookalikes)}"
     :too_weak(_) => "shows too weakly in these poses"
@@ -59,12 +59,13 @@ fn kept_section(calibration: Calibration) -> Text {
   section("Not revealed, so kept at nominal ({rows.size})", rows, [:left, :right])
 }
 
-// Names the kept dimensions whose errors end up in this one's correction.
+// Names the unrevealed and held dimensions whose errors end up in this one's correction.
 fn absorbed_by(calibration: Calibration, corrected: Dimension) -> Text {
   var names = List<Text>()
   for dimension, verdict in calibration.estimate.findings.verdicts {
     is_absorbed = match verdict {
-      :same_as(lookalikes) | :too_weak(lookalikes) => lookalikes.dimensions.has(corrected)
+      :same_as(lookalikes) | :too_weak(lookalikes) | :held(lookalikes) =>
+        lookalikes.dimensions.has(corrected)
       :revealed(_) | :no_effect => false
     }
 

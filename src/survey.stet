@@ -30,6 +30,7 @@ pub type Verdict =
   | no_effect
   | same_as(Lookalikes)
   | too_weak(Lookalikes)  // which take in some of its error, too
+  | held(Lookalikes)      // by the technician, whatever the poses show
 
 // Of dimensions that have the same effect, the one that's likeliest to be wrong gets corrected.
 table preference(parameter: Parameter) -> Int {
@@ -127,7 +128,7 @@ fn Survey.next_choice(self, allowed: [Dimension], max_gain: F64) -> Dimension? {
 
 // Chooses as many dimensions as it can. Each choice makes the earlier ones less certain, so if one
 // ends up above the limit, it's ruled out and the choosing starts again.
-fn Survey.with_choices(self, max_gain: F64) -> Survey {
+fn Survey.with_choices(self, max_gain: F64, held: [Dimension] = []) -> Survey {
   claim identical(result.arm, @arm) and @chosen.is_prefix_of(result.chosen)
   claim identical(result.unswept, @unswept)
 
@@ -135,7 +136,11 @@ fn Survey.with_choices(self, max_gain: F64) -> Survey {
     if result.chosen.has(dimension) { result.gain(dimension) <= max_gain }
   }
 
-  var allowed = @arm.dimensions()
+  claim every dimension in held {
+    if result.chosen.has(dimension) { @chosen.has(dimension) }
+  }
+
+  var allowed = @arm.dimensions().filter(each => not held.has(each))
   loop {
     var attempt = copy self
     while attempt.next_choice(allowed, max_gain) is some(dimension) {
@@ -153,10 +158,11 @@ fn Survey.with_choices(self, max_gain: F64) -> Survey {
   }
 }
 
+// A dimension with no effect has none, though its rounding errors can look like anything.
 fn Survey.lookalikes(self, dimension: Dimension) -> Lookalikes {
   imitators = @chosen.filter(unknown => {
     part = @equations.imitation(unknown, dimension).abs() * @equations.effect(unknown)
-    part > lookalike_share * @equations.effect(dimension)
+    @equations.has_effect(dimension) and part > lookalike_share * @equations.effect(dimension)
   })
 
   Lookalikes {
@@ -165,13 +171,15 @@ fn Survey.lookalikes(self, dimension: Dimension) -> Lookalikes {
   }
 }
 
-fn Survey.verdict(self, dimension: Dimension) -> Verdict {
+fn Survey.verdict(self, dimension: Dimension, is_held: Bool) -> Verdict {
   claim (result is :revealed(_)) == @chosen.has(dimension)
+  claim (result is :held(_)) == (is_held and not @chosen.has(dimension))
   claim if result is :revealed(unit_error) {
     identical(unit_error, @equations.unit_error(dimension))
   }
 
   if @chosen.has(dimension) { return :revealed(@equations.unit_error(dimension)) }
+  if is_held { return :held(@lookalikes(dimension)) }
   if not @equations.has_effect(dimension) { return :no_effect }
   if @own_share(dimension) < lookalike_share { return :same_as(@lookalikes(dimension)) }
   :too_weak(@lookalikes(dimension))
@@ -191,6 +199,11 @@ pub spec fn gains_are_within(limit: F64, arm: Arm, findings: Findings) -> Bool {
       }
     }
   }
+}
+
+// Just these dimensions are held, so none of them is revealed.
+pub spec fn holds_just(held: [Dimension], verdicts: [Verdict]) -> Bool {
+  every at, verdict in verdicts { (verdict is :held(_)) == held.has(at) }
 }
 
 // The revealed dimensions can all be fitted to these poses after the device's frame, each with an
@@ -228,15 +241,17 @@ fn gain_from_jitter(joint_count: Size, pose_count: Size) -> F64 {
   1.0 / (repeat_tolerance.to_radians() * (F64(joint_count) * F64(pose_count)).sqrt())
 }
 
-pub fn examine(model: Model, poses: [Pose], max_gain: F64) -> Findings {
+// Chooses among the dimensions that aren't held. The lever is the whole arm's, whatever is held.
+pub fn examine(model: Model, poses: [Pose], max_gain: F64, held: [Dimension] = []) -> Findings {
   claim if succeeds {
     are_told_apart(result, device_unknowns(model.arm), linearize(model, poses))
   }
 
   claim if succeeds { gains_are_within(max_gain, model.arm, result) }
+  claim if succeeds { holds_just(held, result.verdicts) }
 
   limit = min(max_gain, gain_from_jitter(model.arm.joints.size, poses.size))
-  survey = Survey.new(model, poses).with_choices(limit)
+  survey = Survey.new(model, poses).with_choices(limit, held)
   var verdicts = List<Verdict>()
   for dimension in 0..model.arm.values.size {
     invariant verdicts.size == dimension
@@ -254,7 +269,7 @@ pub fn examine(model: Model, poses: [Pose], max_gain: F64) -> Findings {
       }
     }
 
-    verdicts.push(survey.verdict(dimension))
+    verdicts.push(survey.verdict(dimension, held.has(dimension)))
   }
 
   Findings { verdicts, lever: survey.lever }

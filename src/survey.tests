@@ -100,7 +100,8 @@ test "the standard errors and the lever are the textbook's, and within the limit
   var poses = bench.measure(model, rows, 0.0, edit rng)
   poses[0].samples = List.filled(5, poses[0].samples[0])
 
-  findings = examine(model, poses, 20.0)
+  held = if each(false, true) { bench.random_dimensions(arm, edit rng) } else { [] }
+  findings = examine(model, poses, 20.0, held)
   lever = textbook.longest_lever(arm, poses)
   expect findings.lever.is_near(lever, 1e-6)
 
