@@ -1,25 +1,35 @@
 // A whole calibration: splits the poses, fits one part, and judges the result on the other.
-import ./arm { Arm }
+import ./arm { Arm, Dimension }
 import ./estimate { Estimate, keeps_unrevealed }
 import ./factory_error
 import ./model { Accuracy }
 import ./poses { Split, are_apart, are_gathered, uses_each_once }
 import ./samples { Sample }
+import ./survey { holds_just }
 
 // The report's last digit, in millimeters. A smaller gain could be nothing but rounding.
 const least_improvement = 0.0001
 
 pub data TooFewPoses { found: Int, needed: Int }
 
+// `estimate` is the held fit, which is the one that's judged and written. `full` holds nothing, so
+// it shows the mistakes that holding would hide. If nothing is held, they're the same.
 pub type Calibration {
   pub readonly nominal: Arm,
+  pub readonly held: List<Dimension>,
   pub readonly split: Split,
   pub readonly estimate: Estimate,
+  pub readonly full: Estimate,
   pub readonly before: Accuracy,
   pub readonly after: Accuracy,
 }
   // A dimension that isn't revealed keeps its nominal value, bit for bit.
   claim keeps_unrevealed(@nominal, @estimate.corrected.arm, @estimate.findings.verdicts)
+
+  // So does one that's held, in "before" too.
+  claim holds_just(@held, @estimate.findings.verdicts)
+    and keeps_held(@nominal, @estimate.corrected.arm, @held)
+    and keeps_held(@nominal, @estimate.uncorrected.arm, @held)
 
   // Repeats of one pose are never on both sides.
   claim every fitted in @split.fitting {
@@ -30,22 +40,32 @@ pub type Calibration {
   claim are_gathered(@nominal.joints, @split.fitting)
     and are_gathered(@nominal.joints, @split.checking)
 
+pub spec fn keeps_held(nominal: Arm, arm: Arm, held: [Dimension]) -> Bool {
+  arm.values.size == nominal.values.size and every at in 0..nominal.values.size {
+    if held.has(at) { identical(arm.values[at], nominal.values[at]) }
+  }
+}
+
 // Positions determine up to 4 numbers for each joint and 3 more. With this many poses, the three
 // quarters that are fitted have coordinates to spare, without which noise would pass for geometry.
 fn poses_needed(arm: Arm) -> Int { 2 * arm.joints.size + 4 }
 
-pub fn calibrate(nominal: Arm, samples: [Sample]) -> Calibration {
-  // The estimate comes from the fitting poses alone, and both accuracies from the checking poses.
+pub fn calibrate(nominal: Arm, samples: [Sample], held: [Dimension] = []) -> Calibration {
+  // Both fits come from the fitting poses alone, and both accuracies from the checking poses.
   claim if succeeds {
     identical(result.nominal, nominal)
-      and identical(result.estimate, estimate.from_poses(nominal, result.split.fitting))
+      and result.held == held
+      and identical(result.estimate, estimate.from_poses(nominal, result.split.fitting, held))
+      and identical(result.full, estimate.from_poses(nominal, result.split.fitting, []))
       and identical(result.before, result.estimate.uncorrected.accuracy(result.split.checking))
       and identical(result.after, result.estimate.corrected.accuracy(result.split.checking))
   }
 
   claim if succeeds { uses_each_once(result.split, samples) }
 
+  // What's held has no say in which poses are for checking.
   spec parts = poses.split(nominal.joints, samples)
+  claim if succeeds { identical(result.split, parts) }
   claim (fails TooFewPoses)
     == (parts.fitting.size + parts.checking.size < 2 * nominal.joints.size + 4)
 
@@ -53,10 +73,11 @@ pub fn calibrate(nominal: Arm, samples: [Sample]) -> Calibration {
   found = split.fitting.size + split.checking.size
   if found < poses_needed(nominal) { fail TooFewPoses { found, needed: poses_needed(nominal) } }
 
-  estimated = estimate.from_poses(nominal, split.fitting)
+  full = estimate.from_poses(nominal, split.fitting)
+  estimated = if held.is_empty() { full } else { estimate.from_poses(nominal, split.fitting, held) }
   before = estimated.uncorrected.accuracy(split.checking)
   after = estimated.corrected.accuracy(split.checking)
-  Calibration { nominal, split, estimate: estimated, before, after }
+  Calibration { nominal, held, split, estimate: estimated, full, before, after }
 }
 
 pub spec fn changes_a_joint(nominal: Arm, corrected: Arm) -> Bool {

@@ -1,3 +1,4 @@
+import random
 import vectors
 import ./bench
 import ./poses { Pose }
@@ -67,6 +68,31 @@ test "the checking poses have no say in where the tool is located" (seed: u32) {
   expect shifted.estimate == honest.estimate and shifted.before.rms.is_near(50.0, 0.1)
 }
 
+test "holding changes neither the checking poses nor the full fit, and they sway neither fit" (
+  seed: u32,
+) {
+  var rng = random.new(seed)
+  nominal = bench.arm_from(each(bench.planar, bench.scara, bench.six_axis))
+  var samples = bench.random_samples(bench.as_built(nominal, edit rng).arm, 20, 0.01, seed)
+  held = bench.random_dimensions(nominal, edit rng)
+  (plain, holding) = (calibrate(nominal, samples), calibrate(nominal, samples, held))
+  expect holding.split == plain.split and holding.full == plain.estimate
+
+  checking_lines = lines_of(plain.split.checking)
+  for edit sample in samples {
+    if checking_lines.has(sample.line) { sample.measured.x += 50.0 }
+  }
+
+  shifted = calibrate(nominal, samples, held)
+  expect shifted.estimate == holding.estimate and shifted.full == holding.full
+}
+
+test "the held fit decides what's an improvement" {
+  samples = bench.random_samples(stretched(), 20, 0.0, 1)
+  expect calibrate(planar(), samples, bench.dimensions_named(planar(), ["j2.a"])).is_improvement()
+  expect not calibrate(planar(), samples, planar().dimensions()).is_improvement()
+}
+
 table Extreme | value: F64 {
   zero        | 0.0
   tiny        | 1e-160
@@ -81,6 +107,7 @@ test "nonsense within the allowed range gives finite answers, or is refused" (
   values: [Extreme; 13],
   rows: [[Extreme; 5]; 16],
   slides: Bool,
+  is_held: [Bool; 13],
 ) {
   var nominal = Arm { joints: planar().joints, values: values.map(each => each.value) }
   if slides { nominal.joints[1].kind = :prismatic }
@@ -90,7 +117,8 @@ test "nonsense within the allowed range gives finite answers, or is refused" (
     measured: vectors.vec3(row[2].value, row[3].value, row[4].value),
   })
 
-  result = calibrate(nominal, samples) catch _ { return }
+  held = if each(false, true) { nominal.dimensions().filter(at => is_held[at]) } else { [] }
+  result = calibrate(nominal, samples, held) catch _ { return }
   expect result.before.rms.is_finite() and result.after.rms.is_finite()
   expect result.estimate.corrected.arm.values.all(F64.is_finite)
 }

@@ -47,16 +47,36 @@ fn reason_to_keep(arm: Arm, verdict: Verdict) -> Text? {
   }
 }
 
+fn nominal_row(nominal: Arm, dimension: Dimension) -> List<Text> {
+  unit = nominal.parameter(dimension).motion.unit
+  [nominal.label(dimension), "{nominal.values[dimension]}", unit]
+}
+
 fn kept_section(calibration: Calibration) -> Text {
   nominal = calibration.nominal
   var rows = List<List<Text>>()
   for dimension, verdict in calibration.estimate.findings.verdicts {
     reason = reason_to_keep(nominal, verdict) else continue
-    unit = nominal.parameter(dimension).motion.unit
-    rows.push([nominal.label(dimension), "{nominal.values[dimension]}", unit, reason])
+    rows.push(nominal_row(nominal, dimension) + [reason])
   }
 
   section("Not revealed, so kept at nominal ({rows.size})", rows, [:left, :right])
+}
+
+fn held_section(calibration: Calibration) -> Text {
+  nominal = calibration.nominal
+  var rows = List<List<Text>>()
+  for dimension, verdict in calibration.estimate.findings.verdicts {
+    if verdict is :held(_) { rows.push(nominal_row(nominal, dimension)) }
+  }
+
+  section("Held at nominal ({rows.size})", rows, [:left, :right])
+}
+
+// Lists every dimension that isn't corrected.
+fn nominal_sections(calibration: Calibration) -> Text {
+  kept = kept_section(calibration)
+  if calibration.held.is_empty() { kept } else { "{kept}\n{held_section(calibration)}" }
 }
 
 // Names the unrevealed and held dimensions whose errors end up in this one's correction.
@@ -121,13 +141,18 @@ fn accuracy_row(title: Str, accuracy: Accuracy) -> List<Text> {
 
 fn accuracy_section(calibration: Calibration) -> Text {
   fitting = calibration.split.fitting
-  rows: List<List<Text>> = [
+  var rows: List<List<Text>> = [
     ["", "RMS", "mean", "worst", "on line"],
     accuracy_row("fitting poses, before", calibration.estimate.uncorrected.accuracy(fitting)),
     accuracy_row("fitting poses, after", calibration.estimate.corrected.accuracy(fitting)),
     accuracy_row("checking poses, before", calibration.before),
     accuracy_row("checking poses, after", calibration.after),
   ]
+  if not calibration.held.is_empty() {
+    unheld = calibration.full.corrected.accuracy(calibration.split.checking)
+    rows.push(accuracy_row("checking poses, nothing held", unheld))
+  }
+
   section("Misses, in mm", rows, [:left, :right, :right, :right, :right])
 }
 
@@ -169,7 +194,7 @@ pub fn for_terminal(calibration: Calibration) -> Text {
     "Fitted to {counts(split.fitting)}, and checked on {counts(split.checking)}.\n",
     device_section(calibration.estimate.corrected.device),
     revealed_section(calibration),
-    kept_section(calibration),
+    nominal_sections(calibration),
     accuracy_section(calibration),
   ]
   (sections + warnings(calibration)).join("\n")
@@ -181,7 +206,7 @@ pub fn correction_file(calibration: Calibration) -> Text {
     "RMS miss on the checking poses: {fixed(calibration.before.rms)} mm before, "
       + "{fixed(calibration.after.rms)} mm after\n",
     device_section(calibration.estimate.corrected.device),
-    kept_section(calibration),
+    nominal_sections(calibration),
   ]
   "# Corrected dimensions, in mm and degrees\n{arm_file.format(calibration.estimate.corrected.arm)}\n"
     + with_margin("# ", (comments + warnings(calibration)).join("\n"))

@@ -8,9 +8,10 @@ import ./model { Model }
 import ./samples { Sample }
 import ./textbook { Misses, Point }
 
-fn calibrate_planar(errors: [(Str, F64)]) -> Calibration {
+fn calibrate_planar(errors: [(Str, F64)], held: [Str] = []) -> Calibration {
   nominal = bench.arm_from(bench.planar)
-  calibrate(nominal, bench.random_samples(bench.with_errors(nominal, errors), 20, 0.0, 1))
+  samples = bench.random_samples(bench.with_errors(nominal, errors), 20, 0.0, 1)
+  calibrate(nominal, samples, bench.dimensions_named(nominal, held))
 }
 
 test "the file holds the arm that was checked, and lists each dimension that's kept" (seed: u32) {
@@ -20,7 +21,8 @@ test "the file holds the arm that was checked, and lists each dimension that's k
   drawn = bench.arm_from(each(bench.planar, bench.scara, bench.six_axis))
   nominal = bench.as_built(drawn, edit rng).arm
   truth = bench.as_built(nominal, edit rng).arm
-  result = calibrate(nominal, bench.random_samples(truth, 30, 0.02, seed))
+  held = if each(false, true) { bench.random_dimensions(nominal, edit rng) } else { [] }
+  result = calibrate(nominal, bench.random_samples(truth, 30, 0.02, seed), held)
 
   text = correction_file(result)
   written = Model { ..result.estimate.corrected, arm: arm_file.parse(text) }
@@ -30,6 +32,42 @@ test "the file holds the arm that was checked, and lists each dimension that's k
     expect is_listed == (verdict is not :revealed(_))
     expect is_listed == (written.arm.values[dimension] == nominal.values[dimension])
   }
+}
+
+// Returns the first word of each row of the list that has this title, if there's such a list.
+fn labels_under(text: Str, title: Str) -> List<Text> {
+  rest = text.replace("\n#", "\n").cut_text("{title} (").1 else return []
+  var labels = List<Text>()
+  for row in rest.cut_text("\n\n").0.lines()[1..] {
+    if row.words().first() is some(word) and word.has('.') { labels.push(word) }
+  }
+
+  labels
+}
+
+test "each dimension is in just one list, and the held ones are in the arm's order" (seed: u32) {
+  var rng = random.new(seed)
+  nominal = bench.arm_from(each(bench.planar, bench.scara, bench.six_axis))
+  samples = bench.random_samples(bench.as_built(nominal, edit rng).arm, 20, 0.02, seed)
+  held = bench.random_dimensions(nominal, edit rng)
+  result = calibrate(nominal, samples, held.reversed())
+
+  revealed = labels_under(for_terminal(result), "Revealed by the poses")
+  for text in [for_terminal(result), correction_file(result)] {
+    listed = labels_under(text, "Held at nominal")
+    expect listed == held.map(at => nominal.label(at))
+    expect (revealed + labels_under(text, "kept at nominal") + listed).sorted()
+      == nominal.dimensions().map(at => nominal.label(at)).sorted()
+  }
+}
+
+test "the fifth row has the accuracy that the same poses give with nothing held" {
+  errors: [(Str, F64)] = [("j1.a", 1.5), ("j2.theta", -0.25)]
+  plain = for_terminal(calibrate_planar(errors))
+  holding = for_terminal(calibrate_planar(errors, ["j2.theta"]))
+  expect numbers_after(holding, "checking poses, nothing held")
+    == numbers_after(plain, "checking poses, after")
+  expect numbers_after(holding, "checking poses, after")[0] > 0.1
 }
 
 // Calibrates from 30 noisy poses, of which the first 10 are measured twice.
@@ -340,7 +378,8 @@ test "wherever one dimension's error ends up, the report says so" (seed: u32) {
     }
   }
 
-  result = calibrate(nominal, samples)
+  held = if each(false, true) { bench.random_dimensions(nominal, edit rng) } else { [] }
+  result = calibrate(nominal, samples, held)
   fitting = result.split.fitting
   whole = 0.01 * textbook.effect(nominal, fitting, wrong)
   for at, value in result.estimate.corrected.arm.values {
