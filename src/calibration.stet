@@ -97,7 +97,11 @@ pub fn Calibration.is_improvement(self) -> Bool {
   })
 }
 
-// Names the dimensions whose change is too large for a factory error.
+// Names the dimensions whose change is too large for a factory error, in either fit.
 pub fn Calibration.suspect_labels(self) -> List<Text> {
-  factory_error.suspect_labels(@nominal, @estimate.corrected.arm, @split.fitting)
+  factory_error.suspect_labels(
+    @nominal,
+    [@estimate.corrected.arm, @full.corrected.arm],
+    @split.fitting,
+  )
 }

@@ -64,9 +64,13 @@ fn longest_length(nominal: Arm, poses: [Pose]) -> F64 {
 // A fit can make up for wrong units or a reversed joint, and the result is then no real arm. So a
 // change is suspect if it's above 5 degrees, or both 5 mm and a twentieth of the arm's longest
 // length. The tool is left out, since its nominal position may be only a guess.
-pub fn suspect_labels(nominal: Arm, corrected: Arm, poses: [Pose]) -> List<Text> {
-  require corrected.values.size == nominal.values.size
-  claim if result.is_empty() { is_within_limits(nominal, corrected, poses) }
+//
+// Names each dimension that's suspect in any of the fits, in the arm's order.
+pub fn suspect_labels(nominal: Arm, fits: [Arm], poses: [Pose]) -> List<Text> {
+  require fits.all(fit => fit.values.size == nominal.values.size)
+  claim if result.is_empty() {
+    every fit in fits { is_within_limits(nominal, fit, poses) }
+  }
 
   length_limit = max(longest_length(nominal, poses) / 20.0, 5.0)
   suspects = nominal.dimensions().filter(each => {
@@ -74,7 +78,7 @@ pub fn suspect_labels(nominal: Arm, corrected: Arm, poses: [Pose]) -> List<Text>
 
     // This is written so that a change that isn't a number is suspect too.
     nominal.joint_of(each) is not none
-      and not ((corrected.values[each] - nominal.values[each]).abs() <= limit)
+      and not fits.all(fit => (fit.values[each] - nominal.values[each]).abs() <= limit)
   })
 
   suspects.map(each => nominal.label(each))

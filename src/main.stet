@@ -20,11 +20,14 @@ claim before io.save(_, contents, _) {
     and contents == text.bytes
 }
 
-// No joint's dimension in it has changed by more than its limit.
+// No joint's dimension has changed by more than its limit, in it or in the full fit.
 claim before io.save(_, _, _) {
   last calibrate returned calibrated
     and is_within_limits(
       calibrated.nominal, calibrated.estimate.corrected.arm, calibrated.split.fitting,
+    )
+    and is_within_limits(
+      calibrated.nominal, calibrated.full.corrected.arm, calibrated.split.fitting,
     )
 }
 

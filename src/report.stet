@@ -166,11 +166,12 @@ fn is_outlier(miss: F64, median: F64) -> Bool { miss > max(5.0 * median, 0.001) 
 
 fn warnings(calibration: Calibration) -> List<Text> {
   var found = List<Text>()
-  if not calibration.estimate.is_settled {
+  if not (calibration.estimate.is_settled and calibration.full.is_settled) {
     found.push("Warning: the fit ran out of steps before it settled.\n")
   }
 
-  corrected = calibration.estimate.corrected
+  // The errors of held dimensions can drown a bad row, or make a good one stand out.
+  corrected = calibration.full.corrected
   for poses in [calibration.split.fitting[..], calibration.split.checking[..]] {
     accuracy = corrected.accuracy(poses)
     if not is_outlier(accuracy.worst, corrected.median_miss(poses)) { continue }

@@ -509,3 +509,70 @@ test "a bad checking row is pointed out, however small the run is" (count: PoseC
   expect warnings(calibrate(nominal, samples))
     .has("Warning: line {bad_line} misses far more than most. Measure it again.\n")
 }
+
+fn too_large(names: Str) -> Text {
+  "Warning: the change in {names} is too large for a factory error.\n"
+    + "Check the units (mm and degrees), the joints' directions and the arm file.\n"
+}
+
+test "a change that's too large gets its warning, even in a dimension that's held" {
+  expect warnings(calibrate_planar([("j2.theta", 6.0)], ["j2.theta"])) == [too_large("j2.theta")]
+}
+
+// Holding the tool leaves j2.a to make up for its error, which the full fit gives to the tool.
+test "so does one that only the held fit makes, and one warning names those of both fits" {
+  nominal = bench.arm_from("{bench.planar}\ntool x=0 y=0 z=0")
+  (error, names) = each((0.0, "j2.a"), (20.0, "j1.a, j2.a"))
+  truth = bench.with_errors(nominal, [("tool.x", 40.0), ("j1.a", error)])
+  held = bench.dimensions_named(nominal, ["j1.a", "tool.x"])
+  result = calibrate(nominal, bench.random_samples(truth, 20, 0.0, 1), held)
+  expect warnings(result) == [too_large(names)]
+}
+
+test "a bad row is pointed out, though a held error drowns it" {
+  nominal = bench.arm_from(bench.planar)
+  var samples = bench.random_samples(bench.with_errors(nominal, [("j1.a", 10.0)]), 40, 0.02, 1)
+  bad = each(0..40)
+  samples[bad].measured.x += 3.0
+  result = calibrate(nominal, samples, bench.dimensions_named(nominal, ["j1.a"]))
+  expect result.after.mean > 2.0
+  expect warnings(result)
+    == ["Warning: line {bad + 2} misses far more than most. Measure it again.\n"]
+}
+
+// With the elbow nearly straight, the second link makes up for the first. One pose has it bent.
+test "a good row isn't blamed for a held error" {
+  var rng = random.new(1)
+  nominal = bench.arm_from(bench.planar)
+  truth = Model {
+    arm: bench.with_errors(nominal, [("j1.a", 2.0)]),
+    device: bench.random_frame(edit rng),
+  }
+
+  var rows = bench.random_readings(nominal, 40, edit rng)
+  for edit row in rows { row[1] /= 10.0 }
+  rows[0][1] = 150.0
+
+  samples = bench.measure(truth, rows, 0.0, edit rng).flat_map(pose => pose.samples)
+  result = calibrate(nominal, samples, bench.dimensions_named(nominal, ["j1.a"]))
+  (held_fit, poses) = (result.estimate.corrected, result.split.fitting + result.split.checking)
+  expect held_fit.accuracy(poses).worst > 10.0 * held_fit.median_miss(poses)
+  expect warnings(result) == []
+}
+
+// Positions in the wrong units leave some fits creeping along after their last step.
+test "if either fit hasn't settled, there's one warning" {
+  (arm_text, scale, prefix, settled) = each(
+    (bench.planar, 25.4, "j2.a", (false, true)),
+    (bench.scara, 0.001, "j2.a", (false, false)),
+    (bench.scara, 0.001, "j", (true, false)),
+  )
+
+  nominal = bench.arm_from(arm_text)
+  samples = bench.random_samples(nominal, 20, 0.0, 1)
+    .map(sample => Sample { ..sample, measured: sample.measured * scale })
+  held = nominal.dimensions().filter(at => nominal.label(at).starts_with(prefix))
+  result = calibrate(nominal, samples, held)
+  expect (result.estimate.is_settled, result.full.is_settled) == settled
+  expect warnings(result).count(warning => warning.contains("ran out of steps")) == 1
+}
