@@ -62,10 +62,14 @@ pub fn Arm.is_driven(self, dimension: Dimension) -> Bool {
   @joints[joint].kind.drives == @parameter(dimension)
 }
 
+// Returns the name of the joint that a dimension belongs to, or "tool".
+pub fn Arm.owner(self, dimension: Dimension) -> Str {
+  if @joint_of(dimension) is some(joint) { @joints[joint].name } else { "tool" }
+}
+
 // Returns a name such as "elbow.alpha" or "tool.z".
 pub fn Arm.label(self, dimension: Dimension) -> Text {
   require dimension < @values.size
 
-  owner: Str = if @joint_of(dimension) is some(joint) { @joints[joint].name } else { "tool" }
-  "{owner}.{@parameter(dimension).name}"
+  "{@owner(dimension)}.{@parameter(dimension).name}"
 }
