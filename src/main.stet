@@ -1,10 +1,12 @@
-// armcal ARM POSES --out FILE
+// armcal ARM POSES --out FILE [--hold LIST] [--only LIST]
 import cli
 import io
 import system
+import ./arm { Arm, Dimension }
 import ./arm_file
-import ./calibration { Calibration, TooFewPoses, calibrate, changes_a_joint }
+import ./calibration { Calibration, TooFewPoses, calibrate, changes_a_joint, keeps_held }
 import ./factory_error { is_within_limits }
+import ./hold
 import ./input { Invalid }
 import ./report
 import ./samples
@@ -31,6 +33,12 @@ claim before io.save(_, _, _) {
     )
 }
 
+// Each dimension that's held has its nominal value in it.
+claim before io.save(_, _, _) {
+  last calibrate(nominal, _, held) returned calibrated
+    and keeps_held(nominal, calibrated.estimate.corrected.arm, held)
+}
+
 // It goes to --out, which has been found to be neither of the inputs.
 claim before io.save(path, _, _) {
   any cli.read<Options>(_, _, _, _, _) returned options {
@@ -43,7 +51,7 @@ claim before io.save(path, _, _) {
 claim never uses files except [files.read, io.save]
 
 // What's calibrated is the arm and all the measurements that were read from the two files.
-claim before calibrate(nominal, measured) {
+claim before calibrate(nominal, measured, _) {
   any cli.read<Options>(_, _, _, _, _) returned options {
     (any io.read_text(path, _) returned text {
       path == options.arm.path() and arm_file.parse(text) returns arm and identical(arm, nominal)
@@ -56,8 +64,16 @@ claim before calibrate(nominal, measured) {
   }
 }
 
+// What's held is what the two options say.
+claim before calibrate(nominal, _, held) {
+  any cli.read<Options>(_, _, _, _, _) returned options {
+    hold.dimensions(nominal, hold.items_of(options.hold), hold.items_of(options.only)) returns named
+      and named == held
+  }
+}
+
 // Every reading is in the range for which repeats are proved to be found.
-claim before calibrate(nominal, measured) {
+claim before calibrate(nominal, measured, _) {
   every sample in measured { samples.is_readable(nominal.joints, sample) }
 }
 
@@ -66,9 +82,23 @@ data Options {
   arm: cli.File,    // a line for each joint, such as: revolute j1 theta=0 d=290 a=0 alpha=-90
   poses: cli.File,  // CSV, with a column for each joint and the measured x, y and z
   out: cli.File,    // where to write the corrected arm, if it's more accurate
+
+  // keep these at nominal, with commas between them: a dimension (j2.d, tool.z),
+  // a joint's name, tool, theta, d, a, alpha, beta or offsets
+  hold: List<Text>,
+
+  // hold all that LIST doesn't name, as in --only offsets. The tool stays free,
+  // unless LIST names some of its coordinates
+  only: List<Text>,
 }
 
-Options is cli.Cli { arm as "ARM", poses as "POSES", out as "-o --out FILE" }
+Options is cli.Cli {
+  arm as "ARM",
+  poses as "POSES",
+  out as "-o --out FILE",
+  hold as "--hold LIST",
+  only as "--only LIST"
+}
 
 table Exit      | code: u8 {
   written       | 0
@@ -94,10 +124,17 @@ fn refuse_overwriting(input: Path, out: Path) {
   if is_same { fail bad_input("--out would overwrite the input {input}") }
 }
 
+fn held_dimensions(nominal: Arm, options: Options) -> List<Dimension> {
+  hold.dimensions(nominal, hold.items_of(options.hold), hold.items_of(options.only)) catch e {
+    fail bad_input("the item \"{e.item}\" {e.problem.message}")
+  }
+}
+
 fn calibrate_files(options: Options) -> Calibration {
   nominal = read_input(options.arm.path(), arm_file.parse)
+  held = held_dimensions(nominal, options)
   measured = read_input(options.poses.path(), text => samples.parse(text, nominal.joints))
-  calibrate(nominal, measured) catch e {
+  calibrate(nominal, measured, held) catch e {
     fail bad_input(match e {
       TooFewPoses(count) => "this arm needs {count.needed} different poses, but got {count.found}"
       OnOneLine(_) => "the poses keep the nominal tool on one line, so the device's frame can't be "

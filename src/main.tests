@@ -73,21 +73,21 @@ fn case_file(case: Str, name: Str) -> Text? {
   contents
 }
 
-fn check_case(case: Str) {
+fn check_case(case: Str, options: Str = "") {
   with_tool(() => {
     for name in ["arm.txt", "poses.csv"] {
       write_file(name, case_file(case, name) else panic("{case} has no {name}"))
     }
 
     expected = case_file(case, "out.txt")
-    expect run_command("arm.txt poses.csv --out out.txt") == CommandResult {
+    expect run_command("arm.txt poses.csv --out out.txt {options}") == CommandResult {
       exit_code: if expected is none { 1 } else { 0 },
       stdout: case_file(case, "report.txt") else panic("{case} has no report"),
     }
 
     expect read_file("out.txt") == expected
 
-    _ = run_command("arm.txt poses.csv --out earlier")
+    _ = run_command("arm.txt poses.csv --out earlier {options}")
     expect read_file("earlier") == (expected else "old")
   })
 }
@@ -103,6 +103,50 @@ test "a fit has to beat the nominal joints with the tool located" with scenarios
 test "a bad row among four checking poses is pointed out, in the report and the file"
     with scenarios {
   check_case("bad_checking_row")
+}
+
+test "what's held stays nominal and is listed, and the rest is fitted around it" with scenarios {
+  (case, options) = each(
+    ("hold_beta", "--hold beta"),
+    ("only_offsets", "--only offsets"),
+    ("measured_tool", "--only offsets --hold tool"),
+    ("hold_parallel_offset", "--hold j2.d --hold j5,beta"),
+  )
+
+  check_case(case, options)
+}
+
+test "holding hides neither a bad row nor a change that's too large" with scenarios {
+  (case, options) =
+    each(("held_bad_row", "--only offsets,a --hold j2.a"), ("held_over_limit", "--only a"))
+  check_case(case, options)
+}
+
+test "with every joint held, nothing improves" with scenarios {
+  check_case("hold_all_joints", "--only tool")
+}
+
+test "if nothing ends up held, the options change nothing" with scenarios {
+  check_case(each("rough_tool", "inches"), "--only theta,d --only a,alpha,beta")
+}
+
+test "an item that can't be used is quoted, with no report" with scenarios {
+  (options, message) = each(
+    ("--hold beta,j7.d", `the item "j7.d" names nothing in this arm`),
+    ("--only offsets --only tool", `the item "tool" names nothing in this arm`),
+    ("--hold beta,", `the item "" is empty`),
+    ("--only ''", `the item "" is empty`),
+  )
+
+  with_tool(() => {
+    expect run_command("arm stretched -o fixed {options}") == refusal(message)
+
+    write_file("arm", bench.planar.replace("j1", "a"))
+    write_file("stretched", poses_csv(1.5).replace("j1", "a"))
+    expect run_command("arm stretched -o fixed --only a")
+      == refusal(`the item "a" has two meanings, since a joint has that name`)
+    expect read_file("fixed") is none
+  })
 }
 
 // The fit shrinks the arm a thousandfold, and is still creeping along after its last step.

@@ -49,6 +49,10 @@ revolute j6 theta=180 d=72 a=0 alpha=0 beta=0
 tool x=60 y=25 z=90.7
 END
 
+# Holding what's right costs nothing, and gives the same dimensions.
+expect_exit 0 "$PROGRAM" arm.txt exact.csv -o held.txt --hold beta,j1.alpha,j5.a,tool.x
+tr -s ' ' < held.txt | grep '^[a-z]' | diff - found
+
 # An input isn't overwritten through a link.
 ln -s arm.txt link.txt
 expect_exit 2 "$PROGRAM" arm.txt poses.csv --out link.txt
@@ -59,3 +63,5 @@ expect_text err 'no such file or folder'
 
 expect_exit 0 "$PROGRAM" --help
 expect_text out usage
+expect_text out '--hold LIST'
+expect_text out '--only LIST'
