@@ -190,7 +190,14 @@ pub fn from_poses(nominal: Arm, poses: [Pose], held: [Dimension] = []) -> Estima
   uncorrected = if of_tool.is_empty() { baseline } else { tool.locate(baseline, of_tool, poses) }
 
   start = with_tool_of(baseline, trial.model.arm, findings.revealed())
-  fitted = refine(start, findings.revealed(), poses)
+  var fitted = refine(start, findings.revealed(), poses)
+
+  // With dimensions held, a poor guess at the tool can lead to a false minimum that the full fit
+  // escapes. A fit that's worse than the arm to beat is in one, so it starts again from that arm.
+  if not held.is_empty() and fitted.rms > uncorrected.accuracy(poses).rms {
+    fitted = refine(uncorrected, findings.revealed(), poses)
+  }
+
   corrected_arm = apply_corrections(nominal, fitted.model.arm, findings.verdicts)
   Estimate {
     baseline,

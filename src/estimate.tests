@@ -318,3 +318,23 @@ test "on any chain, what's held stays nominal, and the rest is the least squares
     }
   }
 }
+
+// Estimates from poses that are close together, with a long tool that's given as zeros. Some of the
+// joints' dimensions are held, and always j1.theta, so that it's never the full fit.
+fn estimate_guessed(seed: Int) -> (List<Pose>, Estimate) {
+  var rng = random.new(seed)
+  nominal = bench.arm_from(bench.scara.replace("x=80 y=0 z=40", "x=0 y=0 z=0"))
+  var truth = bench.as_built(nominal, edit rng)
+  for edit value in truth.arm.values[20..] { value = rng.normal() * 500.0 }
+
+  rows = bench.random_readings(nominal, 18, edit rng, span: 20.0)
+  measured = bench.measure(truth, rows, 0.02, edit rng)
+  held = bench.random_dimensions(nominal, edit rng).filter(at => at < 20)
+  (measured, from_poses(nominal, measured, held + [0]))
+}
+
+// With the seed 8, the first try ends in a false minimum, and misses by 80 mm.
+test "however far off the tool's guess is, a held fit does no worse than the nominal joints" {
+  (measured, found) = estimate_guessed(each(0..60))
+  expect found.corrected.accuracy(measured).rms < found.uncorrected.accuracy(measured).rms + 0.0001
+}
