@@ -119,6 +119,8 @@ fn Survey.merit(self, dimension: Dimension) -> F64 {
 }
 
 fn Survey.next_choice(self, allowed: [Dimension], max_gain: F64) -> Dimension? {
+  claim if result is some(dimension) { allowed.has(dimension) }
+
   candidates = allowed.filter(each => @equations.is_independent(each) and @gain(each) <= max_gain)
   best_merit = try candidates.map(each => @merit(each)).max()
   candidates
@@ -142,10 +144,15 @@ fn Survey.with_choices(self, max_gain: F64, held: [Dimension] = []) -> Survey {
 
   var allowed = @arm.dimensions().filter(each => not held.has(each))
   loop {
+    invariant every dimension in allowed { not held.has(dimension) }
+
     var attempt = copy self
     while attempt.next_choice(allowed, max_gain) is some(dimension) {
       invariant identical(attempt.arm, @arm) and @chosen.is_prefix_of(attempt.chosen)
       invariant identical(attempt.unswept, @unswept)
+      invariant every each in held {
+        if attempt.chosen.has(each) { @chosen.has(each) }
+      }
 
       attempt.choose(dimension)
     }
