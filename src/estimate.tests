@@ -297,7 +297,9 @@ test "on any chain, what's held stays nominal, and the rest is the least squares
   truth = bench.as_built(nominal, edit rng)
   measured = bench.measure(truth, bench.random_readings(nominal, 30, edit rng), 0.02, edit rng)
   held = bench.random_dimensions(nominal, edit rng)
-  if device.is_on_one_line(nominal, measured) {
+
+  // Holding doesn't change which poses are refused.
+  _ = from_poses(nominal, measured) catch _ {
     expect from_poses(nominal, measured, held) fails survey.OnOneLine {}
     return
   }
