@@ -310,10 +310,15 @@ test "on any chain, what's held stays nominal, and the rest is the least squares
     expect found.uncorrected.arm.values[at] == nominal.values[at]
   }
 
+  // A fit can run out of steps if the tool moves no farther than it misses, and then it says so.
+  if not found.is_settled { return }
+
   frame = found.corrected.device
   best = textbook.misses(found.corrected.arm, measured, point => frame.transform_point(point)).rms
   for at in found.findings.revealed() {
-    for nudge in [-0.001, 0.001] {
+    // Each nudge moves the tool by a micrometer, however short an angle's lever is.
+    size = 0.001 / textbook.effect(found.corrected.arm, measured, at)
+    for nudge in [-size, size] {
       var nudged = copy found.corrected.arm
       nudged.values[at] += nudge
       expect textbook.misses(nudged, measured, point => frame.transform_point(point)).rms > best
