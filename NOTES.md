@@ -1,7 +1,9 @@
 # Notes
 
 ## Open questions
-None.
+- **Should the full fit start again from a false minimum, as the held fit does?** With a long tool
+  that's given as zeros, it can end in one. It's left as it was, since a run with nothing held mustn't
+  change. But a change that's too large there stops the file, even if the held fit is sound.
 
 ## Rules that must always hold
 1. A dimension that my poses can't reveal keeps exactly its nominal value, and is listed.

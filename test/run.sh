@@ -21,10 +21,15 @@ expect_text() {
 here=$(dirname "$0")
 cp "$here/../examples/arm.txt" "$here/../examples/poses.csv" .
 
-# The README's example.
+# The README's examples.
 expect_exit 0 "$PROGRAM" arm.txt poses.csv --out corrected.txt
 expect_text out 'Revealed by the poses (21)'
 expect_text corrected.txt 'Not revealed, so kept at nominal (12)'
+
+expect_exit 0 "$PROGRAM" arm.txt poses.csv --out offsets.txt --only offsets
+expect_text out 'checking poses, after         0.8903'
+expect_text out 'checking poses, nothing held  0.0381'
+expect_text offsets.txt 'Held at nominal (24)'
 
 # A corrected arm can be read again, and the same poses have nothing to add to it.
 expect_exit 1 "$PROGRAM" corrected.txt poses.csv --out again.txt
