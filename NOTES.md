@@ -1,19 +1,22 @@
 # Notes
 
 ## Open questions
-- **Should the full fit start again from a false minimum, as the held fit does?** With a long tool
-  that's given as zeros, it can end in one. It's left as it was, since a run with nothing held mustn't
-  change. But a change that's too large there stops the file, even if the held fit is sound.
+- **What should `--check` do with a pose that's in both files, such as a home pose?** The ticket fits
+  all of POSES and checks on all of FILE, which would break rule 2. So the run is refused, with exit 2
+  and a line of each file. The other way is to leave that pose out of one side, but no measurement is
+  ever dropped today, and only you know which side it's for.
 
 ## Rules that must always hold
 1. A dimension that my poses can't reveal keeps exactly its nominal value, and is listed.
-2. Repeats of one pose are never used for both fitting and checking.
-3. No correction file is written unless accuracy on the checking poses improves.
+2. Repeats of one pose are never used for both fitting and checking, even if they're in two files.
+3. No correction file is written unless accuracy on the checking poses improves. With `--check`, those
+   are the poses in my FILE.
 4. The checking poses have no say in the corrections or in the device's frame.
 5. The accuracy that I'm shown as "after" is that of the dimensions in the file.
 6. With good poses I get my arm's true dimensions, wherever the measuring device stands, unless I hold
    one that's wrong.
-7. My input files are never overwritten, and a correction file is never left half written.
+7. My input files, including that of `--check`, are never overwritten, and a correction file is never
+   left half written.
 8. No correction file is written if a joint's dimension has changed by more than its limit, in either
    the held fit or the full fit.
 9. No correction file is written unless it does better on the checking poses than my nominal joints
@@ -21,6 +24,8 @@
 10. The checking poses have no say in where "before" puts the tool or the device.
 11. A dimension that I hold keeps exactly its nominal value, in the fit and in the file, and is listed.
 12. Holding never changes which poses are for checking, and those have no say in either fit.
+13. The positions measured in the FILE of `--check` have no say in the corrections, the device's frame
+    or where "before" puts the tool.
 
 ## Other rules
 The owner has settled these:
@@ -39,6 +44,9 @@ The owner has settled these:
 - Each dimension is in exactly one list: revealed, not revealed or held.
 - If either fit hasn't settled, there's one warning. One warning names the changes that are too large
   in either fit, once each, in the arm's order.
+- The full fit doesn't start again from a false minimum, as the held fit does.
+- With `--check`, all of POSES is fitted, and it still needs 2n + 4 different poses. FILE needs three,
+  which may lie on one line. The warning of a bad checking row names FILE as it was typed.
 
 The rest:
 - A dimension is revealed only if its standard error is within both 50 times the measurements' noise
@@ -53,15 +61,19 @@ The rest:
   in an arm with no tool line, and `x`, `y` and `z` name nothing by themselves.
 - A fit that changes no joint's dimension is no improvement, even if its miss is lower by chance.
 - Each pose has the same weight in the fit and in the accuracy, however often it was measured.
-- The checking poses depend only on the joint readings, and not on the order of the rows.
-- Poses that keep the nominal tool on one line are refused, since they leave the device's frame open.
-  So are those that take it no farther from the line than a jitter of 0.1 in each joint would.
+- The quarter that's set aside depends only on the joint readings, and not on the order of the rows.
+- With `--check`, too few poses in POSES are reported first, then too few in FILE, and then the first
+  row of FILE that repeats a pose of POSES.
+- In the warning, a control character or an invalid byte in FILE's name is shown as U+FFFD, since it
+  could make the correction file unreadable.
+- Fitting poses that keep the nominal tool on one line are refused, since they leave the device's frame
+  open. So are those that take it no farther from the line than a jitter of 0.1 in each joint would.
 - For the median miss, each pose counts once, by the mean miss of its measurements. With an even
   count, it's the mean of the middle two.
 - A fit that hasn't settled in 200 steps gets a warning, which is copied into the file and stops nothing.
 - No measurement is ever dropped, and a damaged row stops the run. So does a quoted cell with a line
   break and a whole row's separators, which is what two ditto marks (") in a column of notes make.
-- In both files, lines end in LF or CR LF. A line that ends in CR alone is refused.
+- In every input, lines end in LF or CR LF. A line that ends in CR alone is refused.
 - Every number that's read is between -1e9 and 1e9. Corrected values are rounded to six decimals.
 - The device's angles have four decimals, and beyond 2 m from the base, one more for each factor of 10.
 - The poses may be separated by commas, semicolons or tabs. Columns are matched whatever their case,
