@@ -109,6 +109,11 @@ spec fn uses_of(poses: [Pose], sample: Sample) -> Int {
   poses.sum(pose => pose.samples.count_of(sample))
 }
 
+// The poses have every measurement just once, unchanged, and no others.
+pub spec fn has_each_once(poses: [Pose], samples: [Sample]) -> Bool {
+  every sample: Sample { uses_of(poses, sample) == samples.count_of(sample) }
+}
+
 pub data Split { fitting: List<Pose>, checking: List<Pose> }
 
 // No measurement is dropped, changed, made up or used twice.
@@ -176,6 +181,30 @@ fn scramble(edit samples: List<Sample>) {
   rng.shuffle(edit samples)
 }
 
+// Returns the different poses, in an order that depends only on the readings.
+pub fn gather(joints: [Joint], samples: [Sample]) -> List<Pose> {
+  claim are_gathered(joints, result)
+  claim has_each_once(result, samples)
+  claim sample_count(result) == samples.size
+
+  var remaining = copy samples
+  scramble(edit remaining)
+
+  var gathered = List<Pose>()
+  while not remaining.is_empty() {
+    invariant sample_count(gathered) + remaining.size == samples.size
+    invariant every one: Sample {
+      uses_of(gathered, one) + remaining.count_of(one) == samples.count_of(one)
+    }
+
+    invariant every pose in gathered { are_apart(joints, pose.samples, remaining) }
+
+    gathered.push(take_pose(joints, edit remaining))
+  }
+
+  gathered
+}
+
 pub fn split(joints: [Joint], samples: [Sample]) -> Split {
   // No measurement that's fitted is a repeat of one that's checked.
   claim every fitted in result.fitting {
@@ -187,26 +216,23 @@ pub fn split(joints: [Joint], samples: [Sample]) -> Split {
   claim sample_count(result.fitting) + sample_count(result.checking) == samples.size
   claim result.checking.size == (result.fitting.size + result.checking.size).ceil_div(4)
 
-  var remaining = copy samples
-  scramble(edit remaining)
-
+  gathered = gather(joints, samples)
   var fitting = List<Pose>(), checking = List<Pose>()
-  while not remaining.is_empty() {
-    invariant sample_count(fitting) + sample_count(checking) + remaining.size == samples.size
+  for at, pose in gathered {
+    invariant fitting.size + checking.size == at and checking.size == at.ceil_div(4)
+    invariant sample_count(fitting) + sample_count(checking) == sample_count(gathered[..at])
     invariant every one: Sample {
-      uses_of(fitting, one) + uses_of(checking, one) + remaining.count_of(one)
-        == samples.count_of(one)
+      uses_of(fitting, one) + uses_of(checking, one) == uses_of(gathered[..at], one)
     }
 
-    invariant every fitted in fitting { are_apart(joints, fitted.samples, remaining) }
-    invariant every checked in checking { are_apart(joints, checked.samples, remaining) }
-
-    pose = take_pose(joints, edit remaining)
-    if (fitting.size + checking.size) % checking_interval == 0 {
-      checking.push(pose)
-    } else {
-      fitting.push(pose)
+    invariant every later in at..gathered.size {
+      (every fitted in fitting { are_apart(joints, fitted.samples, gathered[later].samples) })
+        and every checked in checking {
+          are_apart(joints, checked.samples, gathered[later].samples)
+        }
     }
+
+    if at % checking_interval == 0 { checking.push(pose) } else { fitting.push(pose) }
   }
 
   Split { fitting, checking }

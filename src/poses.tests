@@ -5,14 +5,16 @@ const turn_and_slide: List<Joint> = [
   Joint { name: "boom", kind: :prismatic },
 ]
 
-fn split_readings(rows: [(F64, F64)]) -> Split {
+fn samples_at(rows: [(F64, F64)]) -> List<Sample> {
   var samples = List<Sample>()
   for line, (angle, extension) in rows {
     samples.push(Sample { line, readings: [angle, extension], measured: vec3(0.0, 0.0, 0.0) })
   }
 
-  split(turn_and_slide, samples)
+  samples
 }
+
+fn split_readings(rows: [(F64, F64)]) -> Split { split(turn_and_slide, samples_at(rows)) }
 
 fn pose_count(rows: [(F64, F64)]) -> Int {
   parts = split_readings(rows)
@@ -40,6 +42,13 @@ test "one joint that differs makes a new pose" {
 
 test "a repeat of a repeat is the same pose" {
   expect pose_count([(0.0, 0.0), (0.24, 0.0), (0.08, 0.0), (0.16, 0.0)]) == 1
+}
+
+test "gathering keeps every pose, with its repeats" {
+  rows = samples_at([(0.0, 0.0), (5.0, 0.0), (360.05, 0.0), (0.0, 5.0), (5.0, 0.1)])
+  lines = gather(turn_and_slide, rows).map(pose => pose.samples.map(each => each.line).sorted())
+  expect lines.sorted() == [[0, 2], [1, 4], [3]]
+  expect gather(turn_and_slide, []).is_empty()
 }
 
 test "a quarter of the poses, rounded up, are for checking" {
