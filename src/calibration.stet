@@ -1,16 +1,23 @@
-// A whole calibration: splits the poses, fits one part, and judges the result on the other.
+// A whole calibration: fits one set of poses, and judges the result on another.
 import ./arm { Arm, Dimension }
 import ./estimate { Estimate, keeps_unrevealed }
 import ./factory_error
 import ./model { Accuracy }
-import ./poses { Split, are_apart, are_gathered, uses_each_once }
+import ./poses { Split, are_apart, are_gathered, has_each_once, uses_each_once }
 import ./samples { Sample }
 import ./survey { holds_just }
 
 // The report's last digit, in millimeters. A smaller gain could be nothing but rounding.
 const least_improvement = 0.0001
 
+// With fewer, a bad row couldn't stand out from the median.
+const checking_poses_needed = 3
+
 pub data TooFewPoses { found: Int, needed: Int }
+pub data TooFewToCheck { found: Int, needed: Int }
+
+// A second file of measurements, which are the checking poses.
+pub data CheckFile { name: Text, samples: List<Sample> }
 
 // `estimate` is the held fit, which is the one that's judged and written. `full` holds nothing, so
 // it shows the mistakes that holding would hide. If nothing is held, they're the same.
@@ -50,7 +57,35 @@ pub spec fn keeps_held(nominal: Arm, arm: Arm, held: [Dimension]) -> Bool {
 // quarters that are fitted have coordinates to spare, without which noise would pass for geometry.
 fn poses_needed(arm: Arm) -> Int { 2 * arm.joints.size + 4 }
 
-pub fn calibrate(nominal: Arm, samples: [Sample], held: [Dimension] = []) -> Calibration {
+fn refuse_too_few(nominal: Arm, found: Int) {
+  if found < poses_needed(nominal) { fail TooFewPoses { found, needed: poses_needed(nominal) } }
+}
+
+fn choose_poses(nominal: Arm, samples: [Sample], check: CheckFile?) -> Split {
+  file = check else {
+    split = poses.split(nominal.joints, samples)
+    refuse_too_few(nominal, split.fitting.size + split.checking.size)
+    return split
+  }
+
+  fitting = poses.gather(nominal.joints, samples)
+  refuse_too_few(nominal, fitting.size)
+
+  checking = poses.gather(nominal.joints, file.samples)
+  if checking.size < checking_poses_needed {
+    fail TooFewToCheck { found: checking.size, needed: checking_poses_needed }
+  }
+
+  poses.refuse_shared(nominal.joints, samples, file.samples)
+  Split { fitting, checking }
+}
+
+pub fn calibrate(
+  nominal: Arm,
+  samples: [Sample],
+  held: [Dimension] = [],
+  check: CheckFile? = none,
+) -> Calibration {
   // Both fits come from the fitting poses alone, and both accuracies from the checking poses.
   claim if succeeds {
     identical(result.nominal, nominal)
@@ -61,18 +96,32 @@ pub fn calibrate(nominal: Arm, samples: [Sample], held: [Dimension] = []) -> Cal
       and identical(result.after, result.estimate.corrected.accuracy(result.split.checking))
   }
 
-  claim if succeeds { uses_each_once(result.split, samples) }
-
-  // What's held has no say in which poses are for checking.
+  // With no file to check on, the poses are split. What's held has no say in that.
   spec parts = poses.split(nominal.joints, samples)
-  claim if succeeds { identical(result.split, parts) }
-  claim (fails TooFewPoses)
-    == (parts.fitting.size + parts.checking.size < 2 * nominal.joints.size + 4)
+  claim if check is none and succeeds {
+    identical(result.split, parts) and uses_each_once(result.split, samples)
+  }
 
-  split = poses.split(nominal.joints, samples)
-  found = split.fitting.size + split.checking.size
-  if found < poses_needed(nominal) { fail TooFewPoses { found, needed: poses_needed(nominal) } }
+  claim if check is none {
+    (fails TooFewPoses) == (parts.fitting.size + parts.checking.size < 2 * nominal.joints.size + 4)
+  }
 
+  // With one, all of it is checked and all the rest is fitted, so it has no say in either fit.
+  spec all_poses = poses.gather(nominal.joints, samples)
+  claim if check is some(file) and succeeds {
+    identical(result.split.fitting, all_poses)
+      and has_each_once(result.split.fitting, samples)
+      and has_each_once(result.split.checking, file.samples)
+  }
+
+  claim if check is some(file) {
+    (fails TooFewPoses) == (all_poses.size < 2 * nominal.joints.size + 4)
+      and (fails TooFewToCheck)
+        == (all_poses.size >= 2 * nominal.joints.size + 4
+          and poses.gather(nominal.joints, file.samples).size < 3)
+  }
+
+  split = choose_poses(nominal, samples, check)
   full = estimate.from_poses(nominal, split.fitting)
   estimated = if held.is_empty() { full } else { estimate.from_poses(nominal, split.fitting, held) }
   before = estimated.uncorrected.accuracy(split.checking)

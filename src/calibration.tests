@@ -1,7 +1,7 @@
 import random
 import vectors
 import ./bench
-import ./poses { Pose }
+import ./poses { Pose, SharedPose }
 
 fn planar() -> Arm { bench.arm_from(bench.planar) }
 fn stretched() -> Arm { bench.with_errors(planar(), [("j1.a", 2.0)]) }
@@ -93,6 +93,65 @@ test "the held fit decides what's an improvement" {
   expect not calibrate(planar(), samples, planar().dimensions()).is_improvement()
 }
 
+fn check_file(rows: [Sample]) -> CheckFile { CheckFile { name: "job.csv", samples: rows } }
+
+test "with a file to check on, all of it is checked and all the rest is fitted" (seed: u32) {
+  samples = bench.random_samples(stretched(), 11, 0.0, seed)
+  (fitted, checked) = (samples[..8] + samples[..2], samples[8..] + samples[10..])
+  result = calibrate(planar(), fitted, check: check_file(checked))
+  expect result.split.fitting.size == 8 and result.split.checking.size == 3
+  expect lines_of(result.split.fitting).sorted() == [2, 2, 3, 3, 4, 5, 6, 7, 8, 9]
+  expect lines_of(result.split.checking).sorted() == [10, 11, 12, 12]
+  expect result.is_improvement()
+}
+
+test "each file needs its own count of poses, and repeats don't make it up" {
+  samples = bench.random_samples(stretched(), 20, 0.0, 1)
+  expect calibrate(
+    planar(),
+    samples[..7] + samples[..7],
+    check: check_file(samples[8..]),
+  ) fails TooFewPoses { found: 7, needed: 8 }
+  expect calibrate(
+    planar(),
+    samples[2..],
+    check: check_file(samples[..2] + samples[..2]),
+  ) fails TooFewToCheck { found: 2, needed: 3 }
+  expect calibrate(planar(), samples, check: check_file([])) fails TooFewToCheck { found: 0, .. }
+}
+
+test "a pose that's in both files is refused" {
+  var samples = bench.random_samples(stretched(), 20, 0.0, 1)
+  offset = each(0.0, 0.1, -360.05)
+  samples[17].readings = samples[3].readings.map(reading => reading + offset)
+  expect calibrate(planar(), samples[..15], check: check_file(samples[15..])) fails SharedPose {
+    fitting_line: 5,
+    checking_line: 19,
+  }
+}
+
+test "the file to check on can refuse a correction, but can't change it" (seed: u32) {
+  fitted = bench.random_samples(stretched(), 20, 0.01, seed)[..15]
+  [accepted, refused] = [stretched(), planar()].map(arm => {
+    calibrate(planar(), fitted, check: check_file(bench.random_samples(arm, 20, 0.01, seed)[15..]))
+  }) else panic("there are two arms")
+
+  expect accepted.is_improvement() and not refused.is_improvement()
+  expect refused.estimate == accepted.estimate
+}
+
+test "whatever that file holds, both fits and the located tool are the same" (seed: u32) {
+  var rng = random.new(seed)
+  nominal = bench.arm_from(each(bench.scara, bench.six_axis))
+  samples = bench.random_samples(bench.as_built(nominal, edit rng).arm, 20, 0.01, seed)
+  held = bench.random_dimensions(nominal, edit rng)
+  honest = calibrate(nominal, samples[..16], held, check_file(samples[16..]))
+
+  unrelated = bench.random_samples(nominal, 9, 50.0, Int(seed) + 1)
+  swayed = calibrate(nominal, samples[..16], held, check_file(unrelated))
+  expect swayed.estimate == honest.estimate and swayed.full == honest.full
+}
+
 table Extreme | value: F64 {
   zero        | 0.0
   tiny        | 1e-160
@@ -118,7 +177,9 @@ test "nonsense within the allowed range gives finite answers, or is refused" (
   })
 
   held = if each(false, true) { nominal.dimensions().filter(at => is_held[at]) } else { [] }
-  result = calibrate(nominal, samples, held) catch _ { return }
+  check: CheckFile? = if each(false, true) { check_file(samples[12..]) } else { none }
+  fitted = if check is none { samples[..] } else { samples[..12] }
+  result = calibrate(nominal, fitted, held, check) catch _ { return }
   expect result.before.rms.is_finite() and result.after.rms.is_finite()
   expect result.estimate.corrected.arm.values.all(F64.is_finite)
 }

@@ -1,13 +1,16 @@
-// armcal ARM POSES --out FILE [--hold LIST] [--only LIST]
+// armcal ARM POSES --out FILE [--hold LIST] [--only LIST] [--check FILE]
 import cli
 import io
 import system
 import ./arm { Arm, Dimension }
 import ./arm_file
-import ./calibration { Calibration, TooFewPoses, calibrate, changes_a_joint, keeps_held }
+import ./calibration {
+  Calibration, CheckFile, TooFewPoses, TooFewToCheck, calibrate, changes_a_joint, keeps_held,
+}
 import ./factory_error { is_within_limits }
 import ./hold
 import ./input { Invalid }
+import ./poses { SharedPose }
 import ./report
 import ./samples
 import ./survey { OnOneLine }
@@ -35,23 +38,24 @@ claim before io.save(_, _, _) {
 
 // Each dimension that's held has its nominal value in it.
 claim before io.save(_, _, _) {
-  last calibrate(nominal, _, held) returned calibrated
+  last calibrate(nominal, _, held, _) returned calibrated
     and keeps_held(nominal, calibrated.estimate.corrected.arm, held)
 }
 
-// It goes to --out, which has been found to be neither of the inputs.
+// It goes to --out, which has been found to be none of the inputs.
 claim before io.save(path, _, _) {
   any cli.read<Options>(_, _, _, _, _) returned options {
     path == options.out.path()
       and io.is_same_file(options.arm.path(), path) returned false
       and io.is_same_file(options.poses.path(), path) returned false
+      and if options.check is some(file) { io.is_same_file(file.path(), path) returned false }
   }
 }
 
 claim never uses files except [files.read, io.save]
 
 // What's calibrated is the arm and all the measurements that were read from the two files.
-claim before calibrate(nominal, measured, _) {
+claim before calibrate(nominal, measured, _, _) {
   any cli.read<Options>(_, _, _, _, _) returned options {
     (any io.read_text(path, _) returned text {
       path == options.arm.path() and arm_file.parse(text) returns arm and identical(arm, nominal)
@@ -64,8 +68,23 @@ claim before calibrate(nominal, measured, _) {
   }
 }
 
+// It's checked on all the measurements that were read from --check, just when that's given.
+claim before calibrate(nominal, _, _, check) {
+  any cli.read<Options>(_, _, _, _, _) returned options {
+    if options.check is some(file) {
+      check is some(given) and any io.read_text(path, _) returned text {
+        path == file.path()
+          and samples.parse(text, nominal.joints) returns rows
+          and identical(rows, given.samples)
+      }
+    } else {
+      check is none
+    }
+  }
+}
+
 // What's held is what the two options say.
-claim before calibrate(nominal, _, held) {
+claim before calibrate(nominal, _, held, _) {
   any cli.read<Options>(_, _, _, _, _) returned options {
     hold.dimensions(nominal, hold.items_of(options.hold), hold.items_of(options.only)) returns named
       and named == held
@@ -73,8 +92,11 @@ claim before calibrate(nominal, _, held) {
 }
 
 // Every reading is in the range for which repeats are proved to be found.
-claim before calibrate(nominal, measured, _) {
-  every sample in measured { samples.is_readable(nominal.joints, sample) }
+claim before calibrate(nominal, measured, _, check) {
+  (every sample in measured { samples.is_readable(nominal.joints, sample) })
+    and if check is some(given) {
+      every sample in given.samples { samples.is_readable(nominal.joints, sample) }
+    }
 }
 
 // Estimates a robot arm's true dimensions from measured tool positions, in mm and degrees.
@@ -90,6 +112,10 @@ data Options {
   // hold all that LIST doesn't name, as in --only offsets. The tool stays free,
   // unless LIST names some of its coordinates
   only: List<Text>,
+
+  // check on the poses in FILE, and fit all of POSES. FILE is read as POSES is, and
+  // needs three poses that aren't in POSES, measured with the device and tool unmoved
+  check: cli.File?,
 }
 
 Options is cli.Cli {
@@ -97,7 +123,8 @@ Options is cli.Cli {
   poses as "POSES",
   out as "-o --out FILE",
   hold as "--hold LIST",
-  only as "--only LIST"
+  only as "--only LIST",
+  check as "--check FILE"
 }
 
 table Exit      | code: u8 {
@@ -130,13 +157,27 @@ fn held_dimensions(nominal: Arm, options: Options) -> List<Dimension> {
   }
 }
 
+fn read_check_file(nominal: Arm, options: Options) -> CheckFile? {
+  file = try options.check
+  measured = read_input(file.path(), text => samples.parse(text, nominal.joints))
+  CheckFile { name: file.text(), samples: measured }
+}
+
+fn name_of(check: CheckFile?) -> Text { check?.name else panic("only --check can fail this way") }
+
 fn calibrate_files(options: Options) -> Calibration {
   nominal = read_input(options.arm.path(), arm_file.parse)
   held = held_dimensions(nominal, options)
   measured = read_input(options.poses.path(), text => samples.parse(text, nominal.joints))
-  calibrate(nominal, measured, held) catch e {
+  check = read_check_file(nominal, options)
+  calibrate(nominal, measured, held, check) catch e {
     fail bad_input(match e {
       TooFewPoses(count) => "this arm needs {count.needed} different poses, but got {count.found}"
+      TooFewToCheck(count) =>
+        "{name_of(check)}: checking needs {count.needed} different poses, but got {count.found}"
+      SharedPose(shared) => "{name_of(check)}:{shared.checking_line}: this pose is also on line "
+        + "{shared.fitting_line} of {options.poses.path()}, and can't be both fitted and checked. "
+        + "Remove it from one of the files"
       OnOneLine(_) => "the poses keep the nominal tool on one line, so the device's frame can't be "
         + "found. Spread them out, or give the tool's rough position in the arm file"
     })
@@ -166,6 +207,7 @@ fn run(options: Options) -> Exit {
   out = options.out.path()
   refuse_overwriting(options.arm.path(), out)
   refuse_overwriting(options.poses.path(), out)
+  if options.check is some(file) { refuse_overwriting(file.path(), out) }
 
   calibrated = calibrate_files(options)
   print(report.for_terminal(calibrated))

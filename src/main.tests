@@ -65,7 +65,8 @@ test "without an improvement, no file is made or replaced" with scenarios {
   })
 }
 
-// Each case is a folder with the two inputs, the report, and out.txt if a file is to be written.
+// Each case is a folder with the inputs, the report if there's one, and out.txt if a file is to be
+// written.
 const cases: [(Str, Str)] = embed "../test/cases/"
 
 fn case_file(case: Str, name: Str) -> Text? {
@@ -73,12 +74,17 @@ fn case_file(case: Str, name: Str) -> Text? {
   contents
 }
 
+fn write_inputs(case: Str) {
+  for name in ["arm.txt", "poses.csv"] {
+    write_file(name, case_file(case, name) else panic("{case} has no {name}"))
+  }
+
+  if case_file(case, "check.csv") is some(text) { write_file("check.csv", text) }
+}
+
 fn check_case(case: Str, options: Str = "") {
   with_tool(() => {
-    for name in ["arm.txt", "poses.csv"] {
-      write_file(name, case_file(case, name) else panic("{case} has no {name}"))
-    }
-
+    write_inputs(case)
     expected = case_file(case, "out.txt")
     expect run_command("arm.txt poses.csv --out out.txt {options}") == CommandResult {
       exit_code: if expected is none { 1 } else { 0 },
@@ -128,6 +134,84 @@ test "with every joint held, nothing improves" with scenarios {
 
 test "if nothing ends up held, the options change nothing" with scenarios {
   check_case(each("rough_tool", "inches"), "--only theta,d --only a,alpha,beta")
+}
+
+test "--check gives the checking poses, in any layout and even on one line" with scenarios {
+  (case, options) = each(("job_poses", ""), ("job_seam", ""), ("job_offsets", "--only offsets"))
+  check_case(case, "--check check.csv {options}")
+}
+
+test "a fit that's no better on the poses of --check isn't written" with scenarios {
+  check_case("job_no_better", "--check check.csv")
+}
+
+test "with --check, too few poses in either file or a damaged row stops the run" with scenarios {
+  (case, message) = each(
+    ("job_few_to_fit", "this arm needs 12 different poses, but got 11"),
+    ("job_few_to_check", "check.csv: checking needs 3 different poses, but got 2"),
+    ("job_damaged", `check.csv:4: z should be a number, but is "lost"`),
+  )
+
+  with_tool(() => {
+    write_inputs(case)
+    expect run_command("arm.txt poses.csv --out out.txt --check check.csv") == refusal(message)
+    expect read_file("out.txt") is none
+  })
+}
+
+// Returns the header and some of the rows of `poses_csv`. The first 12 are those of "stretched".
+fn rows_csv(from: Size, to: Size) -> Text {
+  lines = poses_csv(1.5, to).lines().map(line => "{line}\n")
+  lines[0] + lines[1 + from..].join("")
+}
+
+test "a file for --check that can't be used is named, with no report" with scenarios {
+  (text, message) = each(
+    ("", "check.csv: the file is empty"),
+    ("j1,x,y,z\n", `check.csv: the header has no column "j2"`),
+    (rows_csv(12, 12), "check.csv: checking needs 3 different poses, but got 0"),
+  )
+
+  with_tool(() => {
+    command = "arm stretched -o fixed --check check.csv"
+    expect run_command(command) == refusal("check.csv: no such file or folder")
+
+    write_file("check.csv", text)
+    expect run_command(command) == refusal(message)
+    expect read_file("fixed") is none
+  })
+}
+
+test "a pose that's in both files is refused, with its line in each" with scenarios {
+  (file, line, fitted_line) = each(("job", 5, 13), ("stretched", 2, 2))
+  with_tool(() => {
+    write_file("job", rows_csv(12, 15) + poses_csv(0.0).lines()[12])
+    expect run_command("arm stretched -o fixed --check {file}") == refusal(
+      "{file}:{line}: this pose is also on line {fitted_line} of stretched, and can't be both "
+        + "fitted and checked. Remove it from one of the files"
+    )
+    expect read_file("fixed") is none
+  })
+}
+
+test "the file for --check is never overwritten" with scenarios {
+  with_tool(() => {
+    write_file("job", rows_csv(12, 15))
+    expect run_command("arm stretched -o ./job --check job")
+      == refusal("--out would overwrite the input job")
+    expect read_file("job") == rows_csv(12, 15)
+  })
+}
+
+test "a change that's too large isn't written, though --check's poses improve" with scenarios {
+  with_tool(() => {
+    lines = poses_csv(42.0, 15).lines()
+    write_file("long", lines[..13].join("\n"))
+    write_file("job", "{lines[0]}\n{lines[13..].join("\n")}")
+    result = run_command("arm long -o fixed --check job")
+    expect result.exit_code == 1 and read_file("fixed") is none
+    expect result.stdout.ends_with("too large to trust, so fixed was not written.\n")
+  })
 }
 
 test "an item that can't be used is quoted, with no report" with scenarios {

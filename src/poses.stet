@@ -186,6 +186,7 @@ pub fn gather(joints: [Joint], samples: [Sample]) -> List<Pose> {
   claim are_gathered(joints, result)
   claim has_each_once(result, samples)
   claim sample_count(result) == samples.size
+  claim every pose in result { are_among(pose.samples, samples) }
 
   var remaining = copy samples
   scramble(edit remaining)
@@ -236,4 +237,37 @@ pub fn split(joints: [Joint], samples: [Sample]) -> Split {
   }
 
   Split { fitting, checking }
+}
+
+// The lines of two measurements of one pose, of which one was to be fitted and the other checked.
+pub data SharedPose { fitting_line: Int, checking_line: Int }
+
+pub spec fn is_shared(
+  joints: [Joint],
+  fitted: [Sample],
+  checked: [Sample],
+  at: SharedPose,
+) -> Bool {
+  any one in fitted {
+    any other in checked {
+      one.line == at.fitting_line
+        and other.line == at.checking_line
+        and may_repeat(joints, one, other)
+    }
+  }
+}
+
+// Fails at the first checked measurement that repeats a fitted one. A chain of repeats that links
+// the two sides has to cross somewhere, so this finds those too.
+pub fn refuse_shared(joints: [Joint], fitted: [Sample], checked: [Sample]) {
+  claim if succeeds { are_apart(joints, fitted, checked) }
+  claim if fails SharedPose(shared) { is_shared(joints, fitted, checked, shared) }
+
+  for other in checked {
+    for one in fitted {
+      if is_repeat(joints, one, other) {
+        fail SharedPose { fitting_line: one.line, checking_line: other.line }
+      }
+    }
+  }
 }

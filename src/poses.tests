@@ -74,10 +74,12 @@ test "a regular sweep doesn't leave one of a joint's positions out of the fit" {
 type Steps = Int where -4 <= it <= 4
 data Visit { angle: Steps, extension: Steps, whole_turns: Steps }
 
+fn Visit.readings(self) -> (F64, F64) {
+  (F64(@angle) * 0.07 + F64(@whole_turns) * 360.0, F64(@extension) * 0.07)
+}
+
 test "every sample is used once, and never across from a repeat" (visits: List<Visit>) {
-  parts = split_readings(visits.map(visit => {
-    (F64(visit.angle) * 0.07 + F64(visit.whole_turns) * 360.0, F64(visit.extension) * 0.07)
-  }))
+  parts = split_readings(visits.map(Visit.readings))
 
   fitted = parts.fitting.flat_map(pose => pose.samples.map(sample => sample.line))
   checked = parts.checking.flat_map(pose => pose.samples.map(sample => sample.line))
@@ -89,4 +91,25 @@ test "every sample is used once, and never across from a repeat" (visits: List<V
         or (visits[one].extension - visits[other].extension).abs() > 1
     }
   }
+}
+
+test "two files are refused just when they share a pose, at the first checked row that does" (
+  fitted: List<Visit>,
+  checked: List<Visit>,
+) {
+  (these, those) = (samples_at(fitted.map(Visit.readings)), samples_at(checked.map(Visit.readings)))
+  for checking_line, other in checked {
+    fitting_line = fitted.find_where(one => {
+      (one.angle - other.angle).abs() <= 1 and (one.extension - other.extension).abs() <= 1
+    }) else continue
+
+    refuse_shared(turn_and_slide, these, those) catch shared {
+      expect shared == SharedPose { fitting_line, checking_line }
+      return
+    }
+
+    panic("a shared pose was let through")
+  }
+
+  refuse_shared(turn_and_slide, these, those)
 }

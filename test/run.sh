@@ -70,3 +70,4 @@ expect_exit 0 "$PROGRAM" --help
 expect_text out usage
 expect_text out '--hold LIST'
 expect_text out '--only LIST'
+expect_text out '--check FILE'
