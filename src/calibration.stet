@@ -25,6 +25,7 @@ pub type Calibration {
   pub readonly nominal: Arm,
   pub readonly held: List<Dimension>,
   pub readonly split: Split,
+  pub readonly check_name: Text?,  // none if the checking poses were set aside from the others
   pub readonly estimate: Estimate,
   pub readonly full: Estimate,
   pub readonly before: Accuracy,
@@ -126,7 +127,8 @@ pub fn calibrate(
   estimated = if held.is_empty() { full } else { estimate.from_poses(nominal, split.fitting, held) }
   before = estimated.uncorrected.accuracy(split.checking)
   after = estimated.corrected.accuracy(split.checking)
-  Calibration { nominal, held, split, estimate: estimated, full, before, after }
+  check_name = check?.name
+  Calibration { nominal, held, split, check_name, estimate: estimated, full, before, after }
 }
 
 pub spec fn changes_a_joint(nominal: Arm, corrected: Arm) -> Bool {

@@ -141,6 +141,16 @@ test "--check gives the checking poses, in any layout and even on one line" with
   check_case(case, "--check check.csv {options}")
 }
 
+test "a bad row of --check's file is pointed out by the name that was typed" with scenarios {
+  check_case("job_bad_row", "--check check.csv")
+  with_tool(() => {
+    write_inputs("job_bad_row")
+    warning = "Warning: line 20 of ./check.csv misses far more than most."
+    expect run_command("arm.txt poses.csv -o fixed --check ./check.csv").stdout.contains(warning)
+    expect (read_file("fixed") else "").contains("\n# {warning}")
+  })
+}
+
 test "a fit that's no better on the poses of --check isn't written" with scenarios {
   check_case("job_no_better", "--check check.csv")
 }

@@ -1,4 +1,5 @@
 // What the technician reads: the report on the terminal, and the correction file.
+import printf
 import unicode { Align }
 import ./arm { Arm, Dimension }
 import ./arm_file
@@ -170,12 +171,18 @@ fn warnings(calibration: Calibration) -> List<Text> {
     found.push("Warning: the fit ran out of steps before it settled.\n")
   }
 
+  // A control character in the name could make the correction file unreadable.
+  of_check_file = calibration.check_name.map(name => " of {printf.replace_control_chars(name)}")
+
   // The errors of held dimensions can drown a bad row, or make a good one stand out.
   corrected = calibration.full.corrected
-  for poses in [calibration.split.fitting[..], calibration.split.checking[..]] {
+  split = calibration.split
+  for (poses, of_file) in [(split.fitting[..], ""), (split.checking[..], of_check_file else "")] {
     accuracy = corrected.accuracy(poses)
     if not is_outlier(accuracy.worst, corrected.median_miss(poses)) { continue }
-    found.push("Warning: line {accuracy.worst_line} misses far more than most. Measure it again.\n")
+    found.push(
+      "Warning: line {accuracy.worst_line}{of_file} misses far more than most. Measure it again.\n"
+    )
   }
 
   suspects = calibration.suspect_labels()

@@ -2,7 +2,7 @@ import random
 import vectors { vec3 }
 import extra/space
 import ./bench
-import ./calibration { calibrate }
+import ./calibration { CheckFile, calibrate }
 import ./device
 import ./model { Model }
 import ./samples { Sample }
@@ -508,6 +508,26 @@ test "a bad checking row is pointed out, however small the run is" (count: PoseC
   samples[bad_line - 2].measured.x += 50.0
   expect warnings(calibrate(nominal, samples))
     .has("Warning: line {bad_line} misses far more than most. Measure it again.\n")
+}
+
+// Fits 40 poses and checks on 3 from a file of this name. One row of each is bad.
+fn calibrate_with_bad_rows(name: Str) -> Calibration {
+  nominal = bench.arm_from(bench.planar)
+  var samples = bench.random_samples(bench.with_errors(nominal, [("j1.a", 2.0)]), 43, 0.02, 1)
+  for bad in [5, 41] { samples[bad].measured.x += 3.0 }
+  calibrate(nominal, samples[..40], check: CheckFile { name, samples: samples[40..] })
+}
+
+test "a bad checking row's warning names its file, and a bad fitting row's doesn't" {
+  expect warnings(calibrate_with_bad_rows("my job.csv")) == [
+    "Warning: line 7 misses far more than most. Measure it again.\n",
+    "Warning: line 43 of my job.csv misses far more than most. Measure it again.\n",
+  ]
+}
+
+test "whatever that file's name is, the correction file reads back as the same arm" (name: Text) {
+  result = calibrate_with_bad_rows(name + each("", "\r", "\ntool x=1 y=2 z=3 #"))
+  expect arm_file.parse(correction_file(result)) == result.estimate.corrected.arm
 }
 
 fn too_large(names: Str) -> Text {
