@@ -3,7 +3,9 @@ import ./arm { Arm, Dimension }
 import ./estimate { Estimate, keeps_unrevealed }
 import ./factory_error
 import ./model { Accuracy }
-import ./poses { Split, are_apart, are_gathered, has_each_once, uses_each_once }
+import ./poses {
+  SharedPose, Split, are_apart, are_gathered, has_each_once, is_shared, uses_each_once,
+}
 import ./samples { Sample }
 import ./survey { holds_just }
 
@@ -120,6 +122,11 @@ pub fn calibrate(
       and (fails TooFewToCheck)
         == (all_poses.size >= 2 * nominal.joints.size + 4
           and poses.gather(nominal.joints, file.samples).size < 3)
+  }
+
+  // A pose is only said to be in both files if the two lines that are named do repeat each other.
+  claim if fails SharedPose(shared) {
+    check is some(file) and is_shared(nominal.joints, samples, file.samples, shared)
   }
 
   split = choose_poses(nominal, samples, check)

@@ -58,6 +58,19 @@ END
 expect_exit 0 "$PROGRAM" arm.txt exact.csv -o held.txt --hold beta,j1.alpha,j5.a,tool.x
 tr -s ' ' < held.txt | grep '^[a-z]' | diff - found
 
+# So does checking on a second file. The home pose, in every tenth row, may be in only one of them.
+head -n 5001 exact.csv > range.csv
+awk 'NR == 1 || NR > 5001' exact.csv > job.csv
+expect_exit 2 "$PROGRAM" arm.txt range.csv -o job.txt --check job.csv
+expect_text err 'job.csv:2: this pose is also on line 2 of range.csv'
+test ! -e job.txt
+
+awk 'NR == 1 || (NR > 5001 && NR % 10 != 2)' exact.csv > job.csv
+expect_exit 0 "$PROGRAM" arm.txt range.csv -o job.txt --check job.csv
+expect_text out 'Fitted to 4501 poses (5000 measurements), and checked on 4500 poses'
+expect_text job.txt '0.0000 mm after'
+tr -s ' ' < job.txt | grep '^[a-z]' | diff - found
+
 # An input isn't overwritten through a link.
 ln -s arm.txt link.txt
 expect_exit 2 "$PROGRAM" arm.txt poses.csv --out link.txt
