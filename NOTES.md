@@ -64,6 +64,7 @@ The rest:
 - The quarter that's set aside depends only on the joint readings, and not on the order of the rows.
 - With `--check`, too few poses in POSES are reported first, then too few in FILE, and then the first
   row of FILE that repeats a pose of POSES.
+- If `--check` is given twice, the last one counts, as with `--out`.
 - In the warning, a control character or an invalid byte in FILE's name is shown as U+FFFD, since it
   could make the correction file unreadable.
 - Fitting poses that keep the nominal tool on one line are refused, since they leave the device's frame
