@@ -78,3 +78,124 @@ the example's, with small drawn errors.
 - FILE as POSES itself, a link, a pipe, a folder, empty, doubled and cut short, with other separators and
   line endings, and with odd names. Also an arm file cut short, a correction file as the arm, and `--out`
   as a link to an input.
+
+## 2027-01-08, a second review, at 03ed445
+Three more bugs, of which the last is minor. The code is the same as above, so bugs 1 and 2 still stand.
+
+### Bug 3: positions that are all at one point can get a file, with a frame that's meters out
+**Input.** The example arm pivots about its tool, so all 60 measured positions are the same point, give
+or take 0.02 mm of noise. The tool is at (60, 25, 90.7), and is given roughly as (50, 30, 100).
+
+```sh
+{ sed '/^count/,$d' test/simulate.py; cat <<'END'; } | python3 > tmp/poses.csv
+rng = random.Random(19)
+print("j1,j2,j3,j4,j5,j6,x,y,z")
+for row in range(60):
+    q = [0, 20, 10] + [mid + rng.uniform(-30, 30) for mid in (0, 60, 0)]
+    for j in [0, 1, 2] * 100:  # The first three joints bring the tool to (400, 0, 300).
+        p, nudged = tool_position(q), tool_position(q[:j] + [q[j] + 0.001] + q[j + 1:])
+        v = [(b - a) * 1000 for a, b in zip(p, nudged)]
+        q[j] += sum(c * (g - a) for c, g, a in zip(v, (400, 0, 300), p)) / sum(c * c for c in v)
+    q = [round(a, 3) for a in q]
+    print(*q, *(round(a + rng.gauss(0, 0.02), 4) for a in seen_by_device(tool_position(q))), sep=",")
+END
+sed 's/^tool.*/tool x=50 y=30 z=100/' examples/arm.txt > tmp/arm.txt
+tmp/main tmp/arm.txt tmp/poses.csv --out tmp/out.txt
+```
+
+**Right answer.** Exit 2, and no file. One point says nothing of how the device is turned, and NOTES.md
+refuses poses on one line "since they leave the device's frame open". (Its words are about the *nominal*
+tool, but the program also refused 47 of the seeds 0 to 49 with this rough one.) With examples/arm.txt,
+these same poses are refused.
+
+**What it did.** It exited 0, showed a gain from 0.3363 to 0.0348 mm, and wrote 19 corrections. It put the
+device at (415, -1523, 292) with a roll of -165 degrees, where the truth is (1800, -600, 350) and 1 degree.
+With that frame, the file misses by **about 1,070 mm** RMS over the joints' range. The only warning was
+that the fit ran out of steps.
+
+In drawn pivots on three six-axis arms, 23 of 360 runs with a rough or zero tool wrote a file. One changed
+j1.a by 9 mm and j2.alpha by 3.7 degrees, where the real errors were about 0.5 mm and 0.1 degree. A
+straight seam with a turning wrist does it too. On a five-axis gantry, 24 of 120 such seams got a file,
+two of them with **no warning at all**, and both of those missed by over 6 m. That gantry also did it twice
+with its tool given to about a millimeter.
+
+### Bug 4: holding a correctly measured tool can get a sound arm refused
+**Input.** The example arm and its well-spread poses, with the flange tilted by 0.2 degree (j6.alpha). The
+tool is a probe that's nearly on the last axis, at (5, 0, 200). It's given exactly, and held.
+
+```sh
+sed -e 's/^TOOL.*/TOOL = (5, 0, 200)/' -e 's/(180, 72, 0, 0)/(180, 72, 0, 0.2)/' test/simulate.py |
+    python3 - 80 0.02 > tmp/poses.csv
+sed 's/^tool.*/tool x=5 y=0 z=200/' examples/arm.txt > tmp/arm.txt
+tmp/main tmp/arm.txt tmp/poses.csv --out tmp/out.txt --hold tool
+```
+
+**Right answer.** Exit 0, and a file. No dimension is out by more than 0.3 degree or 1.2 mm, and the one
+thing that's held is right, as README.md and rule 6 in NOTES.md ask. A correction that's well within the
+limits fits just as well: `--hold tool,j6.theta` writes j6.alpha=0.1999, with the same 0.0374 mm miss.
+(One dimension may take the whole error of its lookalikes, but this one makes it 40 times as large.)
+
+**What it did.** It changed j6.theta, which is perfect, by **-7.9454 degrees**, called that "too large for a
+factory error", told me to check my units, and exited 1. With a tilt of 0.1 degree it wrote the file, with
+no warning, and with j6.theta changed by -3.9895 +/- 0.0327. The report does say that this includes any
+error in j6.alpha.
+
+A tool that's right on the axis does it too: (0, 0, 200), with j6.a also 3 mm out, had j6.theta changed by
+-13.1 degrees. Of 250 drawn six-axis arms with an exact, held tool within 10 mm of the axis, 16 were
+refused. With nothing held, so were 4 of 5,000 random chains, all without a tool line.
+
+### Bug 5 (minor): on a small stage, a still slide's jitter reveals dimensions
+**Input.** An XYZ stage that's 1 degree out of square. Two slides move 10 mm either way. The third stays
+still, but its reading jitters by 0.05 either way.
+
+```sh
+printf 'prismatic j%s theta=%s d=0 a=0 alpha=%s\n' 1 0 -90 2 -90 -90 3 0 0 > tmp/arm.txt
+python3 > tmp/poses.csv <<'END'
+import random
+rng, jitter = random.Random(1), 0.05
+print("j1,j2,j3,x,y,z")
+for row in range(5000):
+    u, v, w = (round(rng.uniform(-span, span), 3) for span in (10, 10, jitter))
+    point = (0, 0.999848 * v, u + 0.017452 * v)
+    print(u, v, w, *(round(each + rng.gauss(0, 0.005), 4) for each in point), sep=",")
+END
+tmp/main tmp/arm.txt tmp/poses.csv --out tmp/out.txt
+```
+
+**Right answer.** j2.theta and j2.alpha stay nominal and are listed, since they only aim the slide that
+never moved, and the file corrects j1.alpha. That's what a jitter of 0 gives. README.md says that "jitter of
+up to 0.05 either way in the readings reveals no dimension", and this is rule 1 in NOTES.md.
+
+**What it did.** It listed both as revealed, changed them by +22.97 and +24.41 degrees (+/- 0.64), and exited
+1 for too large a change. In 1 of 20 runs on a stage half the size, it revealed more and wrote the file.
+I didn't see it with 1,000 rows or fewer, or with 25 mm of travel either way.
+
+### More gaps, for the owner to decide
+- **A reversed joint or a left-handed device doesn't always make a change too large.** Files were written
+  with no warning for a reversed j6 on a large arm (42.76 to 42.51 mm), a left-handed frame on a three-axis
+  SCARA (94.66 to 90.53), and a five-axis gantry's angles in radians (122.66 to 121.96, and 27 of 100
+  runs). Like the first gap above, these pass because the remaining miss has no limit.
+- **Poses taught on a table, with the tool's direction fixed, give a file that's only good there.** With an
+  exact tool, all 180 runs wrote one, with no warning. Their median miss over the whole range was 3.8 mm.
+  One changed j2.d by -9.9 +/- 0.08 mm, where the real errors were about 0.5.
+- **Even a dropout can hide among 24 rows.** One row of zeros, 9999s or -999999s often wasn't named, on arms
+  with six or seven joints. The runs that I read exited 1, and blamed the units and the arm file.
+- **Without a tool line, a point that's off the last axis can't always be fitted.** With it 1 mm along the
+  flange's y, 200 good poses still missed by 1 mm, and nothing suggested adding the line.
+- **With the tool held on the last axis, j6.theta can be listed as revealed,** as 0.0000 +/- 5.03 degrees,
+  though it can't move that tool. That's bug 4's on-axis case, with `--only offsets`.
+- **A log that dwells is slow.** 100 poses of 3,000 rows each hadn't finished after five minutes. NOTES.md
+  allows quadratic time.
+- **A last row of empty cells, as spreadsheets leave, is refused** as damaged. So is a line with one space.
+
+### What was tried
+- About 50,000 runs against a new simulator, on 16 arms and 5,000 random chains, with no crash.
+- Poses as a technician would teach them: a cube or a table with the tool's direction fixed, a pivot, a
+  seam, one joint at a time, right-angle grids and logged paths.
+- Mistakes: reversed joints, wrong zeros, radians, a left-handed frame, positions a row late, and dropouts.
+- These showed no bug: calibrating again from a correction file after drift, shuffled and tripled rows,
+  moving the device's frame, and a pitch from 1 to 1e-8 degree short of vertical.
+- 2,000 CSV layouts with odd notes. All but 19 gave the same report. The eight of those that I read were
+  refused, for a heading with a dozen bars (|) in it.
+- `--out` as a pipe, a folder, a hard link, a dangling or looping link, other spellings of an input, and the
+  file behind standard input. Also a full or closed standard output. No input was harmed.
