@@ -75,11 +75,12 @@ fn case_file(case: Str, name: Str) -> Text? {
 }
 
 fn write_inputs(case: Str) {
-  for name in ["arm.txt", "poses.csv"] {
-    write_file(name, case_file(case, name) else panic("{case} has no {name}"))
+  write_file("arm.txt", case_file(case, "arm.txt") else panic("{case} has no arm"))
+  for (path, text) in cases {
+    if path.strip_prefix("{case}/") is some(name) and name.ends_with(".csv") {
+      write_file(name, text)
+    }
   }
-
-  if case_file(case, "check.csv") is some(text) { write_file("check.csv", text) }
 }
 
 fn check_case(case: Str, options: Str = "") {
@@ -210,6 +211,19 @@ test "the file for --check is never overwritten" with scenarios {
     expect run_command("arm stretched -o ./job --check job")
       == refusal("--out would overwrite the input job")
     expect read_file("job") == rows_csv(12, 15)
+  })
+}
+
+test "--check is refused if it's given twice, and nothing is written" with scenarios {
+  (second, out) = (each("b.csv", "a.csv", "lost.csv"), each("a.csv", "b.csv", "fixed"))
+  with_tool(() => {
+    write_inputs("two_checks")
+    result = run_command("arm.txt poses.csv --check a.csv --check {second} --out {out}")
+    expect result.exit_code == 2 and result.stdout == ""
+    expect result.stderr.contains("--check can only be given once")
+    for name in ["a.csv", "b.csv", "fixed"] {
+      expect read_file(name) == case_file("two_checks", name)
+    }
   })
 }
 
