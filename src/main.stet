@@ -48,7 +48,7 @@ claim before io.save(path, _, _) {
     path == options.out.path()
       and io.is_same_file(options.arm.path(), path) returned false
       and io.is_same_file(options.poses.path(), path) returned false
-      and if options.check is some(file) { io.is_same_file(file.path(), path) returned false }
+      and every file in options.check { io.is_same_file(file.path(), path) returned false }
   }
 }
 
@@ -68,17 +68,16 @@ claim before calibrate(nominal, measured, _, _) {
   }
 }
 
-// It's checked on all the measurements that were read from --check, just when that's given.
+// It's checked on all the measurements that were read from --check, just when that's given. No file
+// that --check names is left out.
 claim before calibrate(nominal, _, _, check) {
   any cli.read<Options>(_, _, _, _, _) returned options {
-    if options.check is some(file) {
+    (check is none) == options.check.is_empty() and every file in options.check {
       check is some(given) and any io.read_text(path, _) returned text {
         path == file.path()
           and samples.parse(text, nominal.joints) returns rows
           and identical(rows, given.samples)
       }
-    } else {
-      check is none
     }
   }
 }
@@ -115,7 +114,7 @@ data Options {
 
   // check on the poses in FILE, and fit all of POSES. FILE is read as POSES is, and
   // needs three poses that aren't in POSES, measured with the device and tool unmoved
-  check: cli.File?,
+  check: List<cli.File>,
 }
 
 Options is cli.Cli {
@@ -158,7 +157,7 @@ fn held_dimensions(nominal: Arm, options: Options) -> List<Dimension> {
 }
 
 fn read_check_file(nominal: Arm, options: Options) -> CheckFile? {
-  file = try options.check
+  file = try options.check.last()
   measured = read_input(file.path(), text => samples.parse(text, nominal.joints))
   CheckFile { name: file.text(), samples: measured }
 }
@@ -207,7 +206,7 @@ fn run(options: Options) -> Exit {
   out = options.out.path()
   refuse_overwriting(options.arm.path(), out)
   refuse_overwriting(options.poses.path(), out)
-  if options.check is some(file) { refuse_overwriting(file.path(), out) }
+  if options.check.last() is some(file) { refuse_overwriting(file.path(), out) }
 
   calibrated = calibrate_files(options)
   print(report.for_terminal(calibrated))
