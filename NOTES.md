@@ -1,10 +1,7 @@
 # Notes
 
 ## Open questions
-- **What should `--check` do with a pose that's in both files, such as a home pose?** The ticket fits
-  all of POSES and checks on all of FILE, which would break rule 2. So the run is refused, with exit 2
-  and a line of each file. The other way is to leave that pose out of one side, but no measurement is
-  ever dropped today, and only you know which side it's for.
+None.
 
 ## Rules that must always hold
 1. A dimension that my poses can't reveal keeps exactly its nominal value, and is listed.
@@ -15,8 +12,7 @@
 5. The accuracy that I'm shown as "after" is that of the dimensions in the file.
 6. With good poses I get my arm's true dimensions, wherever the measuring device stands, unless I hold
    one that's wrong.
-7. My input files, including that of `--check`, are never overwritten, and a correction file is never
-   left half written.
+7. No file that I name as an input is ever overwritten, and a correction file is never left half written.
 8. No correction file is written if a joint's dimension has changed by more than its limit, in either
    the held fit or the full fit.
 9. No correction file is written unless it does better on the checking poses than my nominal joints
@@ -64,7 +60,7 @@ The rest:
 - The quarter that's set aside depends only on the joint readings, and not on the order of the rows.
 - With `--check`, too few poses in POSES are reported first, then too few in FILE, and then the first
   row of FILE that repeats a pose of POSES.
-- If `--check` is given twice, the last one counts, as with `--out`.
+- If `--out` is given twice, the last one counts.
 - In the warning, a control character or an invalid byte in FILE's name is shown as U+FFFD, since it
   could make the correction file unreadable.
 - Fitting poses that keep the nominal tool on one line are refused, since they leave the device's frame

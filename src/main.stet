@@ -113,9 +113,14 @@ data Options {
   only: List<Text>,
 
   // check on the poses in FILE, and fit all of POSES. FILE is read as POSES is, and
-  // needs three poses that aren't in POSES, measured with the device and tool unmoved
-  check: List<cli.File>,
+  // needs three poses that aren't in POSES, measured with the device and tool unmoved.
+  // It can only be given once, unlike --hold and --only
+  check: AtMostOneFile,
 }
+
+// An optional would silently keep just the last of several. The help of any list ends with "(can be
+// repeated)", so that of --check is worded to suit.
+type AtMostOneFile = List<cli.File> where it.size <= 1, "can only be given once"
 
 Options is cli.Cli {
   arm as "ARM",
@@ -157,7 +162,7 @@ fn held_dimensions(nominal: Arm, options: Options) -> List<Dimension> {
 }
 
 fn read_check_file(nominal: Arm, options: Options) -> CheckFile? {
-  file = try options.check.last()
+  file = try options.check.first()
   measured = read_input(file.path(), text => samples.parse(text, nominal.joints))
   CheckFile { name: file.text(), samples: measured }
 }
@@ -206,7 +211,7 @@ fn run(options: Options) -> Exit {
   out = options.out.path()
   refuse_overwriting(options.arm.path(), out)
   refuse_overwriting(options.poses.path(), out)
-  if options.check.last() is some(file) { refuse_overwriting(file.path(), out) }
+  if options.check.first() is some(file) { refuse_overwriting(file.path(), out) }
 
   calibrated = calibrate_files(options)
   print(report.for_terminal(calibrated))

@@ -220,7 +220,7 @@ test "--check is refused if it's given twice, and nothing is written" with scena
     write_inputs("two_checks")
     result = run_command("arm.txt poses.csv --check a.csv --check {second} --out {out}")
     expect result.exit_code == 2 and result.stdout == ""
-    expect result.stderr.contains("--check can only be given once")
+    expect result.stderr.contains("--check: can only be given once")
     for name in ["a.csv", "b.csv", "fixed"] {
       expect read_file(name) == case_file("two_checks", name)
     }
