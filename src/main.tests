@@ -156,6 +156,15 @@ test "a fit that's no better on the poses of --check isn't written" with scenari
   check_case("job_no_better", "--check check.csv")
 }
 
+test "a fit that still misses by too much isn't written, whatever is held" with scenarios {
+  (case, options) = each(
+    ("device_moved", "--check check.csv"),
+    ("device_bumped", "--only offsets"),
+    ("smaller_slip", ""),
+  )
+  check_case(case, options)
+}
+
 test "with --check, too few poses in either file or a damaged row stops the run" with scenarios {
   (case, message) = each(
     ("job_few_to_fit", "this arm needs 12 different poses, but got 11"),

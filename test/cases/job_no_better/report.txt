@@ -39,4 +39,7 @@ Misses, in mm
   checking poses, before  1.8908  1.8892  2.0079        4
   checking poses, after   2.0342  2.0338  2.0738        3
 
+Warning: the checking poses still miss by too much.
+Check the units, the joints' directions, and that the device didn't move.
+
 Accuracy on the checking poses didn't improve, so out.txt was not written.

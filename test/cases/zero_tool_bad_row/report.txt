@@ -49,4 +49,7 @@ Misses, in mm
   checking poses, before  1.2741  1.2085  1.7773       11
   checking poses, after   2.2674  2.1995  2.8613       10
 
+Warning: the checking poses still miss by too much.
+Check the units, the joints' directions, and that the device didn't move.
+
 Accuracy on the checking poses didn't improve, so out.txt was not written.
