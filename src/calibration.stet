@@ -4,7 +4,7 @@ import ./estimate { Estimate, keeps_unrevealed }
 import ./factory_error
 import ./model { Accuracy }
 import ./poses {
-  SharedPose, Split, are_apart, are_gathered, has_each_once, is_shared, uses_each_once,
+  Pose, SharedPose, Split, are_apart, are_gathered, has_each_once, is_shared, uses_each_once,
 }
 import ./samples { Sample }
 import ./survey { holds_just }
@@ -162,4 +162,10 @@ pub fn Calibration.suspect_labels(self) -> List<Text> {
     [@estimate.corrected.arm, @full.corrected.arm],
     @split.fitting,
   )
+}
+
+// The median miss has come down to 2 mm, or to a third of what it was.
+pub spec fn leaves_small_miss(fit: Estimate, checking: [Pose]) -> Bool {
+  after = fit.corrected.median_miss(checking)
+  after <= 2.0 or after <= fit.uncorrected.median_miss(checking) / 3.0
 }

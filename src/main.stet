@@ -6,6 +6,7 @@ import ./arm { Arm, Dimension }
 import ./arm_file
 import ./calibration {
   Calibration, CheckFile, TooFewPoses, TooFewToCheck, calibrate, changes_a_joint, keeps_held,
+  leaves_small_miss,
 }
 import ./factory_error { is_within_limits }
 import ./hold
@@ -34,6 +35,12 @@ claim before io.save(_, _, _) {
     and is_within_limits(
       calibrated.nominal, calibrated.full.corrected.arm, calibrated.split.fitting,
     )
+}
+
+// Whatever is held, the full fit doesn't miss the checking poses by too much.
+claim before io.save(_, _, _) {
+  last calibrate returned calibrated
+    and leaves_small_miss(calibrated.full, calibrated.split.checking)
 }
 
 // Each dimension that's held has its nominal value in it.
