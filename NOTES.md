@@ -22,6 +22,7 @@ None.
 12. Holding never changes which poses are for checking, and those have no say in either fit.
 13. The positions measured in the FILE of `--check` have no say in the corrections, the device's frame
     or where "before" puts the tool.
+14. No correction file is written if the remaining miss is too large, whatever I hold.
 
 ## Other rules
 The owner has settled these:

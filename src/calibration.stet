@@ -12,6 +12,9 @@ import ./survey { holds_just }
 // The report's last digit, in millimeters. A smaller gain could be nothing but rounding.
 const least_improvement = 0.0001
 
+// A median miss of up to this many millimeters may remain, however little was gained.
+const tolerable_miss = 2.0
+
 // With fewer, a bad row couldn't stand out from the median.
 const checking_poses_needed = 3
 
@@ -168,4 +171,20 @@ pub fn Calibration.suspect_labels(self) -> List<Text> {
 pub spec fn leaves_small_miss(fit: Estimate, checking: [Pose]) -> Bool {
   after = fit.corrected.median_miss(checking)
   after <= 2.0 or after <= fit.uncorrected.median_miss(checking) / 3.0
+}
+
+// This is written so that a miss that isn't a number is too large too.
+fn is_too_large(miss_after: F64, miss_before: F64) -> Bool {
+  not (miss_after <= tolerable_miss or miss_after <= miss_before / 3.0)
+}
+
+// This goes by the full fit, since a held fit is expected to miss, and by the median, since one bad
+// row has a warning of its own.
+pub fn Calibration.misses_too_much(self) -> Bool {
+  claim result == not leaves_small_miss(@full, @split.checking)
+
+  is_too_large(
+    @full.corrected.median_miss(@split.checking),
+    @full.uncorrected.median_miss(@split.checking),
+  )
 }

@@ -202,13 +202,14 @@ fn print(text: Str) {
 }
 
 fn run(options: Options) -> Exit {
-  // Unless the run stops with an error, an improvement with no suspect change is written, and the
-  // exit code says which.
+  // Unless the run stops with an error, an improvement with no suspect change and a small remaining
+  // miss is written, and the exit code says which.
   claim if succeeds {
     last calibrate returned calibrated
       and if calibrated.before.rms - calibrated.after.rms >= 0.0001
           and changes_a_joint(calibrated.nominal, calibrated.estimate.corrected.arm)
-          and calibrated.suspect_labels().is_empty() {
+          and calibrated.suspect_labels().is_empty()
+          and leaves_small_miss(calibrated.full, calibrated.split.checking) {
             result == :written and io.save returned _
           } else {
             result == :not_written and io.save never called
@@ -229,6 +230,11 @@ fn run(options: Options) -> Exit {
 
   if not calibrated.suspect_labels().is_empty() {
     print("\nA change is too large to trust, so {out} was not written.\n")
+    return :not_written
+  }
+
+  if calibrated.misses_too_much() {
+    print("\nThe remaining miss is too large to trust, so {out} was not written.\n")
     return :not_written
   }
 

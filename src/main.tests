@@ -247,6 +247,20 @@ test "a change that's too large isn't written, though --check's poses improve" w
   })
 }
 
+test "if both a change and the remaining miss are too large, the change has the last line"
+    with scenarios {
+  with_tool(() => {
+    lines = poses_csv(100.0, 15).lines()
+    write_file("long", poses_csv(42.0))
+    write_file("job", "{lines[0]}\n{lines[13..].join("\n")}")
+    result = run_command("arm long -o fixed --check job")
+    expect result.exit_code == 1
+      and result.stdout.ends_with(
+        "the device didn't move.\n\nA change is too large to trust, so fixed was not written.\n"
+      )
+  })
+}
+
 test "an item that can't be used is quoted, with no report" with scenarios {
   (options, message) = each(
     ("--hold beta,j7.d", `the item "j7.d" names nothing in this arm`),

@@ -193,6 +193,13 @@ fn warnings(calibration: Calibration) -> List<Text> {
     )
   }
 
+  if calibration.misses_too_much() {
+    found.push(
+      "Warning: the checking poses still miss by too much.\n"
+        + "Check the units, the joints' directions, and that the device didn't move.\n"
+    )
+  }
+
   found
 }
 

@@ -596,3 +596,17 @@ test "if either fit hasn't settled, there's one warning" {
   expect (result.estimate.is_settled, result.full.is_settled) == settled
   expect warnings(result).count(warning => warning.contains("ran out of steps")) == 1
 }
+
+test "the warning of the remaining miss comes after the others" {
+  nominal = bench.arm_from(bench.planar)
+  var samples = bench.random_samples(bench.with_errors(nominal, [("j1.a", 20.0)]), 43, 0.02, 1)
+  for bad in [5, 40, 41, 42] { samples[bad].measured.x += 30.0 }
+
+  check = CheckFile { name: "job.csv", samples: samples[40..] }
+  expect warnings(calibrate(nominal, samples[..40], check: check)) == [
+    "Warning: line 7 misses far more than most. Measure it again.\n",
+    too_large("j1.a"),
+    "Warning: the checking poses still miss by too much.\n"
+      + "Check the units, the joints' directions, and that the device didn't move.\n",
+  ]
+}
