@@ -3,8 +3,8 @@
 // A dimension's gain is its standard error divided by the measurements' noise. An angle's error
 // counts as the distance that it would move the tool on the arm's longest lever.
 import ./arm { Arm, Dimension, Parameter }
-import ./device { is_on_one_line }
 import ./fit { device_unknowns, linearize }
+import ./line { is_on_one_line }
 import ./model { Model }
 import ./poses { Pose, repeat_tolerance }
 import ./regression { Regression, after_sweeps }
