@@ -367,6 +367,18 @@ test "input that can't be used is refused, with the reason" with scenarios {
   })
 }
 
+test "a pivot or a seam is refused, though the tool as given would leave the line" with scenarios {
+  (case, options) = (each("pivot", "straight_seam"), each("", "--hold tool"))
+  with_tool(() => {
+    write_inputs(case)
+    expect run_command("arm.txt poses.csv --out out.txt {options}") == refusal(
+      "the measured positions are on one line or at one point, so the device's frame can't be "
+        + "found. Spread them out"
+    )
+    expect read_file("out.txt") is none
+  })
+}
+
 test "a pan-tilt head whose tool is given as zeros is told what's missing" with scenarios {
   head = "revolute j1 theta=0 d=200 a=0 alpha=90\nrevolute j2 theta=0 d=0 a=0 alpha=0\n"
   var text = "j1,j2,x,y,z\n"
