@@ -1,0 +1,123 @@
+import random { Rng }
+import ./bench
+import ./estimate { from_poses }
+import ./model { Model }
+import ./textbook
+
+const gantry = """
+  prismatic j1 theta=0 d=0 a=0 alpha=-90
+  prismatic j2 theta=-90 d=0 a=0 alpha=-90
+  prismatic j3 theta=0 d=0 a=0 alpha=0
+  revolute j4 theta=0 d=100 a=0 alpha=90
+  revolute j5 theta=0 d=0 a=0 alpha=-90
+  tool x=20 y=0 z=150
+  """
+
+// Returns readings with a random wrist, whose first three joints bring the tool to a goal.
+fn readings_at(goal: Vector, arm: Arm, edit rng: Rng) -> List<F64> {
+  var readings = copy [0.0, 20.0, 10.0, 0.0, 60.0, 0.0][..arm.joints.size]
+  for edit reading in readings[3..] { reading += rng.float() * 60.0 - 30.0 }
+
+  for step in 0..3000 {
+    position = textbook.position(arm, readings)
+    if (goal - position).length() < 0.001 { return readings }
+
+    readings[step % 3] += 1e-6
+    rate = (textbook.position(arm, readings) - position) / 1e-6
+    readings[step % 3] += rate.dot(goal - position) / rate.length_squared()
+  }
+
+  panic("the goal is within reach")
+}
+
+// Measures a seam in any direction, or a pivot if it has no length. The real tool is always
+// `wobble` away from it. The arm has large factory errors, which bend the line that it predicts.
+fn measure_seam(drawn: Str, length: F64, wobble: F64, noise: F64, edit rng: Rng) -> List<Pose> {
+  truth = bench.as_built(bench.with_errors(bench.arm_from(drawn), [("j4.a", 3.0)]), edit rng)
+  along = bench.random_frame(edit rng).turn
+  rows = List.filled_by(30, at => {
+    angle = F64(at) * 2.4
+    offset =
+      vectors.vec3(length * (F64(at) / 30.0 - 0.5), wobble * angle.cos(), wobble * angle.sin())
+    readings_at(vectors.vec3(400.0, 0.0, 300.0) + along.rotate(offset), truth.arm, edit rng)
+  })
+
+  bench.measure(truth, rows, noise, edit rng)
+}
+
+type GivenTool = exact | rough | wild | zeros | left_out
+
+fn as_given(drawn: Str, given: GivenTool, edit rng: Rng) -> Arm {
+  var arm = bench.arm_from(if given == :left_out { drawn.cut_text("\ntool").0 } else { drawn })
+  for edit value in arm.values[5 * arm.joints.size..] {
+    match given {
+      :exact | :left_out => {}
+      :rough => value += rng.normal() * 10.0
+      :wild => value += rng.normal() * 300.0
+      :zeros => value = 0.0
+    }
+  }
+
+  arm
+}
+
+fn in_units_of(millimeters: F64, take poses: List<Pose>) -> List<Pose> {
+  for edit pose in poses {
+    pose.samples[0].measured = pose.samples[0].measured / millimeters
+  }
+
+  poses
+}
+
+fn is_refused(nominal: Arm, poses: [Pose]) -> Bool {
+  _ = from_poses(nominal, poses) catch _ { return true }
+  false
+}
+
+test "a real tool that stays on one line is refused, however it's given" (
+  given: GivenTool,
+  seed: u32,
+) {
+  var rng = random.new(seed)
+  drawn = each(gantry, bench.six_axis)
+  (wobble, noise) = each((0.0, 0.0), (0.1, 0.02), (0.0, 0.3))
+  measured = measure_seam(drawn, each(0.0, 150.0), wobble, noise, edit rng)
+  expect is_refused(as_given(drawn, given, edit rng), measured)
+}
+
+test "one that strays a few times as far as jitter could take it isn't" (
+  given: GivenTool,
+  seed: u32,
+) {
+  var rng = random.new(seed)
+  (drawn, wobble) = each((gantry, 1.0), (bench.six_axis, 4.0))
+  measured = measure_seam(drawn, 150.0, wobble, 0.02, edit rng)
+  expect not is_refused(as_given(drawn, given, edit rng), measured)
+}
+
+type Span = Int where 2 <= it <= 150
+
+test "spread positions in inches or meters aren't on one line" (
+  given: GivenTool,
+  span: Span,
+  is_meters: Bool,
+  seed: u32,
+) {
+  var rng = random.new(seed)
+  drawn = [gantry, bench.planar, bench.scara, bench.six_axis][rng.below(4)]
+  truth = bench.as_built(bench.arm_from(drawn), edit rng)
+  rows = bench.random_readings(truth.arm, 20, edit rng, F64(span))
+    .map(row => row.map(reading => reading + 40.0))
+  measured =
+    in_units_of(if is_meters { 1000.0 } else { 25.4 }, bench.measure(truth, rows, 0.02, edit rng))
+  expect not is_refused(as_given(drawn, given, edit rng), measured)
+}
+
+test "nor are they for one row that's far from all the others" {
+  var rng = random.new(each(0..10))
+  nominal = bench.arm_from(each(gantry, bench.planar, bench.six_axis))
+  rows = bench.random_readings(nominal, 20, edit rng)
+  var measured = bench.measure(bench.as_built(nominal, edit rng), rows, 0.02, edit rng)
+  measured[3].samples[0].measured.x = each(9999.0, -999999.0)
+  expect not is_refused(nominal, measured)
+}
