@@ -66,6 +66,12 @@ The rest:
   could make the correction file unreadable.
 - Fitting poses that keep the nominal tool on one line are refused, since they leave the device's frame
   open. So are those that take it no farther from the line than a jitter of 0.1 in each joint would.
+- The real tool gets the same allowance. It's judged by the measured positions, or if they're noisy, by
+  how far they follow the readings. For this the tool is located afresh, even if it's held or has no line.
+  The nominal joints have to keep it within 30 times the allowance, so a seam with a reversed joint or
+  wrong units can get a report instead.
+- Positions that fit twice as well in inches or meters are judged for a line in that unit too, and
+  refused only if they're on one in both. They're never converted for the fit.
 - For the median miss, each pose counts once, by the mean miss of its measurements. With an even
   count, it's the mean of the middle two.
 - A fit that hasn't settled in 200 steps gets a warning, which is copied into the file and stops nothing.

@@ -299,8 +299,16 @@ test "on any chain, what's held stays nominal, and the rest is the least squares
   held = bench.random_dimensions(nominal, edit rng)
 
   // Holding doesn't change which poses are refused.
-  _ = from_poses(nominal, measured) catch _ {
-    expect from_poses(nominal, measured, held) fails survey.OnOneLine {}
+  _ = from_poses(nominal, measured) catch e {
+    match e {
+      survey.OnOneLine(_) => {
+        expect from_poses(nominal, measured, held) fails survey.OnOneLine {}
+      }
+      MeasuredOnOneLine(_) => {
+        expect from_poses(nominal, measured, held) fails MeasuredOnOneLine {}
+      }
+    }
+
     return
   }
 

@@ -1,7 +1,6 @@
 import random { Rng }
 import ./bench
 import ./estimate { from_poses }
-import ./model { Model }
 import ./textbook
 
 const gantry = """
@@ -79,9 +78,10 @@ test "a real tool that stays on one line is refused, however it's given" (
   seed: u32,
 ) {
   var rng = random.new(seed)
-  drawn = each(gantry, bench.six_axis)
-  (wobble, noise) = each((0.0, 0.0), (0.1, 0.02), (0.0, 0.3))
-  measured = measure_seam(drawn, each(0.0, 150.0), wobble, noise, edit rng)
+  drawn = [gantry, bench.six_axis][rng.below(2)]
+  length = [0.0, 150.0][rng.below(2)]
+  (wobble, noise) = [(0.0, 0.0), (0.1, 0.02), (0.0, 0.3)][rng.below(3)]
+  measured = measure_seam(drawn, length, wobble, noise, edit rng)
   expect is_refused(as_given(drawn, given, edit rng), measured)
 }
 

@@ -8,6 +8,7 @@ import ./calibration {
   Calibration, CheckFile, TooFewPoses, TooFewToCheck, calibrate, changes_a_joint, keeps_held,
   leaves_small_miss,
 }
+import ./estimate { MeasuredOnOneLine }
 import ./factory_error { is_within_limits }
 import ./hold
 import ./input { Invalid }
@@ -191,6 +192,8 @@ fn calibrate_files(options: Options) -> Calibration {
         + "Remove it from one of the files"
       OnOneLine(_) => "the poses keep the nominal tool on one line, so the device's frame can't be "
         + "found. Spread them out, or give the tool's rough position in the arm file"
+      MeasuredOnOneLine(_) => "the measured positions are on one line or at one point, so the "
+        + "device's frame can't be found. Spread them out"
     })
   }
 }

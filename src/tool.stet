@@ -6,8 +6,8 @@
 import math { pi }
 import vectors { vec3 }
 import extra/space { Quat }
-import ./arm { Dimension }
-import ./fit { changes_only, refine }
+import ./arm { Arm, Dimension }
+import ./fit { changes_only, device_unknowns, linearize, refine }
 import ./kinematics { Vector, position_and_effects, tool_position, unit_vector }
 import ./model { Model }
 import ./poses { Pose }
@@ -17,6 +17,10 @@ const max_steps = 100
 
 // In radians.
 const least_step = 1e-9
+
+// In radians, about three times the jitter. A coordinate whose direction varies by less could fly
+// off to suit other errors.
+const least_turn = 0.005
 
 const axes: List<Vector> = [unit_vector(0), unit_vector(1), unit_vector(2)]
 
@@ -130,4 +134,22 @@ pub fn locate(guess: Model, coordinates: [Dimension], poses: [Pose]) -> Model {
 
   // The sums above lose half their digits, which a fit to the poses themselves gets back.
   refine(start, coordinates, poses).model
+}
+
+// Adjusts each coordinate of the tool that the poses turn, even one that they can't tell from a
+// turn of the device. An arm with no tool is given one. This suits the poses, but is no correction.
+pub fn locate_freely(take guess: Model, poses: [Pose]) -> Model {
+  if not guess.arm.has_tool() {
+    guess.arm = Arm { ..guess.arm, values: guess.arm.values + [0.0, 0.0, 0.0] }
+  }
+
+  var equations = linearize(guess, poses), coordinates = List<Dimension>()
+  for slide in device_unknowns(guess.arm)[..axes.size] { equations.sweep(slide) }
+  for coordinate in guess.arm.dimensions().last_items(axes.size) {
+    if equations.own_effect(coordinate) < least_turn * equations.effect(coordinate) { continue }
+    equations.sweep(coordinate)
+    coordinates.push(coordinate)
+  }
+
+  locate(guess, coordinates, poses)
 }
