@@ -107,6 +107,10 @@ test "a fit has to beat the nominal joints with the tool located" with scenarios
   check_case(each("zero_tool_bad_row", "only_the_tool", "rough_tool", "gantry"))
 }
 
+test "a rough tool doesn't bend a perfect joint that moves little" with scenarios {
+  check_case("perfect_joints")
+}
+
 test "a bad row among four checking poses is pointed out, in the report and the file"
     with scenarios {
   check_case("bad_checking_row")
