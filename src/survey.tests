@@ -177,3 +177,36 @@ test "a narrow band of poses isn't a line" (seed: u32) {
   (length, wobble) = each((5.0, 0.5), (1000.0, 10.0))
   _ = findings_along_line(length, wobble, seed)
 }
+
+// Returns poses in which each joint is still, or moves only a little.
+fn uneven_poses(model: Model, edit rng: random.Rng) -> List<Pose> {
+  ranges =
+    model.arm.joints.map(_ => (rng.float() * 60.0, [0.0, 3.0, 10.0, 10.0, 30.0][rng.below(5)]))
+  rows = List.filled_by(
+    20,
+    _ => ranges.map(((middle, span)) => middle + (rng.float() * 2.0 - 1.0) * span),
+  )
+  bench.measure(model, rows, 0.0, edit rng)
+}
+
+test "what the poses reveal of the tool alone is revealed in every fit, unless it's held" (
+  seed: u32,
+) {
+  var rng = random.new(seed)
+  var arm = bench.arm_from(each(bench.scara, bench.six_axis))
+  for edit value in arm.values[5 * arm.joints.size..] { value = rng.normal() * 150.0 }
+
+  model = Model { arm, device: space.Pose.identity() }
+  poses = uneven_poses(model, edit rng)
+  if is_on_one_line(arm, poses) { return }
+
+  limit = each(3.0, 10.0, 50.0)
+  of_joints = arm.dimensions().filter(at => arm.joint_of(at) is not none)
+  held = if each(false, true) { bench.random_dimensions(arm, edit rng) } else { [] }
+  revealed = examine(model, poses, limit, held).revealed()
+  for others in [of_joints, of_joints + held] {
+    for coordinate in examine(model, poses, limit, others).revealed() {
+      expect revealed.has(coordinate) == not held.has(coordinate)
+    }
+  }
+}
