@@ -23,6 +23,7 @@ None.
 13. The positions measured in the FILE of `--check` have no say in the corrections, the device's frame
     or where "before" puts the tool.
 14. No correction file is written if the remaining miss is too large, whatever I hold.
+15. A joint is never corrected in place of a coordinate of the tool that my poses locate and I don't hold.
 
 ## Other rules
 The owner has settled these:
@@ -52,8 +53,10 @@ The rest:
 - Nor is it revealed if it shows no more than 0.1 degree of jitter in each of the n joints could make
   it: 0.0017 times the root of n, in mm of effect of its own for each mm of error, in an average
   pose. This is the tighter limit from 132 / n fitting poses up.
-- Of dimensions that can't be told apart, the device's frame takes the error first. Then come the
-  tool, theta, a, d, alpha and beta, each from the base outward, unless a later one shows much better.
+- Of dimensions that can't be told apart, the device's frame takes the error first, and then the tool.
+  Then come theta, a, d, alpha and beta, each from the base outward, unless a later one shows much better.
+- A joint's dimension stays nominal if fitting it would take a located coordinate of the tool over the
+  limits on what's revealed.
 - An item of `--hold` or `--only` has to match in case, and a space is part of it. `tool` names nothing
   in an arm with no tool line, and `x`, `y` and `z` name nothing by themselves.
 - A fit that changes no joint's dimension is no improvement, even if its miss is lower by chance.

@@ -128,41 +128,69 @@ fn Survey.next_choice(self, allowed: [Dimension], max_gain: F64) -> Dimension? {
     .min_by(each => preference(@arm.parameter(each)))
 }
 
-// Chooses as many dimensions as it can. Each choice makes the earlier ones less certain, so if one
-// ends up above the limit, it's ruled out and the choosing starts again.
-fn Survey.with_choices(self, max_gain: F64, held: [Dimension] = []) -> Survey {
-  claim identical(result.arm, @arm) and @chosen.is_prefix_of(result.chosen)
-  claim identical(result.unswept, @unswept)
+// This is written so that a gain that isn't a number is uncertain too.
+fn Survey.uncertain(self, max_gain: F64) -> List<Dimension> {
+  @arm.dimensions().filter(each => @chosen.has(each) and not (@gain(each) <= max_gain))
+}
 
+// The later survey has all the choices of the earlier one, and any others are among the free ones.
+spec fn extends(later: Survey, earlier: Survey, free: [Dimension]) -> Bool {
+  identical(later.arm, earlier.arm)
+    and identical(later.unswept, earlier.unswept)
+    and earlier.chosen.is_prefix_of(later.chosen)
+    and every unknown in later.chosen { earlier.chosen.has(unknown) or free.has(unknown) }
+}
+
+// Chooses as many dimensions as it can, but none that would make one of this survey's own
+// uncertain.
+fn Survey.attempt(self, max_gain: F64, allowed: [Dimension]) -> Survey {
+  claim extends(result, self, allowed)
+
+  var attempt = copy self, untried = copy allowed
+  while attempt.next_choice(untried, max_gain) is some(dimension) {
+    invariant extends(attempt, self, allowed)
+    invariant every each in untried { allowed.has(each) }
+
+    untried.retain(each => each != dimension)
+    var next = copy attempt
+    next.choose(dimension)
+    if not next.uncertain(max_gain).any(each => @chosen.has(each)) { attempt = next }
+  }
+
+  attempt
+}
+
+// Adds what it can of the free dimensions. Each choice makes the earlier ones less certain, so if
+// one ends up above the limit, it's ruled out and the choosing starts again.
+fn Survey.with_choices(self, max_gain: F64, free: [Dimension]) -> Survey {
+  claim extends(result, self, free)
   claim every dimension in 0..@arm.values.size {
     if result.chosen.has(dimension) { result.gain(dimension) <= max_gain }
   }
 
-  claim every dimension in held {
-    if result.chosen.has(dimension) { @chosen.has(dimension) }
-  }
-
-  var allowed = @arm.dimensions().filter(each => not held.has(each))
+  var allowed = copy free
   loop {
-    invariant every dimension in allowed { not held.has(dimension) }
+    invariant every dimension in allowed { free.has(dimension) }
 
-    var attempt = copy self
-    while attempt.next_choice(allowed, max_gain) is some(dimension) {
-      invariant identical(attempt.arm, @arm) and @chosen.is_prefix_of(attempt.chosen)
-      invariant identical(attempt.unswept, @unswept)
-      invariant every each in held {
-        if attempt.chosen.has(each) { @chosen.has(each) }
-      }
-
-      attempt.choose(dimension)
-    }
-
-    // This is written so that a gain that isn't a number is uncertain too.
-    uncertain = @arm.dimensions()
-      .filter(each => attempt.chosen.has(each) and not (attempt.gain(each) <= max_gain))
-    worst = uncertain.max_by(each => attempt.gain(each)) else return attempt
+    attempt = @attempt(max_gain, allowed)
+    worst = attempt.uncertain(max_gain).max_by(each => attempt.gain(each)) else return attempt
     allowed.retain(each => each != worst)
   }
+}
+
+// Adds each free coordinate that a fit of the whole tool alone would reveal. Another may stand in
+// for one that's held.
+fn Survey.with_tool(self, max_gain: F64, free: [Dimension]) -> Survey {
+  claim extends(result, self, free)
+  claim every unknown in result.chosen { @chosen.has(unknown) or unknown >= 5 * @arm.joints.size }
+
+  coordinates = @arm.dimensions().filter(each => @arm.joint_of(each) is none)
+  alone = @with_choices(max_gain, coordinates)
+  located = coordinates.filter(each => alone.chosen.has(each))
+  if located.all(each => free.has(each)) { return alone }
+
+  @with_choices(max_gain, located.filter(each => free.has(each)))
+    .with_choices(max_gain, coordinates.filter(each => free.has(each)))
 }
 
 // A dimension with no effect has none, though its rounding errors can look like anything.
@@ -257,8 +285,21 @@ pub fn examine(model: Model, poses: [Pose], max_gain: F64, held: [Dimension] = [
   claim if succeeds { gains_are_within(max_gain, model.arm, result) }
   claim if succeeds { holds_just(held, result.verdicts) }
 
+  // The tool's coordinates are chosen before any joint's dimension, and none of those displaces
+  // one.
+  claim if succeeds {
+    last Survey.with_tool returned first and every at, verdict in result.verdicts {
+      first.chosen.has(at) == (at >= 5 * model.arm.joints.size and verdict is :revealed(_))
+    }
+  }
+
   limit = min(max_gain, gain_from_jitter(model.arm.joints.size, poses.size))
-  survey = Survey.new(model, poses).with_choices(limit, held)
+  free = model.arm.dimensions().filter(each => not held.has(each))
+
+  // The tool may be only a guess, and a joint that stood in for it would be bent by all its error.
+  located = Survey.new(model, poses).with_tool(limit, free)
+  survey = located.with_choices(limit, free.filter(each => model.arm.joint_of(each) is not none))
+
   var verdicts = List<Verdict>()
   for dimension in 0..model.arm.values.size {
     invariant verdicts.size == dimension

@@ -134,7 +134,7 @@ test "jitter reveals nothing that the same poses couldn't without it" (uses: [Us
   }
 
   var measured = bench.measure(model, rows, 0.0, edit rng)
-  steady = Survey.new(model, measured).with_choices(F64.infinity())
+  steady = Survey.new(model, measured).with_choices(F64.infinity(), arm.dimensions())
   possible = steady.chosen.size - device_unknowns(arm).size
 
   // The worst jitter is that of an encoder that flips between two counts.
