@@ -127,6 +127,10 @@ test "what's held stays nominal and is listed, and the rest is fitted around it"
   check_case(case, options)
 }
 
+test "with a probe held near the last axis, the flange's tilt is corrected" with scenarios {
+  check_case("held_probe", "--hold tool")
+}
+
 test "holding hides neither a bad row nor a change that's too large" with scenarios {
   (case, options) =
     each(("held_bad_row", "--only offsets,a --hold j2.a"), ("held_over_limit", "--only a"))
