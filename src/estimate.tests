@@ -264,6 +264,26 @@ test "holding a tool that was measured reveals the last joint's offset" {
   expect is_near(found.corrected.arm, bench.with_errors(found.baseline.arm, errors))
 }
 
+// The joints' angles are out by about 0.1 degree, and their lengths by about 0.5 mm.
+test "wherever a held probe is near the last axis, a sound arm's angles change little" (seed: u32) {
+  var rng = random.new(seed)
+  var nominal = bench.arm_from(each(bench.scara, bench.six_axis))
+  held = nominal.dimensions().filter(at => nominal.joint_of(at) is none)
+  probe = [rng.float() * 10.0 - 5.0, rng.float() * 10.0 - 5.0, 60.0 + rng.float() * 300.0]
+  var truth = bench.as_built(nominal, edit rng)
+  for at, coordinate in held {
+    nominal.values[coordinate] = probe[at]
+    truth.arm.values[coordinate] = probe[at]
+  }
+
+  measured = bench.measure(truth, bench.random_readings(nominal, 40, edit rng), 0.02, edit rng)
+  found = from_poses(nominal, measured, held).corrected
+  expect found.accuracy(measured).rms < 0.05
+  for at, value in found.arm.values {
+    if textbook.is_angle(nominal, at) { expect value.is_near(nominal.values[at], 2.5) }
+  }
+}
+
 test "a held coordinate of the tool stays nominal in the arm to beat, and the others are located" {
   found = estimate_holding(["tool.z"], [("tool.x", 20.0), ("tool.z", 0.1)])
   [x, _, z] = found.uncorrected.arm.values.last_items(3) else panic("the tool has three")
