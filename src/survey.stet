@@ -16,6 +16,9 @@ const preference_margin = 2.0
 // Many controllers have no beta, so it needs this much more of a lead to push another aside.
 const beta_handicap = 5.0
 
+// An angle may take in this many degrees for each degree or millimeter of a far stronger lookalike.
+const highest_magnification = 5.0
+
 // A dimension is called a lookalike of others if less than this share of its effect is its own.
 const lookalike_share = 0.02
 
@@ -133,6 +136,17 @@ fn Survey.uncertain(self, max_gain: F64) -> List<Dimension> {
   @arm.dimensions().filter(each => @chosen.has(each) and not (@gain(each) <= max_gain))
 }
 
+// Returns the chosen angles that barely move the tool beside a free dimension that they stand in
+// for, and so would magnify its error.
+fn Survey.poor_stand_ins(self, free: [Dimension]) -> List<Dimension> {
+  left_out = free.filter(each => not @chosen.has(each))
+  angles = free.filter(each => @chosen.has(each) and @arm.parameter(each).motion == :turn)
+  angles.filter(angle => left_out.any(other => {
+    @equations.effect(other) > highest_magnification * @equations.effect(angle)
+      and @equations.imitation(angle, other).abs() > highest_magnification
+  }))
+}
+
 // The later survey has all the choices of the earlier one, and any others are among the free ones.
 spec fn extends(later: Survey, earlier: Survey, free: [Dimension]) -> Bool {
   identical(later.arm, earlier.arm)
@@ -160,8 +174,8 @@ fn Survey.attempt(self, max_gain: F64, allowed: [Dimension]) -> Survey {
   attempt
 }
 
-// Adds what it can of the free dimensions. Each choice makes the earlier ones less certain, so if
-// one ends up above the limit, it's ruled out and the choosing starts again.
+// Adds what it can of the free dimensions. Each choice makes the earlier ones less certain. If one
+// ends up above the limit, or as a poor stand-in, it's ruled out and the choosing starts again.
 fn Survey.with_choices(self, max_gain: F64, free: [Dimension]) -> Survey {
   claim extends(result, self, free)
   claim every dimension in 0..@arm.values.size {
@@ -173,7 +187,9 @@ fn Survey.with_choices(self, max_gain: F64, free: [Dimension]) -> Survey {
     invariant every dimension in allowed { free.has(dimension) }
 
     attempt = @attempt(max_gain, allowed)
-    worst = attempt.uncertain(max_gain).max_by(each => attempt.gain(each)) else return attempt
+    worst = attempt.uncertain(max_gain).max_by(each => attempt.gain(each))
+      else attempt.poor_stand_ins(free).min_by(each => @equations.effect(each))
+      else return attempt
     allowed.retain(each => each != worst)
   }
 }

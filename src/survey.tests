@@ -70,6 +70,26 @@ test "of dimensions that show about equally well, the preferred one is corrected
   expect findings.revealed() == [bench.dimension_named(planar, "j2.theta")]
 }
 
+// j6.theta's lever is the probe's distance from the axis. On 11.5 mm, a degree is a fifth of a mm.
+test "an angle gives way to an unheld lookalike that moves the tool over five times as far" {
+  (probe, also_held, is_revealed) = each(
+    ("x=41 y=0 z=200", "j6.beta", true),
+    ("x=39 y=0 z=200", "j6.beta", false),
+    ("x=39 y=0 z=200", "j6.alpha", true),
+    ("x=0 y=12 z=0", "j6.beta", true),
+    ("x=0 y=11 z=0", "j6.beta", false),
+    ("x=0 y=11 z=0", "j6.a", true),
+  )
+
+  var rng = random.new(1)
+  arm = bench.arm_from(bench.six_axis.replace("x=60 y=25 z=90", probe))
+  model = Model { arm, device: space.Pose.identity() }
+  poses = bench.measure(model, bench.random_readings(arm, 40, edit rng), 0.0, edit rng)
+  held = bench.dimensions_named(arm, ["tool.x", "tool.y", "tool.z", also_held])
+  revealed = examine(model, poses, 50.0, held).revealed()
+  expect revealed.has(bench.dimension_named(arm, "j6.theta")) == is_revealed
+}
+
 test "an angle with almost no lever is too weak" {
   stubby = bench.with_errors(bench.arm_from(bench.planar), [("j2.a", -199.9)])
   verdicts = findings_for(stubby, 1, (edit _row) => {}).verdicts
