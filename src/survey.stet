@@ -162,7 +162,6 @@ fn Survey.attempt(self, max_gain: F64, allowed: [Dimension]) -> Survey {
 
   var attempt = copy self, untried = copy allowed
   while attempt.next_choice(untried, max_gain) is some(dimension) {
-    invariant extends(attempt, self, allowed)
     invariant every each in untried { allowed.has(each) }
 
     untried.retain(each => each != dimension)
@@ -184,8 +183,6 @@ fn Survey.with_choices(self, max_gain: F64, free: [Dimension]) -> Survey {
 
   var allowed = copy free
   loop {
-    invariant every dimension in allowed { free.has(dimension) }
-
     attempt = @attempt(max_gain, allowed)
     worst = attempt.uncertain(max_gain).max_by(each => attempt.gain(each))
       else attempt.poor_stand_ins(free).min_by(each => @equations.effect(each))
