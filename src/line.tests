@@ -95,6 +95,20 @@ test "one that strays a few times as far as jitter could take it isn't" (
   expect not is_refused(as_given(drawn, given, edit rng), measured)
 }
 
+// The tool could be anywhere around that joint, and far round, the other's jitter would hide the
+// curve.
+test "a short arc of one joint isn't taken for a line" {
+  var rng = random.new(each(0..20))
+  nominal = bench.arm_from(bench.planar)
+  var rows = bench.random_readings(nominal, 30, edit rng, span: 5.0)
+  for edit row in rows { row[1] = 20.0 }
+
+  expect not is_refused(
+    nominal,
+    bench.measure(bench.as_built(nominal, edit rng), rows, 0.02, edit rng),
+  )
+}
+
 type Span = Int where 2 <= it <= 150
 
 test "spread positions in inches or meters aren't on one line" (

@@ -151,5 +151,8 @@ pub fn locate_freely(take guess: Model, poses: [Pose]) -> Model {
     coordinates.push(coordinate)
   }
 
-  locate(guess, coordinates, poses)
+  // If just one joint moves, the tool fits as well anywhere around it, so the guess has to decide.
+  nearby = refine(guess, coordinates, poses)
+  best = locate(guess, coordinates, poses)
+  if best.accuracy(poses).rms < 0.9 * nearby.rms { best } else { nearby.model }
 }
