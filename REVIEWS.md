@@ -1,4 +1,6 @@
 # Reviews
+Bugs 1, 3 and 4 have since been fixed, as have the unlimited remaining miss and the second `--check`.
+Bugs 2 and 5 still stand.
 
 ## 2027-01-08, at 716c9dd
 Two bugs, of which the second is minor. `--check` kept its rules in every run.
