@@ -99,6 +99,14 @@ fn check_case(case: Str, options: Str = "") {
   })
 }
 
+fn check_refused_case(case: Str, options: Str, message: Str) {
+  with_tool(() => {
+    write_inputs(case)
+    expect run_command("arm.txt poses.csv --out out.txt {options}") == refusal(message)
+    expect read_file("out.txt") is none
+  })
+}
+
 test "a change that's too large isn't written, however much it improves" with scenarios {
   check_case(each("inches", "angle_over_limit", "angle_within_limit"))
 }
@@ -131,6 +139,11 @@ test "with a probe held near the last axis, the flange's tilt is corrected" with
   check_case("held_probe", "--hold tool")
 }
 
+test "an angle is corrected if its lookalike is held, or it magnifies little" with scenarios {
+  (case, options) = each(("held_lookalike", "--hold tool,j6.alpha"), ("mild_stand_in", ""))
+  check_case(case, options)
+}
+
 test "holding hides neither a bad row nor a change that's too large" with scenarios {
   (case, options) =
     each(("held_bad_row", "--only offsets,a --hold j2.a"), ("held_over_limit", "--only a"))
@@ -148,6 +161,10 @@ test "if nothing ends up held, the options change nothing" with scenarios {
 test "--check gives the checking poses, in any layout and even on one line" with scenarios {
   (case, options) = each(("job_poses", ""), ("job_seam", ""), ("job_offsets", "--only offsets"))
   check_case(case, "--check check.csv {options}")
+}
+
+test "repeats count as one pose in either file" with scenarios {
+  check_case("job_repeats", "--check check.csv")
 }
 
 test "a bad row of --check's file is pointed out by the name that was typed" with scenarios {
@@ -180,11 +197,7 @@ test "with --check, too few poses in either file or a damaged row stops the run"
     ("job_damaged", `check.csv:4: z should be a number, but is "lost"`),
   )
 
-  with_tool(() => {
-    write_inputs(case)
-    expect run_command("arm.txt poses.csv --out out.txt --check check.csv") == refusal(message)
-    expect read_file("out.txt") is none
-  })
+  check_refused_case(case, "--check check.csv", message)
 }
 
 // Returns the header and some of the rows of `poses_csv`. The first 12 are those of "stretched".
@@ -222,6 +235,15 @@ test "a pose that's in both files is refused, with its line in each" with scenar
   })
 }
 
+test "a pose is in both files even if it's a whole turn away in one" with scenarios {
+  check_refused_case(
+    "job_shared_pose",
+    "--check check.csv",
+    "check.csv:6: this pose is also on line 7 of poses.csv, and can't be both fitted and checked. "
+      + "Remove it from one of the files",
+  )
+}
+
 test "the file for --check is never overwritten" with scenarios {
   with_tool(() => {
     write_file("job", rows_csv(12, 15))
@@ -253,6 +275,10 @@ test "a change that's too large isn't written, though --check's poses improve" w
     expect result.exit_code == 1 and read_file("fixed") is none
     expect result.stdout.ends_with("too large to trust, so fixed was not written.\n")
   })
+}
+
+test "a change and a remaining miss that are too large each get their warning" with scenarios {
+  check_case("job_over_limit", "--check check.csv")
 }
 
 test "if both a change and the remaining miss are too large, the change has the last line"
@@ -350,8 +376,16 @@ test "an input is never overwritten" with scenarios {
     expect run_command("arm stretched -o stretched")
       == refusal("--out would overwrite the input stretched")
     expect read_file("arm") == bench.planar and read_file("stretched") == poses_csv(1.5)
+
+    write_inputs("job_shared_pose")
+    expect run_command("arm.txt poses.csv --out ./poses.csv")
+      == refusal("--out would overwrite the input poses.csv")
+    expect read_file("poses.csv") == case_file("job_shared_pose", "poses.csv")
   })
 }
+
+const nominal_tool_on_line = "the poses keep the nominal tool on one line, so the device's frame "
+  + "can't be found. Spread them out, or give the tool's rough position in the arm file"
 
 test "input that can't be used is refused, with the reason" with scenarios {
   with_tool(() => {
@@ -367,24 +401,22 @@ test "input that can't be used is refused, with the reason" with scenarios {
     expect run_command("arm bad -o fixed") == refusal("this arm needs 8 different poses, but got 7")
 
     write_file("bad", "prismatic j1 theta=0 d=0 a=0 alpha=0")
-    expect run_command("bad stretched -o fixed") == refusal(
-      "the poses keep the nominal tool on one line, so the device's frame can't be found. "
-        + "Spread them out, or give the tool's rough position in the arm file"
-    )
+    expect run_command("bad stretched -o fixed") == refusal(nominal_tool_on_line)
     expect read_file("fixed") is none
   })
 }
 
 test "a pivot or a seam is refused, though the tool as given would leave the line" with scenarios {
-  (case, options) = (each("pivot", "straight_seam"), each("", "--hold tool"))
-  with_tool(() => {
-    write_inputs(case)
-    expect run_command("arm.txt poses.csv --out out.txt {options}") == refusal(
-      "the measured positions are on one line or at one point, so the device's frame can't be "
-        + "found. Spread them out"
-    )
-    expect read_file("out.txt") is none
-  })
+  check_refused_case(
+    each("pivot", "straight_seam"),
+    each("", "--hold tool"),
+    "the measured positions are on one line or at one point, so the device's frame can't be "
+      + "found. Spread them out",
+  )
+}
+
+test "a tool that the joints can't move as it's given is refused" with scenarios {
+  check_refused_case("pan_tilt_zero_tool", "", nominal_tool_on_line)
 }
 
 test "a pan-tilt head whose tool is given as zeros is told what's missing" with scenarios {
@@ -413,6 +445,13 @@ test "a file that can't be written is reported" with scenarios {
     result = run_command("arm stretched -o nowhere/fixed")
     expect result.exit_code == 3 and not result.stdout.contains("Wrote")
     expect result.stderr.starts_with("armcal: can't write the corrections: nowhere/fixed")
+
+    write_inputs("nowhere_to_write")
+    expect run_command("arm.txt poses.csv --out nowhere/out.txt") == CommandResult {
+      exit_code: 3,
+      stdout: case_file("nowhere_to_write", "report.txt") else panic("the case has a report"),
+      stderr: "armcal: can't write the corrections: nowhere/out.txt: no such file or folder\n",
+    }
   })
 }
 
