@@ -15,9 +15,6 @@ const highest_gain = 50.0
 // Corrected values are rounded to a millionth of a millimeter or degree.
 const decimal_places = 6
 
-// The real tool stays on one line, though the nominal one doesn't.
-pub data MeasuredOnOneLine {}
-
 // `baseline` is the nominal arm with the device's frame that suits it best, and its miss limits
 // what's revealed. `uncorrected` has the tool located too, and is what a correction has to beat.
 //
@@ -184,7 +181,9 @@ pub fn from_poses(nominal: Arm, poses: [Pose], held: [Dimension] = []) -> Estima
   // axes that are parallel by design seem distinguishable. The trial holds nothing, or the errors
   // of what's held would pass for noise.
   trial_findings = examine(baseline, poses, highest_gain)
-  if line.is_real_tool_on_one_line(baseline, poses) { fail MeasuredOnOneLine {} }
+
+  // This has to follow the survey, whose refusal of the nominal tool has the better message.
+  line.refuse_real_tool(baseline, poses)
 
   trial = refine(baseline, trial_findings.revealed(), poses)
   trial_noise = noise_left_by(trial, trial_findings, poses.size)

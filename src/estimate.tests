@@ -159,7 +159,7 @@ test "any chain, wrong in every dimension, predicts new poses to about the noise
   measured = bench.measure(truth, bench.random_readings(nominal, 60, edit rng), 0.02, edit rng)
   fresh = bench.measure(truth, bench.random_readings(nominal, 20, edit rng), 0.0, edit rng)
   if stays_on_one_line(nominal, measured) {
-    expect from_poses(nominal, measured) fails survey.OnOneLine {}
+    expect from_poses(nominal, measured) fails line.OnOneLine.nominal_tool
   } else {
     expect from_poses(nominal, measured).corrected.accuracy(fresh).rms < 0.04
   }
@@ -208,24 +208,6 @@ test "thousands of poses don't make a still joint's jitter reveal where the tool
 
   found = from_poses(nominal, measured)
   for at, value in found.corrected.arm.values { expect value.is_near(nominal.values[at], 3.0) }
-}
-
-// Returns the readings that put the planar arm's tool at a point.
-fn planar_readings(x: F64, y: F64) -> List<F64> {
-  elbow = ((x * x + y * y - 300.0 * 300.0 - 200.0 * 200.0) / (2.0 * 300.0 * 200.0)).acos()
-  shoulder = y.atan2(x) - (200.0 * elbow.sin()).atan2(300.0 + 200.0 * elbow.cos())
-  [shoulder.to_degrees(), elbow.to_degrees()]
-}
-
-test "a straight move is refused, even if its readings were rounded" {
-  var rng = random.new(1)
-  nominal = bench.arm_from(bench.planar)
-  rows = List.filled_by(30, at => {
-    planar_readings(300.0, 15.0 * F64(at - 15)).map(reading => reading.round_to(2))
-  })
-
-  measured = bench.measure(bench.as_built(nominal, edit rng), rows, 0.01, edit rng)
-  expect from_poses(nominal, measured) fails survey.OnOneLine {}
 }
 
 test "the jitter of five still joints doesn't add up to reveal where the tool is" {
@@ -320,15 +302,7 @@ test "on any chain, what's held stays nominal, and the rest is the least squares
 
   // Holding doesn't change which poses are refused.
   _ = from_poses(nominal, measured) catch e {
-    match e {
-      survey.OnOneLine(_) => {
-        expect from_poses(nominal, measured, held) fails survey.OnOneLine {}
-      }
-      MeasuredOnOneLine(_) => {
-        expect from_poses(nominal, measured, held) fails MeasuredOnOneLine {}
-      }
-    }
-
+    expect from_poses(nominal, measured, held) fails line.OnOneLine(reason) and reason == e
     return
   }
 

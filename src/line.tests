@@ -1,7 +1,79 @@
 import random { Rng }
+import extra/space
 import ./bench
 import ./estimate { from_poses }
+import ./survey { Findings, examine }
 import ./textbook
+
+// The last arm's circle is far wider than its jitter, but is lost in rounding so far from the base.
+test "points on one line don't determine the device's frame" {
+  var rng = random.new(1)
+  arm = bench.arm_from(
+    each(
+      "prismatic j1 theta=30 d=0 a=0 alpha=0",
+      "prismatic j1 theta=30 d=0 a=50 alpha=0",
+      "revolute j1 theta=0 d=1e9 a=50 alpha=0",
+    )
+  )
+  model = Model { arm, device: space.Pose.identity() }
+  measured = bench.measure(model, bench.random_readings(arm, 40, edit rng), 0.0, edit rng)
+  expect examine(model, measured, 50.0) fails OnOneLine.nominal_tool
+}
+
+const xyz_stage = """
+  prismatic j1 theta=0 d=0 a=0 alpha=-90
+  prismatic j2 theta=-90 d=0 a=0 alpha=-90
+  prismatic j3 theta=0 d=0 a=0 alpha=0
+  """
+
+// Examines a move in any direction, whose readings stray from the line by up to `wobble`.
+fn findings_along_line(length: F64, wobble: F64, seed: u32) -> Findings {
+  var rng = random.new(seed)
+  model = Model { arm: bench.arm_from(xyz_stage), device: space.Pose.identity() }
+  start = bench.random_vector(edit rng) * length / 4.0
+  heading = bench.random_vector(edit rng)
+  rows = List.filled_by(each(20, 400), _ => {
+    point = start + heading * (rng.float() * length / heading.length())
+    [point.x, point.y, point.z].map(reading => reading + (rng.float() * 2.0 - 1.0) * wobble)
+  })
+
+  examine(model, bench.measure(model, rows, 0.0, edit rng), 50.0)
+}
+
+test "jitter doesn't take the tool off a line in any direction" (seed: u32) {
+  expect findings_along_line(
+    each(5.0, 1000.0),
+    each(0.0, 0.001, 0.05),
+    seed,
+  ) fails OnOneLine.nominal_tool
+}
+
+test "a narrow band of poses isn't a line" (seed: u32) {
+  (length, wobble) = each((5.0, 0.5), (1000.0, 10.0))
+  _ = findings_along_line(length, wobble, seed)
+}
+
+// Returns the readings that put the planar arm's tool at a point.
+fn planar_readings(x: F64, y: F64) -> List<F64> {
+  elbow = ((x * x + y * y - 300.0 * 300.0 - 200.0 * 200.0) / (2.0 * 300.0 * 200.0)).acos()
+  shoulder = y.atan2(x) - (200.0 * elbow.sin()).atan2(300.0 + 200.0 * elbow.cos())
+  [shoulder.to_degrees(), elbow.to_degrees()]
+}
+
+test "a straight move is refused, even if its readings were rounded" {
+  var rng = random.new(1)
+  nominal = bench.arm_from(bench.planar)
+  rows = List.filled_by(30, at => {
+    planar_readings(300.0, 15.0 * F64(at - 15)).map(reading => reading.round_to(2))
+  })
+
+  measured = bench.measure(bench.as_built(nominal, edit rng), rows, 0.01, edit rng)
+  expect from_poses(nominal, measured) fails OnOneLine.nominal_tool
+
+  // The real tool is on the line too, but it's the nominal one that was reported.
+  guess = Model { arm: nominal, device: device.locate(nominal, measured) }
+  expect refuse_real_tool(guess, measured) fails OnOneLine.real_tool
+}
 
 const gantry = """
   prismatic j1 theta=0 d=0 a=0 alpha=-90

@@ -8,14 +8,13 @@ import ./calibration {
   Calibration, CheckFile, TooFewPoses, TooFewToCheck, calibrate, changes_a_joint, keeps_held,
   leaves_small_miss,
 }
-import ./estimate { MeasuredOnOneLine }
 import ./factory_error { is_within_limits }
 import ./hold
 import ./input { Invalid }
+import ./line { OnOneLine }
 import ./poses { SharedPose }
 import ./report
 import ./samples
-import ./survey { OnOneLine }
 
 // The only thing that's ever written is the correction file of a calibration that did better on its
 // checking poses.
@@ -153,7 +152,7 @@ fn bad_input(message: Str) -> Stop { Stop { exit: :bad_input, message } }
 fn read_input<T: Owned>(path: Path, parse: fn(Str) -> T fails Invalid) -> T {
   text = io.read_text(path) catch e { fail bad_input(e.unquoted()) }
   parse(text) catch e {
-    place = if e.line is some(line) { "{path}:{line}" } else { "{path}" }
+    place = if e.line is some(number) { "{path}:{number}" } else { "{path}" }
     fail bad_input("{place}: {e.message}")
   }
 }
@@ -190,9 +189,9 @@ fn calibrate_files(options: Options) -> Calibration {
       SharedPose(shared) => "{name_of(check)}:{shared.checking_line}: this pose is also on line "
         + "{shared.fitting_line} of {options.poses.path()}, and can't be both fitted and checked. "
         + "Remove it from one of the files"
-      OnOneLine(_) => "the poses keep the nominal tool on one line, so the device's frame can't be "
-        + "found. Spread them out, or give the tool's rough position in the arm file"
-      MeasuredOnOneLine(_) => "the measured positions are on one line or at one point, so the "
+      OnOneLine(:nominal_tool) => "the poses keep the nominal tool on one line, so the device's "
+        + "frame can't be found. Spread them out, or give the tool's rough position in the arm file"
+      OnOneLine(:real_tool) => "the measured positions are on one line or at one point, so the "
         + "device's frame can't be found. Spread them out"
     })
   }

@@ -4,7 +4,7 @@
 // counts as the distance that it would move the tool on the arm's longest lever.
 import ./arm { Arm, Dimension, Parameter }
 import ./fit { device_unknowns, linearize }
-import ./line { is_on_one_line }
+import ./line
 import ./model { Model }
 import ./poses { Pose, repeat_tolerance }
 import ./regression { Regression, after_sweeps }
@@ -21,9 +21,6 @@ const highest_magnification = 5.0
 
 // A dimension is called a lookalike of others if less than this share of its effect is its own.
 const lookalike_share = 0.02
-
-// The tool's positions are all on one line, so the device could be anywhere around it.
-pub data OnOneLine {}
 
 // What else moves the tool in the same way as a dimension.
 pub data Lookalikes { dimensions: List<Dimension>, has_device: Bool }
@@ -64,9 +61,9 @@ fn Survey.new(model: Model, poses: [Pose]) -> Survey {
       and result.chosen == device_unknowns(model.arm)
   }
 
-  if is_on_one_line(model.arm, poses) { fail OnOneLine {} }
-
   equations = linearize(model, poses)
+  line.refuse_nominal_tool(model.arm, poses, equations)
+
   var lever = 0.0
   for dimension in model.arm.dimensions() {
     if model.arm.parameter(dimension).motion != :turn { continue }
@@ -86,7 +83,6 @@ fn Survey.new(model: Model, poses: [Pose]) -> Survey {
       and identical(survey.arm, model.arm)
       and survey.chosen == device_unknowns(model.arm)[..at]
 
-    if not survey.equations.is_independent(unknown) { fail OnOneLine {} }
     survey.choose(unknown)
   }
 
@@ -290,6 +286,7 @@ fn gain_from_jitter(joint_count: Size, pose_count: Size) -> F64 {
 }
 
 // Chooses among the dimensions that aren't held. The lever is the whole arm's, whatever is held.
+// Fails if the poses keep this model's tool on one line.
 pub fn examine(model: Model, poses: [Pose], max_gain: F64, held: [Dimension] = []) -> Findings {
   claim if succeeds {
     are_told_apart(result, device_unknowns(model.arm), linearize(model, poses))

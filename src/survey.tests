@@ -96,11 +96,6 @@ test "an angle with almost no lever is too weak" {
   expect verdicts[bench.dimension_named(stubby, "j2.theta")] is :too_weak(_)
 }
 
-test "points on one line don't determine the device's frame" {
-  rail = bench.arm_from("prismatic j1 theta=30 d=0 a={each(0, 50)} alpha=0")
-  expect findings_for(rail, 1, (edit _row) => {}) fails OnOneLine {}
-}
-
 test "in a small cluster of poses, nothing that's revealed is above the limit" (seed: u32) {
   findings = findings_for(bench.arm_from(bench.six_axis), seed, (edit row) => {
     for edit reading in row { reading = 30.0 + reading / 100.0 }
@@ -169,35 +164,6 @@ test "jitter reveals nothing that the same poses couldn't without it" (uses: [Us
   expect examine(model, measured, F64.infinity()).revealed().size <= possible
 }
 
-const gantry = """
-  prismatic j1 theta=0 d=0 a=0 alpha=-90
-  prismatic j2 theta=-90 d=0 a=0 alpha=-90
-  prismatic j3 theta=0 d=0 a=0 alpha=0
-  """
-
-// Examines a move in any direction, whose readings stray from the line by up to `wobble`.
-fn findings_along_line(length: F64, wobble: F64, seed: u32) -> Findings {
-  var rng = random.new(seed)
-  model = Model { arm: bench.arm_from(gantry), device: space.Pose.identity() }
-  start = bench.random_vector(edit rng) * length / 4.0
-  heading = bench.random_vector(edit rng)
-  rows = List.filled_by(each(20, 400), _ => {
-    point = start + heading * (rng.float() * length / heading.length())
-    [point.x, point.y, point.z].map(reading => reading + (rng.float() * 2.0 - 1.0) * wobble)
-  })
-
-  examine(model, bench.measure(model, rows, 0.0, edit rng), 50.0)
-}
-
-test "jitter doesn't take the tool off a line in any direction" (seed: u32) {
-  expect findings_along_line(each(5.0, 1000.0), each(0.0, 0.001, 0.05), seed) fails OnOneLine {}
-}
-
-test "a narrow band of poses isn't a line" (seed: u32) {
-  (length, wobble) = each((5.0, 0.5), (1000.0, 10.0))
-  _ = findings_along_line(length, wobble, seed)
-}
-
 // Returns poses in which each joint is still, or moves only a little.
 fn uneven_poses(model: Model, edit rng: random.Rng) -> List<Pose> {
   ranges =
@@ -218,7 +184,7 @@ test "what the poses reveal of the tool alone is revealed in every fit, unless i
 
   model = Model { arm, device: space.Pose.identity() }
   poses = uneven_poses(model, edit rng)
-  if is_on_one_line(arm, poses) { return }
+  line.refuse_nominal_tool(arm, poses, linearize(model, poses)) catch _ { return }
 
   limit = each(3.0, 10.0, 50.0)
   of_joints = arm.dimensions().filter(at => arm.joint_of(at) is not none)

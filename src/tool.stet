@@ -22,6 +22,9 @@ const least_step = 1e-9
 // off to suit other errors.
 const least_turn = 0.005
 
+// A position far from the guess has to leave less than this share of the miss of one that's near.
+const clearly_better = 0.9
+
 const axes: List<Vector> = [unit_vector(0), unit_vector(1), unit_vector(2)]
 
 // The 24 ways to set down a cube. Every turn is within 63 degrees of one of them.
@@ -154,5 +157,5 @@ pub fn locate_freely(take guess: Model, poses: [Pose]) -> Model {
   // If just one joint moves, the tool fits as well anywhere around it, so the guess has to decide.
   nearby = refine(guess, coordinates, poses)
   best = locate(guess, coordinates, poses)
-  if best.accuracy(poses).rms < 0.9 * nearby.rms { best } else { nearby.model }
+  if best.accuracy(poses).rms < clearly_better * nearby.rms { best } else { nearby.model }
 }
