@@ -24,25 +24,25 @@ pub data TooFewToCheck { found: Int, needed: Int }
 // A second file of measurements, which are the checking poses.
 pub data CheckFile { name: Text, samples: List<Sample> }
 
-// `estimate` is the held fit, which is the one that's judged and written. `full` holds nothing, so
-// it shows the mistakes that holding would hide. If nothing is held, they're the same.
+// `held_fit` is the one that's judged and written. `full_fit` holds nothing, so it shows the
+// mistakes that holding would hide. If nothing is held, they're the same.
 pub type Calibration {
   pub readonly nominal: Arm,
   pub readonly held: List<Dimension>,
   pub readonly split: Split,
   pub readonly check_name: Text?,  // none if the checking poses were set aside from the others
-  pub readonly estimate: Estimate,
-  pub readonly full: Estimate,
+  pub readonly held_fit: Estimate,
+  pub readonly full_fit: Estimate,
   pub readonly before: Accuracy,
   pub readonly after: Accuracy,
 }
   // A dimension that isn't revealed keeps its nominal value, bit for bit.
-  claim keeps_unrevealed(@nominal, @estimate.corrected.arm, @estimate.findings.verdicts)
+  claim keeps_unrevealed(@nominal, @held_fit.corrected.arm, @held_fit.findings.verdicts)
 
   // So does one that's held, in "before" too.
-  claim holds_just(@held, @estimate.findings.verdicts)
-    and keeps_held(@nominal, @estimate.corrected.arm, @held)
-    and keeps_held(@nominal, @estimate.uncorrected.arm, @held)
+  claim holds_just(@held, @held_fit.findings.verdicts)
+    and keeps_held(@nominal, @held_fit.corrected.arm, @held)
+    and keeps_held(@nominal, @held_fit.before.arm, @held)
 
   // Repeats of one pose are never on both sides.
   claim every fitted in @split.fitting {
@@ -96,10 +96,10 @@ pub fn calibrate(
   claim if succeeds {
     identical(result.nominal, nominal)
       and result.held == held
-      and identical(result.estimate, estimate.from_poses(nominal, result.split.fitting, held))
-      and identical(result.full, estimate.from_poses(nominal, result.split.fitting, []))
-      and identical(result.before, result.estimate.uncorrected.accuracy(result.split.checking))
-      and identical(result.after, result.estimate.corrected.accuracy(result.split.checking))
+      and identical(result.held_fit, estimate.from_poses(nominal, result.split.fitting, held))
+      and identical(result.full_fit, estimate.from_poses(nominal, result.split.fitting, []))
+      and identical(result.before, result.held_fit.before.accuracy(result.split.checking))
+      and identical(result.after, result.held_fit.corrected.accuracy(result.split.checking))
   }
 
   // With no file to check on, the poses are split. What's held has no say in that.
@@ -133,12 +133,17 @@ pub fn calibrate(
   }
 
   split = choose_poses(nominal, samples, check)
-  full = estimate.from_poses(nominal, split.fitting)
-  estimated = if held.is_empty() { full } else { estimate.from_poses(nominal, split.fitting, held) }
-  before = estimated.uncorrected.accuracy(split.checking)
-  after = estimated.corrected.accuracy(split.checking)
+  full_fit = estimate.from_poses(nominal, split.fitting)
+  held_fit = if held.is_empty() {
+    full_fit
+  } else {
+    estimate.from_poses(nominal, split.fitting, held)
+  }
+
+  before = held_fit.before.accuracy(split.checking)
+  after = held_fit.corrected.accuracy(split.checking)
   check_name = check?.name
-  Calibration { nominal, held, split, check_name, estimate: estimated, full, before, after }
+  Calibration { nominal, held, split, check_name, held_fit, full_fit, before, after }
 }
 
 pub spec fn changes_a_joint(nominal: Arm, corrected: Arm) -> Bool {
@@ -149,12 +154,12 @@ pub spec fn changes_a_joint(nominal: Arm, corrected: Arm) -> Bool {
 // If no joint changes, both accuracies are of fits of the tool alone, and any gain is chance.
 pub fn Calibration.is_improvement(self) -> Bool {
   claim result
-    == (@before.rms - @after.rms >= 0.0001 and changes_a_joint(@nominal, @estimate.corrected.arm))
+    == (@before.rms - @after.rms >= 0.0001 and changes_a_joint(@nominal, @held_fit.corrected.arm))
   claim if result { @after.rms < @before.rms }
 
   @before.rms - @after.rms >= least_improvement and @nominal.dimensions().any(each => {
     @nominal.joint_of(each) is not none
-      and @estimate.corrected.arm.values[each] != @nominal.values[each]
+      and @held_fit.corrected.arm.values[each] != @nominal.values[each]
   })
 }
 
@@ -162,7 +167,7 @@ pub fn Calibration.is_improvement(self) -> Bool {
 pub fn Calibration.suspect_labels(self) -> List<Text> {
   factory_error.suspect_labels(
     @nominal,
-    [@estimate.corrected.arm, @full.corrected.arm],
+    [@held_fit.corrected.arm, @full_fit.corrected.arm],
     @split.fitting,
   )
 }
@@ -170,7 +175,7 @@ pub fn Calibration.suspect_labels(self) -> List<Text> {
 // The median miss has come down to 2 mm, or to a third of what it was.
 pub spec fn leaves_small_miss(fit: Estimate, checking: [Pose]) -> Bool {
   after = fit.corrected.median_miss(checking)
-  after <= 2.0 or after <= fit.uncorrected.median_miss(checking) / 3.0
+  after <= 2.0 or after <= fit.before.median_miss(checking) / 3.0
 }
 
 // This is written so that a miss that isn't a number is too large too.
@@ -181,10 +186,10 @@ fn is_too_large(miss_after: F64, miss_before: F64) -> Bool {
 // This goes by the full fit, since a held fit is expected to miss, and by the median, since one bad
 // row has a warning of its own.
 pub fn Calibration.misses_too_much(self) -> Bool {
-  claim result == not leaves_small_miss(@full, @split.checking)
+  claim result == not leaves_small_miss(@full_fit, @split.checking)
 
   is_too_large(
-    @full.corrected.median_miss(@split.checking),
-    @full.uncorrected.median_miss(@split.checking),
+    @full_fit.corrected.median_miss(@split.checking),
+    @full_fit.before.median_miss(@split.checking),
   )
 }

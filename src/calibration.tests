@@ -51,7 +51,7 @@ test "the checking poses can refuse a correction, but can't change it" (seed: u3
 
   refused = calibrate(planar(), samples)
   expect accepted.is_improvement() and not refused.is_improvement()
-  expect refused.estimate == accepted.estimate
+  expect refused.held_fit == accepted.held_fit
 }
 
 test "the checking poses have no say in where the tool is located" (seed: u32) {
@@ -65,7 +65,7 @@ test "the checking poses have no say in where the tool is located" (seed: u32) {
   }
 
   shifted = calibrate(nominal, samples)
-  expect shifted.estimate == honest.estimate and shifted.before.rms.is_near(50.0, 0.1)
+  expect shifted.held_fit == honest.held_fit and shifted.before.rms.is_near(50.0, 0.1)
 }
 
 test "holding changes neither the checking poses nor the full fit, and they sway neither fit" (
@@ -76,7 +76,7 @@ test "holding changes neither the checking poses nor the full fit, and they sway
   var samples = bench.random_samples(bench.as_built(nominal, edit rng).arm, 20, 0.01, seed)
   held = bench.random_dimensions(nominal, edit rng)
   (plain, holding) = (calibrate(nominal, samples), calibrate(nominal, samples, held))
-  expect holding.split == plain.split and holding.full == plain.estimate
+  expect holding.split == plain.split and holding.full_fit == plain.held_fit
 
   checking_lines = lines_of(plain.split.checking)
   for edit sample in samples {
@@ -84,7 +84,7 @@ test "holding changes neither the checking poses nor the full fit, and they sway
   }
 
   shifted = calibrate(nominal, samples, held)
-  expect shifted.estimate == holding.estimate and shifted.full == holding.full
+  expect shifted.held_fit == holding.held_fit and shifted.full_fit == holding.full_fit
 }
 
 test "the held fit decides what's an improvement" {
@@ -137,7 +137,7 @@ test "the file to check on can refuse a correction, but can't change it" (seed: 
   }) else panic("there are two arms")
 
   expect accepted.is_improvement() and not refused.is_improvement()
-  expect refused.estimate == accepted.estimate
+  expect refused.held_fit == accepted.held_fit
 }
 
 test "whatever that file holds, both fits and the located tool are the same" (seed: u32) {
@@ -149,7 +149,7 @@ test "whatever that file holds, both fits and the located tool are the same" (se
 
   unrelated = bench.random_samples(nominal, 9, 50.0, Int(seed) + 1)
   swayed = calibrate(nominal, samples[..16], held, check_file(unrelated))
-  expect swayed.estimate == honest.estimate and swayed.full == honest.full
+  expect swayed.held_fit == honest.held_fit and swayed.full_fit == honest.full_fit
 }
 
 test "a remaining miss is too large if it's over both 2 mm and a third of the miss before" {
@@ -208,5 +208,5 @@ test "nonsense within the allowed range gives finite answers, or is refused" (
   fitted = if check is none { samples[..] } else { samples[..12] }
   result = calibrate(nominal, fitted, held, check) catch _ { return }
   expect result.before.rms.is_finite() and result.after.rms.is_finite()
-  expect result.estimate.corrected.arm.values.all(F64.is_finite)
+  expect result.held_fit.corrected.arm.values.all(F64.is_finite)
 }

@@ -15,15 +15,16 @@ const highest_gain = 50.0
 // Corrected values are rounded to a millionth of a millimeter or degree.
 const decimal_places = 6
 
-// `baseline` is the nominal arm with the device's frame that suits it best, and its miss limits
-// what's revealed. `uncorrected` has the tool located too, and is what a correction has to beat.
+// `as_given` is the arm file's arm, with the device's frame that suits it best. Its miss limits
+// what's revealed. `before` has the tool located too, as in the report, and `corrected` has to do
+// better than that.
 //
 // `noise` is the standard deviation of one measured coordinate, judged by what the fit leaves
 // unexplained. `trial_noise` is the same for the trial fit, which frees more dimensions, so less of
 // the arm's error passes for noise.
 pub data Estimate {
-  baseline: Model,
-  uncorrected: Model,
+  as_given: Model,
+  before: Model,
   corrected: Model,
   findings: Findings,
   noise: F64,
@@ -109,17 +110,17 @@ fn with_tool_of(take model: Model, other: Arm, dimensions: [Dimension]) -> Model
 
 // The held dimensions stay nominal, and the rest are fitted around them.
 pub fn from_poses(nominal: Arm, poses: [Pose], held: [Dimension] = []) -> Estimate {
-  claim if succeeds { identical(result.baseline.arm, nominal) }
+  claim if succeeds { identical(result.as_given.arm, nominal) }
   claim if succeeds {
     keeps_unrevealed(nominal, result.corrected.arm, result.findings.verdicts)
   }
 
   claim if succeeds { holds_just(held, result.findings.verdicts) }
 
-  // In the arm to beat, every joint is nominal, and so is each coordinate that isn't revealed.
+  // In "before", every joint is nominal, and so is each coordinate that isn't revealed.
   claim if succeeds {
-    has_joints_of(nominal, result.uncorrected.arm)
-      and keeps_unrevealed(nominal, result.uncorrected.arm, result.findings.verdicts)
+    has_joints_of(nominal, result.before.arm)
+      and keeps_unrevealed(nominal, result.before.arm, result.findings.verdicts)
   }
 
   // The tool's other coordinates are located on these poses. With no tool, nothing is.
@@ -129,12 +130,12 @@ pub fn from_poses(nominal: Arm, poses: [Pose], held: [Dimension] = []) -> Estima
         last tool.locate(_, coordinates, located_on) returned located
           and coordinates.has(at)
           and identical(located_on, poses)
-          and identical(located, result.uncorrected)
+          and identical(located, result.before)
       }
     }
   }
 
-  claim if succeeds and not nominal.has_tool() { identical(result.uncorrected, result.baseline) }
+  claim if succeeds and not nominal.has_tool() { identical(result.before, result.as_given) }
 
   // The verdicts are those of a survey of these poses, on an arm whose joints are nominal.
   claim if succeeds {
@@ -168,45 +169,45 @@ pub fn from_poses(nominal: Arm, poses: [Pose], held: [Dimension] = []) -> Estima
   claim if succeeds { gains_are_within(50.0, nominal, result.findings) }
   claim if succeeds and result.trial_noise != 0.0 {
     gains_are_within(
-      result.baseline.accuracy(poses).rms / result.trial_noise,
+      result.as_given.accuracy(poses).rms / result.trial_noise,
       nominal,
       result.findings,
     )
   }
 
-  baseline = Model { arm: nominal, device: device.locate(nominal, poses) }
+  as_given = Model { arm: nominal, device: device.locate(nominal, poses) }
 
   // What the poses reveal depends on the noise and on where the tool really is, so a trial fit
   // finds those. The joints stay nominal for the second look, since their small errors would make
   // axes that are parallel by design seem distinguishable. The trial holds nothing, or the errors
   // of what's held would pass for noise.
-  trial_findings = examine(baseline, poses, highest_gain)
+  trial_findings = examine(as_given, poses, highest_gain)
 
   // This has to follow the survey, whose refusal of the nominal tool has the better message.
-  line.refuse_real_tool(baseline, poses)
+  line.refuse_real_tool(as_given, poses)
 
-  trial = refine(baseline, trial_findings.revealed(), poses)
+  trial = refine(as_given, trial_findings.revealed(), poses)
   trial_noise = noise_left_by(trial, trial_findings, poses.size)
-  max_gain = worthwhile_gain(baseline.accuracy(poses).rms, trial_noise)
-  with_located_tool = with_tool_of(baseline, trial.model.arm, nominal.dimensions())
+  max_gain = worthwhile_gain(as_given.accuracy(poses).rms, trial_noise)
+  with_located_tool = with_tool_of(as_given, trial.model.arm, nominal.dimensions())
   findings = examine(with_located_tool, poses, max_gain, held)
 
   of_tool = findings.revealed().filter(each => nominal.joint_of(each) is none)
-  uncorrected = if of_tool.is_empty() { baseline } else { tool.locate(baseline, of_tool, poses) }
+  before = if of_tool.is_empty() { as_given } else { tool.locate(as_given, of_tool, poses) }
 
-  start = with_tool_of(baseline, trial.model.arm, findings.revealed())
+  start = with_tool_of(as_given, trial.model.arm, findings.revealed())
   var fitted = refine(start, findings.revealed(), poses)
 
   // With dimensions held, a poor guess at the tool can lead to a false minimum that the full fit
-  // escapes. A fit that's worse than the arm to beat is in one, so it starts again from that arm.
-  if not held.is_empty() and fitted.rms > uncorrected.accuracy(poses).rms {
-    fitted = refine(uncorrected, findings.revealed(), poses)
+  // escapes. A fit that's worse than "before" is in one, so it starts again from there.
+  if not held.is_empty() and fitted.rms > before.accuracy(poses).rms {
+    fitted = refine(before, findings.revealed(), poses)
   }
 
   corrected_arm = apply_corrections(nominal, fitted.model.arm, findings.verdicts)
   Estimate {
-    baseline,
-    uncorrected,
+    as_given,
+    before,
     corrected: Model { arm: corrected_arm, device: fitted.model.device },
     findings,
     noise: noise_left_by(fitted, findings, poses.size),

@@ -87,7 +87,7 @@ fn calibrate_stub(gain: F64, noise: F64, count: Size = 200) -> (List<Pose>, Esti
 }
 
 fn reveals_stub_angle(found: Estimate) -> Bool {
-  found.findings.revealed().has(bench.dimension_named(found.baseline.arm, "j2.theta"))
+  found.findings.revealed().has(bench.dimension_named(found.as_given.arm, "j2.theta"))
 }
 
 test "a dimension may magnify the noise 50 times, and no more" {
@@ -104,7 +104,7 @@ test "however many poses there are, a dimension has to show more than jitter cou
 
 test "a dimension may be as uncertain as the nominal arm is wrong, and no more" {
   (measured, found) = calibrate_stub(10.0, 0.04)
-  limit = found.baseline.accuracy(measured).rms / 0.04
+  limit = found.as_given.accuracy(measured).rms / 0.04
   expect 5.0 < limit < 30.0
   expect reveals_stub_angle(calibrate_stub(limit * 0.9, 0.04).1)
   expect not reveals_stub_angle(calibrate_stub(limit * 1.1, 0.04).1)
@@ -237,13 +237,13 @@ fn estimate_holding(labels: [Str], errors: [(Str, F64)]) -> Estimate {
 
 test "holding one of two parallel offsets lets the other take the correction" {
   found = estimate_holding(["j2.d"], [("j2.d", 1.0)])
-  expect is_near(found.corrected.arm, bench.with_errors(found.baseline.arm, [("j3.d", 1.0)]))
+  expect is_near(found.corrected.arm, bench.with_errors(found.as_given.arm, [("j3.d", 1.0)]))
 }
 
 test "holding a tool that was measured reveals the last joint's offset" {
   errors: [(Str, F64)] = [("j6.theta", 0.4), ("j3.theta", -0.2)]
   found = estimate_holding(["tool.x", "tool.y", "tool.z"], errors)
-  expect is_near(found.corrected.arm, bench.with_errors(found.baseline.arm, errors))
+  expect is_near(found.corrected.arm, bench.with_errors(found.as_given.arm, errors))
 }
 
 // The joints' angles are out by about 0.1 degree, and their lengths by about 0.5 mm.
@@ -266,9 +266,9 @@ test "wherever a held probe is near the last axis, a sound arm's angles change l
   }
 }
 
-test "a held coordinate of the tool stays nominal in the arm to beat, and the others are located" {
+test "a held coordinate of the tool stays nominal in 'before', and the others are located" {
   found = estimate_holding(["tool.z"], [("tool.x", 20.0), ("tool.z", 0.1)])
-  [x, _, z] = found.uncorrected.arm.values.last_items(3) else panic("the tool has three")
+  [x, _, z] = found.before.arm.values.last_items(3) else panic("the tool has three")
   expect x.is_near(80.0, 0.05) and z == 90.0
 }
 
@@ -309,7 +309,7 @@ test "on any chain, what's held stays nominal, and the rest is the least squares
   found = from_poses(nominal, measured, held)
   for at in held {
     expect found.corrected.arm.values[at] == nominal.values[at]
-    expect found.uncorrected.arm.values[at] == nominal.values[at]
+    expect found.before.arm.values[at] == nominal.values[at]
   }
 
   // A fit can run out of steps if the tool moves no farther than it misses, and then it says so.
@@ -345,5 +345,5 @@ fn estimate_guessed(seed: Int) -> (List<Pose>, Estimate) {
 // With the seed 8, the first try ends in a false minimum, and misses by 80 mm.
 test "however far off the tool's guess is, a held fit does no worse than the nominal joints" {
   (measured, found) = estimate_guessed(each(0..60))
-  expect found.corrected.accuracy(measured).rms < found.uncorrected.accuracy(measured).rms + 0.0001
+  expect found.corrected.accuracy(measured).rms < found.before.accuracy(measured).rms + 0.0001
 }

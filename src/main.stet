@@ -30,23 +30,23 @@ claim before io.save(_, contents, _) {
 claim before io.save(_, _, _) {
   last calibrate returned calibrated
     and is_within_limits(
-      calibrated.nominal, calibrated.estimate.corrected.arm, calibrated.split.fitting,
+      calibrated.nominal, calibrated.held_fit.corrected.arm, calibrated.split.fitting,
     )
     and is_within_limits(
-      calibrated.nominal, calibrated.full.corrected.arm, calibrated.split.fitting,
+      calibrated.nominal, calibrated.full_fit.corrected.arm, calibrated.split.fitting,
     )
 }
 
 // Whatever is held, the full fit doesn't miss the checking poses by too much.
 claim before io.save(_, _, _) {
   last calibrate returned calibrated
-    and leaves_small_miss(calibrated.full, calibrated.split.checking)
+    and leaves_small_miss(calibrated.full_fit, calibrated.split.checking)
 }
 
 // Each dimension that's held has its nominal value in it.
 claim before io.save(_, _, _) {
   last calibrate(nominal, _, held, _) returned calibrated
-    and keeps_held(nominal, calibrated.estimate.corrected.arm, held)
+    and keeps_held(nominal, calibrated.held_fit.corrected.arm, held)
 }
 
 // It goes to --out, which has been found to be none of the inputs.
@@ -209,9 +209,9 @@ fn run(options: Options) -> Exit {
   claim if succeeds {
     last calibrate returned calibrated
       and if calibrated.before.rms - calibrated.after.rms >= 0.0001
-          and changes_a_joint(calibrated.nominal, calibrated.estimate.corrected.arm)
+          and changes_a_joint(calibrated.nominal, calibrated.held_fit.corrected.arm)
           and calibrated.suspect_labels().is_empty()
-          and leaves_small_miss(calibrated.full, calibrated.split.checking) {
+          and leaves_small_miss(calibrated.full_fit, calibrated.split.checking) {
             result == :written and io.save returned _
           } else {
             result == :not_written and io.save never called

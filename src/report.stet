@@ -56,7 +56,7 @@ fn nominal_row(nominal: Arm, dimension: Dimension) -> List<Text> {
 fn kept_section(calibration: Calibration) -> Text {
   nominal = calibration.nominal
   var rows = List<List<Text>>()
-  for dimension, verdict in calibration.estimate.findings.verdicts {
+  for dimension, verdict in calibration.held_fit.findings.verdicts {
     reason = reason_to_keep(nominal, verdict) else continue
     rows.push(nominal_row(nominal, dimension) + [reason])
   }
@@ -67,7 +67,7 @@ fn kept_section(calibration: Calibration) -> Text {
 fn held_section(calibration: Calibration) -> Text {
   nominal = calibration.nominal
   var rows = List<List<Text>>()
-  for dimension, verdict in calibration.estimate.findings.verdicts {
+  for dimension, verdict in calibration.held_fit.findings.verdicts {
     if verdict is :held(_) { rows.push(nominal_row(nominal, dimension)) }
   }
 
@@ -83,7 +83,7 @@ fn nominal_sections(calibration: Calibration) -> Text {
 // Names the unrevealed and held dimensions whose errors end up in this one's correction.
 fn absorbed_by(calibration: Calibration, corrected: Dimension) -> Text {
   var names = List<Text>()
-  for dimension, verdict in calibration.estimate.findings.verdicts {
+  for dimension, verdict in calibration.held_fit.findings.verdicts {
     is_absorbed = match verdict {
       :same_as(lookalikes) | :too_weak(lookalikes) | :held(lookalikes) =>
         lookalikes.dimensions.has(corrected)
@@ -98,7 +98,7 @@ fn absorbed_by(calibration: Calibration, corrected: Dimension) -> Text {
 
 fn revealed_section(calibration: Calibration) -> Text {
   nominal = calibration.nominal
-  estimate = calibration.estimate
+  estimate = calibration.held_fit
   var rows = List<List<Text>>()
   for dimension, verdict in estimate.findings.verdicts {
     :revealed(unit_error) = verdict else continue
@@ -144,13 +144,13 @@ fn accuracy_section(calibration: Calibration) -> Text {
   fitting = calibration.split.fitting
   var rows: List<List<Text>> = [
     ["", "RMS", "mean", "worst", "on line"],
-    accuracy_row("fitting poses, before", calibration.estimate.uncorrected.accuracy(fitting)),
-    accuracy_row("fitting poses, after", calibration.estimate.corrected.accuracy(fitting)),
+    accuracy_row("fitting poses, before", calibration.held_fit.before.accuracy(fitting)),
+    accuracy_row("fitting poses, after", calibration.held_fit.corrected.accuracy(fitting)),
     accuracy_row("checking poses, before", calibration.before),
     accuracy_row("checking poses, after", calibration.after),
   ]
   if not calibration.held.is_empty() {
-    unheld = calibration.full.corrected.accuracy(calibration.split.checking)
+    unheld = calibration.full_fit.corrected.accuracy(calibration.split.checking)
     rows.push(accuracy_row("checking poses, nothing held", unheld))
   }
 
@@ -167,7 +167,7 @@ fn is_outlier(miss: F64, median: F64) -> Bool { miss > max(5.0 * median, 0.001) 
 
 fn warnings(calibration: Calibration) -> List<Text> {
   var found = List<Text>()
-  if not (calibration.estimate.is_settled and calibration.full.is_settled) {
+  if not (calibration.held_fit.is_settled and calibration.full_fit.is_settled) {
     found.push("Warning: the fit ran out of steps before it settled.\n")
   }
 
@@ -175,7 +175,7 @@ fn warnings(calibration: Calibration) -> List<Text> {
   of_check_file = calibration.check_name.map(name => " of {printf.replace_control_chars(name)}")
 
   // The errors of held dimensions can drown a bad row, or make a good one stand out.
-  corrected = calibration.full.corrected
+  corrected = calibration.full_fit.corrected
   split = calibration.split
   for (poses, of_file) in [(split.fitting[..], ""), (split.checking[..], of_check_file else "")] {
     accuracy = corrected.accuracy(poses)
@@ -207,7 +207,7 @@ pub fn for_terminal(calibration: Calibration) -> Text {
   split = calibration.split
   sections: List<Text> = [
     "Fitted to {counts(split.fitting)}, and checked on {counts(split.checking)}.\n",
-    device_section(calibration.estimate.corrected.device),
+    device_section(calibration.held_fit.corrected.device),
     revealed_section(calibration),
     nominal_sections(calibration),
     accuracy_section(calibration),
@@ -220,9 +220,9 @@ pub fn correction_file(calibration: Calibration) -> Text {
   comments: List<Text> = [
     "RMS miss on the checking poses: {fixed(calibration.before.rms)} mm before, "
       + "{fixed(calibration.after.rms)} mm after\n",
-    device_section(calibration.estimate.corrected.device),
+    device_section(calibration.held_fit.corrected.device),
     nominal_sections(calibration),
   ]
-  "# Corrected dimensions, in mm and degrees\n{arm_file.format(calibration.estimate.corrected.arm)}\n"
+  "# Corrected dimensions, in mm and degrees\n{arm_file.format(calibration.held_fit.corrected.arm)}\n"
     + with_margin("# ", (comments + warnings(calibration)).join("\n"))
 }

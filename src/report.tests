@@ -25,9 +25,9 @@ test "the file holds the arm that was checked, and lists each dimension that's k
   result = calibrate(nominal, bench.random_samples(truth, 30, 0.02, seed), held)
 
   text = correction_file(result)
-  written = Model { ..result.estimate.corrected, arm: arm_file.parse(text) }
+  written = Model { ..result.held_fit.corrected, arm: arm_file.parse(text) }
   expect written.accuracy(result.split.checking) == result.after
-  for dimension, verdict in result.estimate.findings.verdicts {
+  for dimension, verdict in result.held_fit.findings.verdicts {
     is_listed = text.contains("\n#   {nominal.label(dimension)} ")
     expect is_listed == (verdict is not :revealed(_))
     expect is_listed == (written.arm.values[dimension] == nominal.values[dimension])
@@ -112,8 +112,8 @@ test "each accuracy that's shown is that of the arm and the poses that it names"
   result = calibrate_noisy(each(bench.planar, bench.six_axis), seed)
   (fitting, checking) = (result.split.fitting, result.split.checking)
   file = correction_file(result)
-  (written, new_frame) = (arm_file.parse(file), result.estimate.corrected.device)
-  (old_arm, old_frame) = (result.estimate.uncorrected.arm, result.estimate.uncorrected.device)
+  (written, new_frame) = (arm_file.parse(file), result.held_fit.corrected.device)
+  (old_arm, old_frame) = (result.held_fit.before.arm, result.held_fit.before.device)
   if not result.nominal.has_tool() {
     expect old_arm == result.nominal and old_frame == device.locate(result.nominal, fitting)
   }
@@ -159,7 +159,7 @@ fn calibrate_guessed(arm_text: Str, tool_size: F64, span: F64, seed: Int) -> (Ca
 }
 
 fn revealed_of_tool(result: Calibration) -> List<Dimension> {
-  result.estimate.findings.revealed().filter(at => result.nominal.label(at).starts_with("tool."))
+  result.held_fit.findings.revealed().filter(at => result.nominal.label(at).starts_with("tool."))
 }
 
 // A slow least squares, which fits the frame and each of the coordinates in turn. The mean square
@@ -208,17 +208,17 @@ test "however far off the guess is, the tool's true position fits no better than
 // one.
 test "finding the tool alone is no improvement, even if the checking poses happen to favor it" {
   (result, _) = calibrate_guessed(bench.planar, 300.0, 5.0, each(186, 3000))
-  expect revealed_of_tool(result) == result.estimate.findings.revealed()
+  expect revealed_of_tool(result) == result.held_fit.findings.revealed()
   expect result.before.rms - result.after.rms >= 0.0001 and not result.is_improvement()
 }
 
 test "each correction that's shown is the file's, with its standard error" (seed: u32) {
   result = calibrate_noisy(each(bench.planar, bench.six_axis), seed)
   written = arm_file.parse(correction_file(result))
-  (fitting, revealed) = (result.split.fitting, result.estimate.findings.revealed())
+  (fitting, revealed) = (result.split.fitting, result.held_fit.findings.revealed())
 
   // Each pose gives three coordinates. The device's frame takes six, and each dimension one.
-  rms = misses_of(written, result.estimate.corrected.device, fitting).rms
+  rms = misses_of(written, result.held_fit.corrected.device, fitting).rms
   noise = rms * (F64(fitting.size) / F64(3 * fitting.size - 6 - revealed.size)).sqrt()
   unit_errors = textbook.unit_errors(written, fitting, revealed)
 
@@ -316,7 +316,7 @@ test "a correction that stands for two dimensions says so" {
   samples = bench.random_samples(bench.with_errors(nominal, [("j3.d", 1.0)]), 40, 0.0, 1)
   result = calibrate(nominal, samples)
   carrier = bench.dimension_named(nominal, "j2.d")
-  expect result.estimate.corrected.arm.values[carrier] == 1.0
+  expect result.held_fit.corrected.arm.values[carrier] == 1.0
   expect absorbed_by(result, carrier) == "j3.d"
   expect revealed_section(result).contains("+1.0000  0.0000  mm   j3.d\n")
   expect kept_section(result) == """
@@ -352,7 +352,7 @@ test "a correction that stands in for a dimension that shows too weakly says so"
   measured = bench.measure(truth, rows, 0.3, edit rng)
   result = calibrate(nominal, measured.flat_map(pose => pose.samples))
   carrier = bench.dimension_named(nominal, "j1.a")
-  expect result.estimate.corrected.arm.values[carrier].is_near(301.0, 0.2)
+  expect result.held_fit.corrected.arm.values[carrier].is_near(301.0, 0.2)
   expect kept_section(result).contains("  j2.a      200  mm   shows too weakly in these poses\n")
   expect absorbed_by(result, carrier).contains("j2.a")
 }
@@ -382,7 +382,7 @@ test "wherever one dimension's error ends up, the report says so" (seed: u32) {
   result = calibrate(nominal, samples, held)
   fitting = result.split.fitting
   whole = 0.01 * textbook.effect(nominal, fitting, wrong)
-  for at, value in result.estimate.corrected.arm.values {
+  for at, value in result.held_fit.corrected.arm.values {
     part = (value - nominal.values[at]).abs() * textbook.effect(nominal, fitting, at)
     if at == wrong or part <= 0.03 * whole + 1e-5 { continue }
 
@@ -397,7 +397,7 @@ test "when noise swamps every dimension, all are listed and nothing improves" {
   rows = bench.random_readings(nominal, 12, edit rng, span: 5.0)
   measured = bench.measure(bench.as_built(nominal, edit rng), rows, 0.3, edit rng)
   result = calibrate(nominal, measured.flat_map(pose => pose.samples))
-  expect result.estimate.corrected.arm == nominal and not result.is_improvement()
+  expect result.held_fit.corrected.arm == nominal and not result.is_improvement()
 
   report = for_terminal(result)
   expect report.contains(
@@ -527,7 +527,7 @@ test "a bad checking row's warning names its file, and a bad fitting row's doesn
 
 test "whatever that file's name is, the correction file reads back as the same arm" (name: Text) {
   result = calibrate_with_bad_rows(name + each("", "\r", "\ntool x=1 y=2 z=3 #"))
-  expect arm_file.parse(correction_file(result)) == result.estimate.corrected.arm
+  expect arm_file.parse(correction_file(result)) == result.held_fit.corrected.arm
 }
 
 fn too_large(names: Str) -> Text {
@@ -575,7 +575,7 @@ test "a good row isn't blamed for a held error" {
 
   samples = bench.measure(truth, rows, 0.0, edit rng).flat_map(pose => pose.samples)
   result = calibrate(nominal, samples, bench.dimensions_named(nominal, ["j1.a"]))
-  (held_fit, poses) = (result.estimate.corrected, result.split.fitting + result.split.checking)
+  (held_fit, poses) = (result.held_fit.corrected, result.split.fitting + result.split.checking)
   expect held_fit.accuracy(poses).worst > 10.0 * held_fit.median_miss(poses)
   expect warnings(result) == []
 }
@@ -593,7 +593,7 @@ test "if either fit hasn't settled, there's one warning" {
     .map(sample => Sample { ..sample, measured: sample.measured * scale })
   held = nominal.dimensions().filter(at => nominal.label(at).starts_with(prefix))
   result = calibrate(nominal, samples, held)
-  expect (result.estimate.is_settled, result.full.is_settled) == settled
+  expect (result.held_fit.is_settled, result.full_fit.is_settled) == settled
   expect warnings(result).count(warning => warning.contains("ran out of steps")) == 1
 }
 
