@@ -108,6 +108,45 @@ fn with_tool_of(take model: Model, other: Arm, dimensions: [Dimension]) -> Model
   model
 }
 
+// Refuses poses on one line, or finds all that they could reveal if there were no noise.
+fn first_survey(as_given: Model, poses: [Pose]) -> Findings {
+  findings = examine(as_given, poses, highest_gain)
+
+  // This has to follow the survey, whose refusal of the nominal tool has the better message.
+  line.refuse_real_tool(as_given, poses)
+  findings
+}
+
+// What the poses reveal depends on the noise and on where the tool really is, so a trial fit finds
+// those. It holds nothing, or the errors of what's held would pass for noise.
+data Trial { arm: Arm, noise: F64 }
+
+fn Trial.new(as_given: Model, poses: [Pose]) -> Trial {
+  findings = first_survey(as_given, poses)
+  fitted = refine(as_given, findings.revealed(), poses)
+  Trial { arm: fitted.model.arm, noise: noise_left_by(fitted, findings, poses.size) }
+}
+
+// This takes the trial's noise and tool. The joints stay nominal, since their small errors would
+// make axes that are parallel by design seem distinguishable.
+fn choose_revealed(as_given: Model, trial: Trial, poses: [Pose], held: [Dimension]) -> Findings {
+  max_gain = worthwhile_gain(as_given.accuracy(poses).rms, trial.noise)
+  examine(with_tool_of(as_given, trial.arm, as_given.arm.dimensions()), poses, max_gain, held)
+}
+
+// Fits just those of the revealed dimensions that are the tool's.
+fn with_tool_located(as_given: Model, revealed: [Dimension], poses: [Pose]) -> Model {
+  coordinates = revealed.filter(each => as_given.arm.joint_of(each) is none)
+  if coordinates.is_empty() { as_given } else { tool.locate(as_given, coordinates, poses) }
+}
+
+// With dimensions held, a poor guess at the tool can lead to a false minimum that the full fit
+// escapes. A fit that's worse than "before" is in one, so it starts again from there.
+fn refine_or_restart(start: Model, before: Model, revealed: [Dimension], poses: [Pose]) -> Fit {
+  fitted = refine(start, revealed, poses)
+  if fitted.rms > before.accuracy(poses).rms { refine(before, revealed, poses) } else { fitted }
+}
+
 // The held dimensions stay nominal, and the rest are fitted around them.
 pub fn from_poses(nominal: Arm, poses: [Pose], held: [Dimension] = []) -> Estimate {
   claim if succeeds { identical(result.as_given.arm, nominal) }
@@ -176,32 +215,16 @@ pub fn from_poses(nominal: Arm, poses: [Pose], held: [Dimension] = []) -> Estima
   }
 
   as_given = Model { arm: nominal, device: device.locate(nominal, poses) }
+  trial = Trial(as_given, poses)
+  findings = choose_revealed(as_given, trial, poses, held)
+  revealed = findings.revealed()
+  before = with_tool_located(as_given, revealed, poses)
 
-  // What the poses reveal depends on the noise and on where the tool really is, so a trial fit
-  // finds those. The joints stay nominal for the second look, since their small errors would make
-  // axes that are parallel by design seem distinguishable. The trial holds nothing, or the errors
-  // of what's held would pass for noise.
-  trial_findings = examine(as_given, poses, highest_gain)
-
-  // This has to follow the survey, whose refusal of the nominal tool has the better message.
-  line.refuse_real_tool(as_given, poses)
-
-  trial = refine(as_given, trial_findings.revealed(), poses)
-  trial_noise = noise_left_by(trial, trial_findings, poses.size)
-  max_gain = worthwhile_gain(as_given.accuracy(poses).rms, trial_noise)
-  with_located_tool = with_tool_of(as_given, trial.model.arm, nominal.dimensions())
-  findings = examine(with_located_tool, poses, max_gain, held)
-
-  of_tool = findings.revealed().filter(each => nominal.joint_of(each) is none)
-  before = if of_tool.is_empty() { as_given } else { tool.locate(as_given, of_tool, poses) }
-
-  start = with_tool_of(as_given, trial.model.arm, findings.revealed())
-  var fitted = refine(start, findings.revealed(), poses)
-
-  // With dimensions held, a poor guess at the tool can lead to a false minimum that the full fit
-  // escapes. A fit that's worse than "before" is in one, so it starts again from there.
-  if not held.is_empty() and fitted.rms > before.accuracy(poses).rms {
-    fitted = refine(before, findings.revealed(), poses)
+  start = with_tool_of(as_given, trial.arm, revealed)
+  fitted = if held.is_empty() {
+    refine(start, revealed, poses)
+  } else {
+    refine_or_restart(start, before, revealed, poses)
   }
 
   corrected_arm = apply_corrections(nominal, fitted.model.arm, findings.verdicts)
@@ -211,7 +234,7 @@ pub fn from_poses(nominal: Arm, poses: [Pose], held: [Dimension] = []) -> Estima
     corrected: Model { arm: corrected_arm, device: fitted.model.device },
     findings,
     noise: noise_left_by(fitted, findings, poses.size),
-    trial_noise,
+    trial_noise: trial.noise,
     is_settled: fitted.is_settled,
   }
 }
