@@ -10,20 +10,22 @@ import ./model { Model }
 import ./poses { Pose }
 import ./samples { Sample }
 
-pub const planar = """
+pub const planar_file = """
   revolute j1 theta=0 d=0 a=300 alpha=0
   revolute j2 theta=0 d=0 a=200 alpha=0
   """
 
-pub const scara = """
+pub const planar: Arm = arm_from(planar_file)
+
+pub const scara: Arm = arm_from("""
   revolute j1 theta=0 d=400 a=325 alpha=0
   revolute j2 theta=0 d=0 a=275 alpha=180
   prismatic j3 theta=0 d=200 a=0 alpha=0
   revolute j4 theta=0 d=0 a=0 alpha=0
   tool x=80 y=0 z=40
-  """
+  """)
 
-pub const six_axis = """
+pub const six_axis: Arm = arm_from("""
   revolute j1 theta=0 d=290 a=0 alpha=-90
   revolute j2 theta=-90 d=0 a=270 alpha=0
   revolute j3 theta=0 d=0 a=70 alpha=-90
@@ -31,11 +33,46 @@ pub const six_axis = """
   revolute j5 theta=0 d=0 a=0 alpha=-90
   revolute j6 theta=180 d=72 a=0 alpha=0
   tool x=60 y=25 z=90
+  """)
+
+const three_slides = """
+  prismatic j1 theta=0 d=0 a=0 alpha=-90
+  prismatic j2 theta=-90 d=0 a=0 alpha=-90
+  prismatic j3 theta=0 d=0 a=0 alpha=0
   """
+
+pub const xyz_stage: Arm = arm_from(three_slides)
+
+pub const wrist_gantry: Arm = arm_from("""
+  {three_slides}
+  revolute j4 theta=0 d=100 a=0 alpha=90
+  revolute j5 theta=0 d=0 a=0 alpha=-90
+  tool x=20 y=0 z=150
+  """)
+
+pub const zero_length_gantry: Arm = arm_from("""
+  {three_slides}
+  revolute j4 theta=0 d=0 a=0 alpha=90
+  revolute j5 theta=0 d=0 a=0 alpha=0
+  tool x=0 y=0 z=0
+  """)
 
 pub fn arm_from(text: Str) -> Arm {
   arm_file.parse(text) catch e { panic("{e.message}") }
 }
+
+pub fn tool_of(arm: Arm) -> Vector {
+  [x, y, z] = arm.values[5 * arm.joints.size..] else panic("the arm has a tool")
+  vec3(x, y, z)
+}
+
+pub fn without_tool(arm: Arm) -> Arm { Arm { ..arm, values: arm.values[..5 * arm.joints.size] } }
+
+pub fn with_tool(arm: Arm, tool: Vector) -> Arm {
+  Arm { ..arm, values: without_tool(arm).values + [tool.x, tool.y, tool.z] }
+}
+
+pub fn with_zero_tool(arm: Arm) -> Arm { with_tool(arm, vec3(0.0, 0.0, 0.0)) }
 
 pub fn random_vector(edit rng: Rng) -> Vector { vec3(rng.normal(), rng.normal(), rng.normal()) }
 

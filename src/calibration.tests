@@ -1,10 +1,9 @@
 import random
 import vectors
-import ./bench
+import ./bench { planar }
 import ./poses { Pose, SharedPose }
 
-fn planar() -> Arm { bench.arm_from(bench.planar) }
-fn stretched() -> Arm { bench.with_errors(planar(), [("j1.a", 2.0)]) }
+const stretched: Arm = bench.with_errors(planar, [("j1.a", 2.0)])
 
 fn lines_of(part: [Pose]) -> List<Int> {
   part.flat_map(pose => pose.samples.map(each => each.line))
@@ -12,50 +11,49 @@ fn lines_of(part: [Pose]) -> List<Int> {
 
 test "a real error is corrected, from the fewest poses allowed" {
   noise = each(0.0, 0.01)
-  result = calibrate(planar(), bench.random_samples(stretched(), 8, noise, each(0..20)))
+  result = calibrate(planar, bench.random_samples(stretched, 8, noise, each(0..20)))
 
   // A dimension is corrected even if it magnifies the noise 50 times.
   expect result.is_improvement() and result.after.rms < 50.0 * noise + 1e-6
 }
 
 test "rounding doesn't count as improving an arm that's already right" (seed: u32) {
-  expect not calibrate(planar(), bench.random_samples(planar(), 20, 0.0, seed)).is_improvement()
+  expect not calibrate(planar, bench.random_samples(planar, 20, 0.0, seed)).is_improvement()
 }
 
 // The same poses of an arm with k times the error give k times the miss.
 test "the least improvement is 0.0001 mm" {
-  per_millimeter =
-    calibrate(planar(), bench.random_samples(stretched(), 20, 0.0, 1)).before.rms / 2.0
+  per_millimeter = calibrate(planar, bench.random_samples(stretched, 20, 0.0, 1)).before.rms / 2.0
   (gain, is_enough) = each((0.00009, false), (0.00011, true))
-  barely_stretched = bench.with_errors(planar(), [("j1.a", gain / per_millimeter)])
-  result = calibrate(planar(), bench.random_samples(barely_stretched, 20, 0.0, 1))
+  barely_stretched = bench.with_errors(planar, [("j1.a", gain / per_millimeter)])
+  result = calibrate(planar, bench.random_samples(barely_stretched, 20, 0.0, 1))
   expect (result.before.rms - result.after.rms).is_near(gain, 2e-6)
   expect result.is_improvement() == is_enough
 }
 
 test "repeats don't make up for too few poses" {
-  samples = bench.random_samples(stretched(), 7, 0.0, 1)
-  expect calibrate(planar(), samples + samples) fails TooFewPoses { found: 7, needed: 8 }
-  expect calibrate(planar(), []) fails TooFewPoses { found: 0, needed: 8 }
+  samples = bench.random_samples(stretched, 7, 0.0, 1)
+  expect calibrate(planar, samples + samples) fails TooFewPoses { found: 7, needed: 8 }
+  expect calibrate(planar, []) fails TooFewPoses { found: 0, needed: 8 }
 }
 
 test "the checking poses can refuse a correction, but can't change it" (seed: u32) {
-  var samples = bench.random_samples(stretched(), 20, 0.01, seed)
-  accepted = calibrate(planar(), samples)
+  var samples = bench.random_samples(stretched, 20, 0.01, seed)
+  accepted = calibrate(planar, samples)
 
   // The same seed gives the same poses and device, but here the arm is as it was drawn.
   checking_lines = lines_of(accepted.split.checking)
-  for at, sample in bench.random_samples(planar(), 20, 0.01, seed) {
+  for at, sample in bench.random_samples(planar, 20, 0.01, seed) {
     if checking_lines.has(sample.line) { samples[at] = sample }
   }
 
-  refused = calibrate(planar(), samples)
+  refused = calibrate(planar, samples)
   expect accepted.is_improvement() and not refused.is_improvement()
   expect refused.held_fit == accepted.held_fit
 }
 
 test "the checking poses have no say in where the tool is located" (seed: u32) {
-  nominal = bench.arm_from(each(bench.scara, bench.six_axis))
+  nominal = each(bench.scara, bench.six_axis)
   var samples = bench.random_samples(bench.with_errors(nominal, [("tool.x", 30.0)]), 20, 0.01, seed)
   honest = calibrate(nominal, samples)
 
@@ -72,7 +70,7 @@ test "holding changes neither the checking poses nor the full fit, and they sway
   seed: u32,
 ) {
   var rng = random.new(seed)
-  nominal = bench.arm_from(each(bench.planar, bench.scara, bench.six_axis))
+  nominal = each(bench.planar, bench.scara, bench.six_axis)
   var samples = bench.random_samples(bench.as_built(nominal, edit rng).arm, 20, 0.01, seed)
   held = bench.random_dimensions(nominal, edit rng)
   (plain, holding) = (calibrate(nominal, samples), calibrate(nominal, samples, held))
@@ -88,17 +86,17 @@ test "holding changes neither the checking poses nor the full fit, and they sway
 }
 
 test "the held fit decides what's an improvement" {
-  samples = bench.random_samples(stretched(), 20, 0.0, 1)
-  expect calibrate(planar(), samples, bench.dimensions_named(planar(), ["j2.a"])).is_improvement()
-  expect not calibrate(planar(), samples, planar().dimensions()).is_improvement()
+  samples = bench.random_samples(stretched, 20, 0.0, 1)
+  expect calibrate(planar, samples, bench.dimensions_named(planar, ["j2.a"])).is_improvement()
+  expect not calibrate(planar, samples, planar.dimensions()).is_improvement()
 }
 
 fn check_file(rows: [Sample]) -> CheckFile { CheckFile { name: "job.csv", samples: rows } }
 
 test "with a file to check on, all of it is checked and all the rest is fitted" (seed: u32) {
-  samples = bench.random_samples(stretched(), 11, 0.0, seed)
+  samples = bench.random_samples(stretched, 11, 0.0, seed)
   (fitted, checked) = (samples[..8] + samples[..2], samples[8..] + samples[10..])
-  result = calibrate(planar(), fitted, check: check_file(checked))
+  result = calibrate(planar, fitted, check: check_file(checked))
   expect result.split.fitting.size == 8 and result.split.checking.size == 3
   expect lines_of(result.split.fitting).sorted() == [2, 2, 3, 3, 4, 5, 6, 7, 8, 9]
   expect lines_of(result.split.checking).sorted() == [10, 11, 12, 12]
@@ -106,34 +104,34 @@ test "with a file to check on, all of it is checked and all the rest is fitted" 
 }
 
 test "each file needs its own count of poses, and repeats don't make it up" {
-  samples = bench.random_samples(stretched(), 20, 0.0, 1)
+  samples = bench.random_samples(stretched, 20, 0.0, 1)
   expect calibrate(
-    planar(),
+    planar,
     samples[..7] + samples[..7],
     check: check_file(samples[8..]),
   ) fails TooFewPoses { found: 7, needed: 8 }
   expect calibrate(
-    planar(),
+    planar,
     samples[2..],
     check: check_file(samples[..2] + samples[..2]),
   ) fails TooFewToCheck { found: 2, needed: 3 }
-  expect calibrate(planar(), samples, check: check_file([])) fails TooFewToCheck { found: 0, .. }
+  expect calibrate(planar, samples, check: check_file([])) fails TooFewToCheck { found: 0, .. }
 }
 
 test "a pose that's in both files is refused" {
-  var samples = bench.random_samples(stretched(), 20, 0.0, 1)
+  var samples = bench.random_samples(stretched, 20, 0.0, 1)
   offset = each(0.0, 0.1, -360.05)
   samples[17].readings = samples[3].readings.map(reading => reading + offset)
-  expect calibrate(planar(), samples[..15], check: check_file(samples[15..])) fails SharedPose {
+  expect calibrate(planar, samples[..15], check: check_file(samples[15..])) fails SharedPose {
     fitting_line: 5,
     checking_line: 19,
   }
 }
 
 test "the file to check on can refuse a correction, but can't change it" (seed: u32) {
-  fitted = bench.random_samples(stretched(), 20, 0.01, seed)[..15]
-  [accepted, refused] = [stretched(), planar()].map(arm => {
-    calibrate(planar(), fitted, check: check_file(bench.random_samples(arm, 20, 0.01, seed)[15..]))
+  fitted = bench.random_samples(stretched, 20, 0.01, seed)[..15]
+  [accepted, refused] = [stretched, planar].map(arm => {
+    calibrate(planar, fitted, check: check_file(bench.random_samples(arm, 20, 0.01, seed)[15..]))
   }) else panic("there are two arms")
 
   expect accepted.is_improvement() and not refused.is_improvement()
@@ -142,7 +140,7 @@ test "the file to check on can refuse a correction, but can't change it" (seed: 
 
 test "whatever that file holds, both fits and the located tool are the same" (seed: u32) {
   var rng = random.new(seed)
-  nominal = bench.arm_from(each(bench.scara, bench.six_axis))
+  nominal = each(bench.scara, bench.six_axis)
   samples = bench.random_samples(bench.as_built(nominal, edit rng).arm, 20, 0.01, seed)
   held = bench.random_dimensions(nominal, edit rng)
   honest = calibrate(nominal, samples[..16], held, check_file(samples[16..]))
@@ -160,9 +158,9 @@ test "a remaining miss is too large if it's over both 2 mm and a third of the mi
 // Calibrates an arm whose first link is 12 mm too long. Some of its five checking poses are 50 mm
 // off.
 fn calibrate_with_slip(slipped: Size, held: [Dimension]) -> Calibration {
-  var samples = bench.random_samples(bench.with_errors(planar(), [("j1.a", 12.0)]), 20, 0.01, 1)
+  var samples = bench.random_samples(bench.with_errors(planar, [("j1.a", 12.0)]), 20, 0.01, 1)
   for edit sample in samples[20 - slipped..] { sample.measured.x += 50.0 }
-  calibrate(planar(), samples[..15], held, check_file(samples[15..]))
+  calibrate(planar, samples[..15], held, check_file(samples[15..]))
 }
 
 test "whatever is held, the miss is too large just when most checking poses are far off" (
@@ -170,12 +168,12 @@ test "whatever is held, the miss is too large just when most checking poses are 
 ) {
   var rng = random.new(seed)
   slipped = each(0..6)
-  result = calibrate_with_slip(slipped, bench.random_dimensions(planar(), edit rng))
+  result = calibrate_with_slip(slipped, bench.random_dimensions(planar, edit rng))
   expect result.misses_too_much() == (slipped >= 3)
 }
 
 test "a miss that only holding leaves isn't too large" {
-  result = calibrate_with_slip(0, bench.dimensions_named(planar(), ["j1.a"]))
+  result = calibrate_with_slip(0, bench.dimensions_named(planar, ["j1.a"]))
   expect is_too_large(result.after.mean, result.before.mean) and not result.misses_too_much()
 }
 
@@ -195,7 +193,7 @@ test "nonsense within the allowed range gives finite answers, or is refused" (
   slides: Bool,
   is_held: [Bool; 13],
 ) {
-  var nominal = Arm { joints: planar().joints, values: values.map(each => each.value) }
+  var nominal = Arm { joints: planar.joints, values: values.map(each => each.value) }
   if slides { nominal.joints[1].kind = :prismatic }
   samples = rows.map(row => Sample {
     line: 2,

@@ -4,9 +4,9 @@ import ./bench
 import ./model { Model }
 
 // Locates the device from exact measurements, and returns it with its worst miss.
-fn relocate(arm_text: Str, device: Frame) -> (Frame, F64) {
+fn relocate(arm: Arm, device: Frame) -> (Frame, F64) {
   var rng = random.new(1)
-  truth = Model { arm: bench.arm_from(arm_text), device }
+  truth = Model { arm, device }
   measured = bench.measure(truth, bench.random_readings(truth.arm, 8, edit rng), 0.0, edit rng)
   found = locate(truth.arm, measured)
   (found, Model { ..truth, device: found }.accuracy(measured).worst)
@@ -26,6 +26,6 @@ test "a device that's turned exactly half way round is found" {
 
 test "points on one line, or in one place, still get a frame that fits them" (seed: u32) {
   var rng = random.new(seed)
-  kind = each("prismatic", "revolute")
-  expect relocate("{kind} j1 theta=0 d=0 a=0 alpha=0", bench.random_frame(edit rng)).1 < 1e-8
+  arm = bench.arm_from("{each("prismatic", "revolute")} j1 theta=0 d=0 a=0 alpha=0")
+  expect relocate(arm, bench.random_frame(edit rng)).1 < 1e-8
 }

@@ -1,8 +1,11 @@
 import random
+import vectors { vec3 }
 import ./arm { Joint, JointKind }
 import ./bench
 import ./kinematics
 import ./textbook
+
+const with_tool_on_axis: Arm = bench.with_tool(bench.six_axis, vec3(0.0, 0.0, 90.0))
 
 const six_axis_errors: [(Str, F64)] = [
   ("j1.a", 0.4),
@@ -18,7 +21,7 @@ const six_axis_errors: [(Str, F64)] = [
 // Returns the true arm, and the estimate from 60 poses.
 fn calibrate_six_axis(nominal: Arm, noise: F64, seed: Int) -> (Arm, Estimate) {
   var rng = random.new(seed)
-  true_arm = bench.with_errors(bench.arm_from(bench.six_axis), six_axis_errors)
+  true_arm = bench.with_errors(bench.six_axis, six_axis_errors)
   truth = Model { arm: true_arm, device: bench.random_frame(edit rng) }
   measured = bench.measure(truth, bench.random_readings(nominal, 60, edit rng), noise, edit rng)
   (true_arm, from_poses(nominal, measured))
@@ -29,12 +32,12 @@ fn is_near(found: Arm, truth: Arm) -> Bool {
 }
 
 test "exact measurements give the true dimensions" (seed: u32) {
-  (truth, found) = calibrate_six_axis(bench.arm_from(bench.six_axis), 0.0, seed)
+  (truth, found) = calibrate_six_axis(bench.six_axis, 0.0, seed)
   expect found.is_settled and is_near(found.corrected.arm, truth)
 }
 
 test "a tool whose position is unknown can be given as zero" {
-  unknown_tool = bench.arm_from(bench.six_axis.replace("x=60 y=25 z=90", "x=0 y=0 z=0"))
+  unknown_tool = bench.with_zero_tool(bench.six_axis)
   (truth, found) = calibrate_six_axis(unknown_tool, 0.0, each(0..5))
   expect is_near(found.corrected.arm, truth)
 }
@@ -42,7 +45,7 @@ test "a tool whose position is unknown can be given as zero" {
 test "the stated uncertainties match the real errors" {
   var total = 0.0, count = 0
   for seed in 0..40 {
-    (truth, found) = calibrate_six_axis(bench.arm_from(bench.six_axis), 0.05, seed)
+    (truth, found) = calibrate_six_axis(bench.six_axis, 0.05, seed)
     expect found.noise.is_near(0.05, 0.01)
     for at, verdict in found.findings.verdicts {
       :revealed(unit_error) = verdict else continue
@@ -57,7 +60,7 @@ test "the stated uncertainties match the real errors" {
 
 test "a noisier device reveals less from the same poses" {
   var rng = random.new(3)
-  nominal = bench.arm_from(bench.six_axis)
+  nominal = bench.six_axis
   truth = bench.as_built(nominal, edit rng)
   rows = bench.random_readings(nominal, 40, edit rng, span: 30.0)
   precise = from_poses(nominal, bench.measure(truth, rows, 0.01, edit rng))
@@ -66,9 +69,7 @@ test "a noisier device reveals less from the same poses" {
 }
 
 // The shorter the planar arm's second link is, the more that j2.theta magnifies the noise.
-fn with_stub(length: F64) -> Arm {
-  bench.with_errors(bench.arm_from(bench.planar), [("j2.a", length - 200.0)])
-}
+fn with_stub(length: F64) -> Arm { bench.with_errors(bench.planar, [("j2.a", length - 200.0)]) }
 
 // Calibrates an arm whose j2.theta has this gain, and whose first link is 1 mm too long.
 fn calibrate_stub(gain: F64, noise: F64, count: Size = 200) -> (List<Pose>, Estimate) {
@@ -113,7 +114,7 @@ test "a dimension may be as uncertain as the nominal arm is wrong, and no more" 
 // The final fit leaves out dimensions that are wrong, so what it leaves is more than noise.
 test "in a small cluster of poses, the limit still goes by the device's real noise" {
   var rng = random.new(1)
-  nominal = bench.arm_from(bench.six_axis)
+  nominal = bench.six_axis
   var trial_total = 0.0, final_total = 0.0
   for _ in 0..20 {
     truth = bench.as_built(nominal, edit rng)
@@ -183,7 +184,7 @@ test "an angle that has no lever until the tool is located stays near its nomina
 
 test "an error that a still joint hides isn't magnified by the dimensions that absorb it" {
   var rng = random.new(each(0..20))
-  nominal = bench.arm_from(bench.six_axis.replace("x=60 y=25", each("x=60 y=25", "x=0 y=0")))
+  nominal = each(bench.six_axis, with_tool_on_axis)
   truth = Model {
     arm: bench.with_errors(nominal, [("j4.d", 1.0)]),
     device: bench.random_frame(edit rng),
@@ -199,7 +200,7 @@ test "an error that a still joint hides isn't magnified by the dimensions that a
 // The encoder reports turns that the joint never made, so the best fit puts the tool on its axis.
 test "thousands of poses don't make a still joint's jitter reveal where the tool is" {
   var rng = random.new(1)
-  nominal = bench.arm_from(bench.six_axis)
+  nominal = bench.six_axis
   var rows = bench.random_readings(nominal, 5000, edit rng)
   for edit row in rows { row[5] = 0.0 }
 
@@ -212,7 +213,7 @@ test "thousands of poses don't make a still joint's jitter reveal where the tool
 
 test "the jitter of five still joints doesn't add up to reveal where the tool is" {
   var rng = random.new(1)
-  nominal = bench.arm_from(bench.six_axis)
+  nominal = bench.six_axis
   var rows = bench.random_readings(nominal, 1000, edit rng)
   for edit row in rows { row = [row[0], 40.0, 40.0, -10.0, 40.0, 40.0] }
 
@@ -229,7 +230,7 @@ test "the jitter of five still joints doesn't add up to reveal where the tool is
 // Estimates the six-axis arm from 40 exact poses.
 fn estimate_holding(labels: [Str], errors: [(Str, F64)]) -> Estimate {
   var rng = random.new(1)
-  nominal = bench.arm_from(bench.six_axis)
+  nominal = bench.six_axis
   truth = Model { arm: bench.with_errors(nominal, errors), device: bench.random_frame(edit rng) }
   measured = bench.measure(truth, bench.random_readings(nominal, 40, edit rng), 0.0, edit rng)
   from_poses(nominal, measured, bench.dimensions_named(nominal, labels))
@@ -249,14 +250,11 @@ test "holding a tool that was measured reveals the last joint's offset" {
 // The joints' angles are out by about 0.1 degree, and their lengths by about 0.5 mm.
 test "wherever a held probe is near the last axis, a sound arm's angles change little" (seed: u32) {
   var rng = random.new(seed)
-  var nominal = bench.arm_from(each(bench.scara, bench.six_axis))
+  probe = vec3(rng.float() * 10.0 - 5.0, rng.float() * 10.0 - 5.0, 60.0 + rng.float() * 300.0)
+  nominal = bench.with_tool(each(bench.scara, bench.six_axis), probe)
   held = nominal.dimensions().filter(at => nominal.joint_of(at) is none)
-  probe = [rng.float() * 10.0 - 5.0, rng.float() * 10.0 - 5.0, 60.0 + rng.float() * 300.0]
   var truth = bench.as_built(nominal, edit rng)
-  for at, coordinate in held {
-    nominal.values[coordinate] = probe[at]
-    truth.arm.values[coordinate] = probe[at]
-  }
+  truth.arm = bench.with_tool(truth.arm, probe)
 
   measured = bench.measure(truth, bench.random_readings(nominal, 40, edit rng), 0.02, edit rng)
   found = from_poses(nominal, measured, held).corrected
@@ -268,14 +266,14 @@ test "wherever a held probe is near the last axis, a sound arm's angles change l
 
 test "a held coordinate of the tool stays nominal in 'before', and the others are located" {
   found = estimate_holding(["tool.z"], [("tool.x", 20.0), ("tool.z", 0.1)])
-  [x, _, z] = found.before.arm.values.last_items(3) else panic("the tool has three")
-  expect x.is_near(80.0, 0.05) and z == 90.0
+  located = bench.tool_of(found.before.arm)
+  expect located.x.is_near(80.0, 0.05) and located.z == 90.0
 }
 
 // The tool's true position gives j6.theta a lever, and j2.a's error leaves a large miss.
 test "a held error doesn't change the noise, the lever or the tool that the choice goes by" {
   var rng = random.new(1)
-  nominal = bench.arm_from(bench.six_axis.replace("x=60 y=25", "x=0 y=0"))
+  nominal = with_tool_on_axis
   true_arm = bench.with_errors(nominal, [("j2.a", 10.0), ("tool.x", 100.0)])
   truth = Model { arm: true_arm, device: bench.random_frame(edit rng) }
   measured = bench.measure(truth, bench.random_readings(nominal, 40, edit rng), 0.02, edit rng)
@@ -332,9 +330,9 @@ test "on any chain, what's held stays nominal, and the rest is the least squares
 // joints' dimensions are held, and always j1.theta, so that it's never the full fit.
 fn estimate_guessed(seed: Int) -> (List<Pose>, Estimate) {
   var rng = random.new(seed)
-  nominal = bench.arm_from(bench.scara.replace("x=80 y=0 z=40", "x=0 y=0 z=0"))
+  nominal = bench.with_zero_tool(bench.scara)
   var truth = bench.as_built(nominal, edit rng)
-  for edit value in truth.arm.values[20..] { value = rng.normal() * 500.0 }
+  truth.arm = bench.with_tool(truth.arm, bench.random_vector(edit rng) * 500.0)
 
   rows = bench.random_readings(nominal, 18, edit rng, span: 20.0)
   measured = bench.measure(truth, rows, 0.02, edit rng)

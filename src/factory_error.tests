@@ -1,7 +1,7 @@
 import ./bench
 
 test "a change is too large above 5 degrees, or a twentieth of the longest length" {
-  nominal = bench.with_errors(bench.arm_from(bench.scara), [("j1.d", each(0.0, -800.0))])
+  nominal = bench.with_errors(bench.scara, [("j1.d", each(0.0, -800.0))])
   (label, limit) =
     each(("j2.theta", 5.0), ("j1.beta", 5.0), ("j4.alpha", 5.0), ("j3.d", 20.0), ("j2.a", 20.0))
   sign = each(1.0, -1.0)
@@ -12,8 +12,8 @@ test "a change is too large above 5 degrees, or a twentieth of the longest lengt
 }
 
 test "the tool may be anywhere, and an angle isn't the longest length" {
-  scara = bench.arm_from(bench.scara)
-  expect suspect_labels(scara, [bench.with_errors(scara, [("tool.x", 500.0)])], []).is_empty()
+  moved = bench.with_errors(bench.scara, [("tool.x", 500.0)])
+  expect suspect_labels(bench.scara, [moved], []).is_empty()
 
   small = bench.arm_from("revolute j1 theta=180 d=0 a=20 alpha=0")
   expect suspect_labels(small, [bench.with_errors(small, [("j1.a", 5.5)])], []) == ["j1.a"]
@@ -30,7 +30,7 @@ test "however small the arm is, a length may change by 5 mm" (lengths: [i8; 3], 
 }
 
 test "the suspects of two fits are named once each, in the arm's order" {
-  nominal = bench.arm_from(bench.planar)
+  nominal = bench.planar
   first = bench.with_errors(nominal, [("j1.a", 20.0), ("j2.a", 20.0)])
   second = bench.with_errors(nominal, [("j1.theta", 6.0), ("j1.a", -20.0), ("j2.theta", 6.0)])
   expect suspect_labels(nominal, [first, second], []) == ["j1.theta", "j1.a", "j2.theta", "j2.a"]

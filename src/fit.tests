@@ -4,7 +4,7 @@ import ./device
 
 test "large errors are fitted exactly, and other dimensions aren't touched" (seed: u32) {
   var rng = random.new(seed)
-  nominal = bench.arm_from(bench.scara)
+  nominal = bench.scara
   errors: [(Str, F64)] = [("j1.a", 30.0), ("j1.beta", -4.0), ("j2.theta", 25.0), ("tool.y", 50.0)]
   truth = Model { arm: bench.with_errors(nominal, errors), device: bench.random_frame(edit rng) }
   measured = bench.measure(truth, bench.random_readings(nominal, 12, edit rng), 0.0, edit rng)
@@ -22,7 +22,7 @@ test "large errors are fitted exactly, and other dimensions aren't touched" (see
 
 test "iterating can't beat the frame that's found in closed form" (seed: u32) {
   var rng = random.new(seed)
-  truth = Model { arm: bench.arm_from(bench.planar), device: bench.random_frame(edit rng) }
+  truth = Model { arm: bench.planar, device: bench.random_frame(edit rng) }
   var measured = bench.measure(truth, bench.random_readings(truth.arm, 8, edit rng), 2.0, edit rng)
   measured[0].samples = measured[0].samples + measured[0].samples
 

@@ -60,7 +60,7 @@ test "an item that names nothing in this arm is refused" {
 
 test "an arm with no tool line has no tool to name" {
   item = each("tool", "tool.z")
-  expect_refused(bench.planar, item, item, :unknown)
+  expect_refused(bench.planar_file, item, item, :unknown)
 }
 
 test "a joint's name that means something else too is refused, but its dimensions can be named" {

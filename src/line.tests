@@ -20,16 +20,10 @@ test "points on one line don't determine the device's frame" {
   expect examine(model, measured, 50.0) fails OnOneLine.nominal_tool
 }
 
-const xyz_stage = """
-  prismatic j1 theta=0 d=0 a=0 alpha=-90
-  prismatic j2 theta=-90 d=0 a=0 alpha=-90
-  prismatic j3 theta=0 d=0 a=0 alpha=0
-  """
-
 // Examines a move in any direction, whose readings stray from the line by up to `wobble`.
 fn findings_along_line(length: F64, wobble: F64, seed: u32) -> Findings {
   var rng = random.new(seed)
-  model = Model { arm: bench.arm_from(xyz_stage), device: space.Pose.identity() }
+  model = Model { arm: bench.xyz_stage, device: space.Pose.identity() }
   start = bench.random_vector(edit rng) * length / 4.0
   heading = bench.random_vector(edit rng)
   rows = List.filled_by(each(20, 400), _ => {
@@ -62,7 +56,7 @@ fn planar_readings(x: F64, y: F64) -> List<F64> {
 
 test "a straight move is refused, even if its readings were rounded" {
   var rng = random.new(1)
-  nominal = bench.arm_from(bench.planar)
+  nominal = bench.planar
   rows = List.filled_by(30, at => {
     planar_readings(300.0, 15.0 * F64(at - 15)).map(reading => reading.round_to(2))
   })
@@ -74,15 +68,6 @@ test "a straight move is refused, even if its readings were rounded" {
   guess = Model { arm: nominal, device: device.locate(nominal, measured) }
   expect refuse_real_tool(guess, measured) fails OnOneLine.real_tool
 }
-
-const gantry = """
-  prismatic j1 theta=0 d=0 a=0 alpha=-90
-  prismatic j2 theta=-90 d=0 a=0 alpha=-90
-  prismatic j3 theta=0 d=0 a=0 alpha=0
-  revolute j4 theta=0 d=100 a=0 alpha=90
-  revolute j5 theta=0 d=0 a=0 alpha=-90
-  tool x=20 y=0 z=150
-  """
 
 // Returns readings with a random wrist, whose first three joints bring the tool to a goal.
 fn readings_at(goal: Vector, arm: Arm, edit rng: Rng) -> List<F64> {
@@ -103,8 +88,8 @@ fn readings_at(goal: Vector, arm: Arm, edit rng: Rng) -> List<F64> {
 
 // Measures a seam in any direction, or a pivot if it has no length. The real tool is always
 // `wobble` away from it. The arm has large factory errors, which bend the line that it predicts.
-fn measure_seam(drawn: Str, length: F64, wobble: F64, noise: F64, edit rng: Rng) -> List<Pose> {
-  truth = bench.as_built(bench.with_errors(bench.arm_from(drawn), [("j4.a", 3.0)]), edit rng)
+fn measure_seam(drawn: Arm, length: F64, wobble: F64, noise: F64, edit rng: Rng) -> List<Pose> {
+  truth = bench.as_built(bench.with_errors(drawn, [("j4.a", 3.0)]), edit rng)
   along = bench.random_frame(edit rng).turn
   rows = List.filled_by(30, at => {
     angle = F64(at) * 2.4
@@ -118,18 +103,17 @@ fn measure_seam(drawn: Str, length: F64, wobble: F64, noise: F64, edit rng: Rng)
 
 type GivenTool = exact | rough | wild | zeros | left_out
 
-fn as_given(drawn: Str, given: GivenTool, edit rng: Rng) -> Arm {
-  var arm = bench.arm_from(if given == :left_out { drawn.cut_text("\ntool").0 } else { drawn })
-  for edit value in arm.values[5 * arm.joints.size..] {
-    match given {
-      :exact | :left_out => {}
-      :rough => value += rng.normal() * 10.0
-      :wild => value += rng.normal() * 300.0
-      :zeros => value = 0.0
-    }
-  }
+fn as_given(drawn: Arm, given: GivenTool, edit rng: Rng) -> Arm {
+  if not drawn.has_tool() { return drawn }
 
-  arm
+  error = bench.random_vector(edit rng)
+  match given {
+    :exact => drawn
+    :rough => bench.with_tool(drawn, bench.tool_of(drawn) + error * 10.0)
+    :wild => bench.with_tool(drawn, bench.tool_of(drawn) + error * 300.0)
+    :zeros => bench.with_zero_tool(drawn)
+    :left_out => bench.without_tool(drawn)
+  }
 }
 
 fn in_units_of(millimeters: F64, take poses: List<Pose>) -> List<Pose> {
@@ -150,7 +134,7 @@ test "a real tool that stays on one line is refused, however it's given" (
   seed: u32,
 ) {
   var rng = random.new(seed)
-  drawn = [gantry, bench.six_axis][rng.below(2)]
+  drawn = [bench.wrist_gantry, bench.six_axis][rng.below(2)]
   length = [0.0, 150.0][rng.below(2)]
   (wobble, noise) = [(0.0, 0.0), (0.1, 0.02), (0.0, 0.3)][rng.below(3)]
   measured = measure_seam(drawn, length, wobble, noise, edit rng)
@@ -162,7 +146,7 @@ test "one that strays a few times as far as jitter could take it isn't" (
   seed: u32,
 ) {
   var rng = random.new(seed)
-  (drawn, wobble) = each((gantry, 1.0), (bench.six_axis, 4.0))
+  (drawn, wobble) = each((bench.wrist_gantry, 1.0), (bench.six_axis, 4.0))
   measured = measure_seam(drawn, 150.0, wobble, 0.02, edit rng)
   expect not is_refused(as_given(drawn, given, edit rng), measured)
 }
@@ -171,7 +155,7 @@ test "one that strays a few times as far as jitter could take it isn't" (
 // curve.
 test "a short arc of one joint isn't taken for a line" {
   var rng = random.new(each(0..20))
-  nominal = bench.arm_from(bench.planar)
+  nominal = bench.planar
   var rows = bench.random_readings(nominal, 30, edit rng, span: 5.0)
   for edit row in rows { row[1] = 20.0 }
 
@@ -190,8 +174,8 @@ test "spread positions in inches or meters aren't on one line" (
   seed: u32,
 ) {
   var rng = random.new(seed)
-  drawn = [gantry, bench.planar, bench.scara, bench.six_axis][rng.below(4)]
-  truth = bench.as_built(bench.arm_from(drawn), edit rng)
+  drawn = [bench.wrist_gantry, bench.planar, bench.scara, bench.six_axis][rng.below(4)]
+  truth = bench.as_built(drawn, edit rng)
   rows = bench.random_readings(truth.arm, 20, edit rng, F64(span))
     .map(row => row.map(reading => reading + 40.0))
   measured =
@@ -201,7 +185,7 @@ test "spread positions in inches or meters aren't on one line" (
 
 test "nor are they for one row that's far from all the others" {
   var rng = random.new(each(0..10))
-  nominal = bench.arm_from(each(gantry, bench.planar, bench.six_axis))
+  nominal = each(bench.wrist_gantry, bench.planar, bench.six_axis)
   rows = bench.random_readings(nominal, 20, edit rng)
   var measured = bench.measure(bench.as_built(nominal, edit rng), rows, 0.02, edit rng)
   measured[3].samples[0].measured.x = each(9999.0, -999999.0)

@@ -8,7 +8,7 @@ import ./poses
 
 // Returns exact measurements of the planar arm, with its first link too long by this much.
 fn poses_csv(stretch: F64, count: Size = 12) -> Text {
-  truth = bench.with_errors(bench.arm_from(bench.planar), [("j1.a", stretch)])
+  truth = bench.with_errors(bench.planar, [("j1.a", stretch)])
   var text = "j1,j2,x,y,z\n"
   for sample in bench.random_samples(truth, count, 0.0, 1) {
     point = sample.measured
@@ -25,7 +25,7 @@ fn with_tool(scene: fn()) {
     main,
     autostart: false,
     files: [
-      ("arm", bench.planar),
+      ("arm", bench.planar_file),
       ("stretched", stretched),
       ("as_drawn", as_drawn),
       ("earlier", "old"),
@@ -306,7 +306,7 @@ test "an item that can't be used is quoted, with no report" with scenarios {
   with_tool(() => {
     expect run_command("arm stretched -o fixed {options}") == refusal(message)
 
-    write_file("arm", bench.planar.replace("j1", "a"))
+    write_file("arm", bench.planar_file.replace("j1", "a"))
     write_file("stretched", poses_csv(1.5).replace("j1", "a"))
     expect run_command("arm stretched -o fixed --only a")
       == refusal(`the item "a" has two meanings, since a joint has that name`)
@@ -317,7 +317,7 @@ test "an item that can't be used is quoted, with no report" with scenarios {
 // The fit shrinks the arm a thousandfold, and is still creeping along after its last step.
 test "positions in meters aren't written, and the report has the warnings" with scenarios {
   var text = "j1,j2,j3,j4,x,y,z\n"
-  for sample in bench.random_samples(bench.arm_from(bench.scara), 20, 0.0, 1) {
+  for sample in bench.random_samples(bench.scara, 20, 0.0, 1) {
     point = sample.measured / 1000.0
     text.add(
       sample.readings.map(reading => "{reading},").join("") + "{point.x},{point.y},{point.z}\n"
@@ -325,7 +325,7 @@ test "positions in meters aren't written, and the report has the warnings" with 
   }
 
   with_tool(() => {
-    write_file("scara", bench.scara)
+    write_file("scara", arm_file.format(bench.scara))
     write_file("meters", text)
     result = run_command("scara meters -o fixed")
     expect result.exit_code == 1 and read_file("fixed") is none
@@ -334,8 +334,7 @@ test "positions in meters aren't written, and the report has the warnings" with 
   })
 
   // A fit that hasn't settled stops nothing by itself, so a file has to say so too.
-  scara = bench.arm_from(bench.scara)
-  file = report.correction_file(calibrate(scara, samples.parse(text, scara.joints)))
+  file = report.correction_file(calibrate(bench.scara, samples.parse(text, bench.scara.joints)))
   expect file.contains("Warning: the fit ran out of steps before it settled.\n")
   expect arm_file.parse(file).joints.size == 4
 }
@@ -345,7 +344,7 @@ test "a large change that's real is written once the arm file has its rough valu
     write_file("long", poses_csv(42.0))
     expect run_command("arm long -o fixed").exit_code == 1
 
-    write_file("arm", bench.planar.replace("a=300", "a=340"))
+    write_file("arm", bench.planar_file.replace("a=300", "a=340"))
     expect run_command("arm long -o fixed").exit_code == 0
     expect (read_file("fixed") else "").contains(" a=342 ")
   })
@@ -354,7 +353,7 @@ test "a large change that's real is written once the arm file has its rough valu
 test "a change that's too large and no improvement ends as any that's no improvement"
     with scenarios {
   // The fitting poses are of a longer arm, and the checking poses of the arm as it was drawn.
-  joints = bench.arm_from(bench.planar).joints
+  joints = bench.planar.joints
   (long, as_drawn) = (poses_csv(42.0), poses_csv(0.0))
   var rows = long.lines()
   for pose in poses.split(joints, samples.parse(long, joints)).checking {
@@ -375,7 +374,7 @@ test "an input is never overwritten" with scenarios {
     expect run_command("arm stretched -o ./arm") == refusal("--out would overwrite the input arm")
     expect run_command("arm stretched -o stretched")
       == refusal("--out would overwrite the input stretched")
-    expect read_file("arm") == bench.planar and read_file("stretched") == poses_csv(1.5)
+    expect read_file("arm") == bench.planar_file and read_file("stretched") == poses_csv(1.5)
 
     write_inputs("job_shared_pose")
     expect run_command("arm.txt poses.csv --out ./poses.csv")
@@ -468,7 +467,7 @@ test "two runs at once act as if one ran after the other" with scenarios {
 
 // Changes one byte of one of the files, or cuts the file off there.
 test "damaged input doesn't crash or hang the program" (is_arm: Bool, at: u16, new_byte: u8?) {
-  var arm_bytes = copy bench.planar.bytes, poses_bytes = poses_csv(1.5).into_bytes()
+  var arm_bytes = copy bench.planar_file.bytes, poses_bytes = poses_csv(1.5).into_bytes()
   edit damaged = if is_arm { arm_bytes } else { poses_bytes }
   index = Int(at) % damaged.size
   if new_byte is some(byte) { damaged[index] = byte } else { damaged.truncate(index) }

@@ -8,7 +8,7 @@ fn sample_off_by(miss: F64, line: Int) -> Sample {
 }
 
 test "each pose counts once, however often it was measured" {
-  exact = Model { arm: bench.arm_from(bench.planar), device: space.Pose.identity() }
+  exact = Model { arm: bench.planar, device: space.Pose.identity() }
   repeated = Pose { samples: List.filled(each(1, 4), sample_off_by(1.0, 3)) }
   expect exact.accuracy([Pose { samples: [sample_off_by(-7.0, 2)] }, repeated])
     == Accuracy { rms: 5.0, mean: 4.0, worst: 7.0, worst_line: 2 }
@@ -16,7 +16,7 @@ test "each pose counts once, however often it was measured" {
 
 // Each inner list has the misses of one pose.
 fn median_of(misses: [List<F64>]) -> F64 {
-  exact = Model { arm: bench.arm_from(bench.planar), device: space.Pose.identity() }
+  exact = Model { arm: bench.planar, device: space.Pose.identity() }
   exact.median_miss(misses.map(pose => Pose { samples: pose.map(miss => sample_off_by(miss, 2)) }))
 }
 

@@ -9,7 +9,7 @@ import ./samples { Sample }
 import ./textbook { Misses, Point }
 
 fn calibrate_planar(errors: [(Str, F64)], held: [Str] = []) -> Calibration {
-  nominal = bench.arm_from(bench.planar)
+  nominal = bench.planar
   samples = bench.random_samples(bench.with_errors(nominal, errors), 20, 0.0, 1)
   calibrate(nominal, samples, bench.dimensions_named(nominal, held))
 }
@@ -18,7 +18,7 @@ test "the file holds the arm that was checked, and lists each dimension that's k
   var rng = random.new(seed)
 
   // These nominal values have more digits than a correction is rounded to.
-  drawn = bench.arm_from(each(bench.planar, bench.scara, bench.six_axis))
+  drawn = each(bench.planar, bench.scara, bench.six_axis)
   nominal = bench.as_built(drawn, edit rng).arm
   truth = bench.as_built(nominal, edit rng).arm
   held = if each(false, true) { bench.random_dimensions(nominal, edit rng) } else { [] }
@@ -47,7 +47,7 @@ fn labels_under(text: Str, title: Str) -> List<Text> {
 
 test "each dimension is in just one list, and the held ones are in the arm's order" (seed: u32) {
   var rng = random.new(seed)
-  nominal = bench.arm_from(each(bench.planar, bench.scara, bench.six_axis))
+  nominal = each(bench.planar, bench.scara, bench.six_axis)
   samples = bench.random_samples(bench.as_built(nominal, edit rng).arm, 20, 0.02, seed)
   held = bench.random_dimensions(nominal, edit rng)
   result = calibrate(nominal, samples, held.reversed())
@@ -71,9 +71,8 @@ test "the fifth row has the accuracy that the same poses give with nothing held"
 }
 
 // Calibrates from 30 noisy poses, of which the first 10 are measured twice.
-fn calibrate_noisy(arm_text: Str, seed: Int) -> Calibration {
+fn calibrate_noisy(nominal: Arm, seed: Int) -> Calibration {
   var rng = random.new(seed)
-  nominal = bench.arm_from(arm_text)
   truth = bench.as_built(nominal, edit rng)
   rows = bench.random_readings(nominal, 30, edit rng)
   calibrate(
@@ -142,11 +141,11 @@ test "each accuracy that's shown is that of the arm and the poses that it names"
 
 // Calibrates with the tool as zeros, from 16 poses of which one is 5 mm off. Also returns the
 // nominal joints, with the true values of the tool's revealed coordinates.
-fn calibrate_guessed(arm_text: Str, tool_size: F64, span: F64, seed: Int) -> (Calibration, Arm) {
+fn calibrate_guessed(drawn: Arm, tool_size: F64, span: F64, seed: Int) -> (Calibration, Arm) {
   var rng = random.new(seed)
-  nominal = bench.arm_from("{arm_text.cut_text("\ntool").0}\ntool x=0 y=0 z=0")
+  nominal = bench.with_zero_tool(drawn)
   var truth = bench.as_built(nominal, edit rng)
-  for edit value in truth.arm.values[5 * nominal.joints.size..] { value = rng.normal() * tool_size }
+  truth.arm = bench.with_tool(truth.arm, bench.random_vector(edit rng) * tool_size)
 
   rows = bench.random_readings(nominal, 16, edit rng, span)
   var samples = bench.measure(truth, rows, 0.02, edit rng).flat_map(pose => pose.samples)
@@ -196,8 +195,8 @@ test "a fit is an improvement just when it beats the nominal joints with the too
 test "however far off the guess is, the tool's true position fits no better than before" (
   seed: u32,
 ) {
-  arm_text = each(bench.planar, bench.scara, bench.six_axis)
-  (result, with_true_tool) = calibrate_guessed(arm_text, 1000.0, each(20.0, 150.0), seed)
+  drawn = each(bench.planar, bench.scara, bench.six_axis)
+  (result, with_true_tool) = calibrate_guessed(drawn, 1000.0, each(20.0, 150.0), seed)
   fitting = result.split.fitting
   by_true_tool = misses_of(with_true_tool, device.locate(with_true_tool, fitting), fitting).rms
   shown = numbers_after(for_terminal(result), "fitting poses, before")[0]
@@ -245,7 +244,7 @@ test "the frame that's shown is the device's, however it's tilted" (seed: u32) {
   ].map(degrees => space.Quat.from_rotation_vector(degrees.map(F64.to_radians)))
   frame = space.Pose { turn: turns[0].times(turns[1]).times(turns[2]), at: vec3(900.0, -40.0, 7.0) }
 
-  nominal = bench.arm_from(bench.planar)
+  nominal = bench.planar
   truth = Model { arm: bench.with_errors(nominal, [("j2.theta", 2.0)]), device: frame }
   measured = bench.measure(truth, bench.random_readings(nominal, 12, edit rng), 0.0, edit rng)
   result = calibrate(nominal, measured.flat_map(pose => pose.samples))
@@ -260,7 +259,7 @@ test "the frame that's shown is the device's, however it's tilted" (seed: u32) {
 // Returns the worst miss of exact measurements, by the arm and the frame that are in the file.
 fn miss_by_file(distance: F64, seed: Int) -> F64 {
   var rng = random.new(seed)
-  nominal = bench.arm_from(bench.planar)
+  nominal = bench.planar
   frame = bench.random_frame(edit rng)
   truth = Model {
     arm: bench.with_errors(nominal, [("j1.a", 1.0)]),
@@ -281,7 +280,7 @@ test "the file's frame holds however far away the positions' origin is" (seed: u
 }
 
 test "the report counts poses and measurements, and lists what's kept" {
-  nominal = bench.arm_from(bench.planar)
+  nominal = bench.planar
   samples = bench.random_samples(nominal, 20, 0.0, 1)
   result = calibrate(nominal, samples + samples)
   report = for_terminal(result)
@@ -312,7 +311,7 @@ test "the two lists of dimensions" {
 }
 
 test "a correction that stands for two dimensions says so" {
-  nominal = bench.arm_from(bench.six_axis)
+  nominal = bench.six_axis
   samples = bench.random_samples(bench.with_errors(nominal, [("j3.d", 1.0)]), 40, 0.0, 1)
   result = calibrate(nominal, samples)
   carrier = bench.dimension_named(nominal, "j2.d")
@@ -340,7 +339,7 @@ test "a correction that stands for two dimensions says so" {
 // With the elbow nearly straight, the two links do much the same.
 test "a correction that stands in for a dimension that shows too weakly says so" {
   var rng = random.new(1)
-  nominal = bench.arm_from(bench.planar)
+  nominal = bench.planar
   truth = Model {
     arm: bench.with_errors(nominal, [("j2.a", 1.0)]),
     device: bench.random_frame(edit rng),
@@ -359,7 +358,7 @@ test "a correction that stands in for a dimension that shows too weakly says so"
 
 test "wherever one dimension's error ends up, the report says so" (seed: u32) {
   var rng = random.new(seed)
-  nominal = bench.arm_from(each(bench.planar, bench.scara, bench.six_axis))
+  nominal = each(bench.planar, bench.scara, bench.six_axis)
   wrong = rng.below(nominal.values.size)
   truth = Model {
     arm: bench.with_errors(nominal, [(nominal.label(wrong), 0.01)]),
@@ -393,7 +392,7 @@ test "wherever one dimension's error ends up, the report says so" (seed: u32) {
 
 test "when noise swamps every dimension, all are listed and nothing improves" {
   var rng = random.new(1)
-  nominal = bench.arm_from(bench.planar)
+  nominal = bench.planar
   rows = bench.random_readings(nominal, 12, edit rng, span: 5.0)
   measured = bench.measure(bench.as_built(nominal, edit rng), rows, 0.3, edit rng)
   result = calibrate(nominal, measured.flat_map(pose => pose.samples))
@@ -414,44 +413,35 @@ test "only a change that's too large for a factory error gets a warning" {
   expect text.contains("Warning: the change in j1.a, j2.theta is too large")
 }
 
-const cylindrical = """
+const cylindrical: Arm = bench.arm_from("""
   revolute j1 theta=0 d=0 a=0 alpha=0
   prismatic j2 theta=0 d=0 a=0 alpha=-90
   prismatic j3 theta=0 d=0 a=0 alpha=0
-  """
+  """)
 
 test "a small change isn't too large for an arm whose length is all in its slides" {
-  nominal = bench.arm_from(cylindrical)
+  nominal = cylindrical
   samples = bench.random_samples(bench.with_errors(nominal, [("j3.d", 0.3)]), 20, 0.0, 1)
   expect warnings(calibrate(nominal, samples)) == []
 }
 
-const gantry = """
-  prismatic j1 theta=0 d=0 a=0 alpha=-90
-  prismatic j2 theta=-90 d=0 a=0 alpha=-90
-  prismatic j3 theta=0 d=0 a=0 alpha=0
-  revolute j4 theta=0 d=0 a=0 alpha=90
-  revolute j5 theta=0 d=0 a=0 alpha=0
-  tool x=0 y=0 z=0
-  """
-
 test "a small change isn't too large for a gantry whose nominal lengths are all zero" {
-  nominal = bench.arm_from(gantry)
+  nominal = bench.zero_length_gantry
   truth = bench.with_errors(nominal, [("j4.a", -0.8), ("tool.x", 80.0)])
   expect warnings(calibrate(nominal, bench.random_samples(truth, 24, 0.0, 1))) == []
 }
 
-const polar = """
+const polar: Arm = bench.arm_from("""
   revolute j1 theta=0 d=0 a=0 alpha=-90
   revolute j2 theta=0 d=2 a=0 alpha=90
   prismatic j3 theta=0 d=0 a=0 alpha=0
-  """
+  """)
 
-const on_rail = "prismatic rail theta=0 d=0 a=0 alpha=90\n{bench.planar}"
+const on_rail: Arm = bench.arm_from("prismatic rail theta=0 d=0 a=0 alpha=90\n{bench.planar_file}")
 
 test "on any kind of arm, factory errors aren't too large, and 40 mm is" (seed: u32) {
   var rng = random.new(seed)
-  (text, length) = each(
+  (nominal, length) = each(
     (cylindrical, "j3.d"),
     (polar, "j3.d"),
     (on_rail, "j1.a"),
@@ -459,11 +449,10 @@ test "on any kind of arm, factory errors aren't too large, and 40 mm is" (seed: 
     (bench.six_axis, "j2.a"),
   )
 
-  nominal = bench.arm_from(text)
   var rows = bench.random_readings(nominal, 40, edit rng)
 
   // However far a rail carries the arm, the arm is no longer for it.
-  if text == on_rail {
+  if nominal == on_rail {
     for edit row in rows { row[0] *= 20.0 }
   }
 
@@ -485,7 +474,7 @@ test "a long list of names is cut short" {
 }
 
 test "one bad measurement is pointed out, whether it's fitted or checked" {
-  nominal = bench.arm_from(bench.planar)
+  nominal = bench.planar
   var samples = bench.random_samples(bench.with_errors(nominal, [("j1.a", 2.0)]), 40, 0.02, 1)
   expect warnings(calibrate(nominal, samples)).is_empty()
 
@@ -500,7 +489,7 @@ type PoseCount = Int where 9 <= it <= 40
 
 test "a bad checking row is pointed out, however small the run is" (count: PoseCount, seed: u32) {
   var rng = random.new(seed)
-  nominal = bench.arm_from(bench.planar)
+  nominal = bench.planar
   once = bench.random_samples(bench.with_errors(nominal, [("j1.a", 2.0)]), count, 0.02, seed)
   var samples = once + once[..rng.below(count)]
   checked = calibrate(nominal, samples).split.checking.flat_map(pose => pose.samples)
@@ -512,7 +501,7 @@ test "a bad checking row is pointed out, however small the run is" (count: PoseC
 
 // Fits 40 poses and checks on 3 from a file of this name. One row of each is bad.
 fn calibrate_with_bad_rows(name: Str) -> Calibration {
-  nominal = bench.arm_from(bench.planar)
+  nominal = bench.planar
   var samples = bench.random_samples(bench.with_errors(nominal, [("j1.a", 2.0)]), 43, 0.02, 1)
   for bad in [5, 41] { samples[bad].measured.x += 3.0 }
   calibrate(nominal, samples[..40], check: CheckFile { name, samples: samples[40..] })
@@ -541,7 +530,7 @@ test "a change that's too large gets its warning, even in a dimension that's hel
 
 // Holding the tool leaves j2.a to make up for its error, which the full fit gives to the tool.
 test "so does one that only the held fit makes, and one warning names those of both fits" {
-  nominal = bench.arm_from("{bench.planar}\ntool x=0 y=0 z=0")
+  nominal = bench.with_zero_tool(bench.planar)
   (error, names) = each((0.0, "j2.a"), (20.0, "j1.a, j2.a"))
   truth = bench.with_errors(nominal, [("tool.x", 40.0), ("j1.a", error)])
   held = bench.dimensions_named(nominal, ["j1.a", "tool.x"])
@@ -550,7 +539,7 @@ test "so does one that only the held fit makes, and one warning names those of b
 }
 
 test "a bad row is pointed out, though a held error drowns it" {
-  nominal = bench.arm_from(bench.planar)
+  nominal = bench.planar
   var samples = bench.random_samples(bench.with_errors(nominal, [("j1.a", 10.0)]), 40, 0.02, 1)
   bad = each(0..40)
   samples[bad].measured.x += 3.0
@@ -563,7 +552,7 @@ test "a bad row is pointed out, though a held error drowns it" {
 // With the elbow nearly straight, the second link makes up for the first. One pose has it bent.
 test "a good row isn't blamed for a held error" {
   var rng = random.new(1)
-  nominal = bench.arm_from(bench.planar)
+  nominal = bench.planar
   truth = Model {
     arm: bench.with_errors(nominal, [("j1.a", 2.0)]),
     device: bench.random_frame(edit rng),
@@ -582,13 +571,12 @@ test "a good row isn't blamed for a held error" {
 
 // Positions in the wrong units leave some fits creeping along after their last step.
 test "if either fit hasn't settled, there's one warning" {
-  (arm_text, scale, prefix, settled) = each(
+  (nominal, scale, prefix, settled) = each(
     (bench.planar, 25.4, "j2.a", (false, true)),
     (bench.scara, 0.001, "j2.a", (false, false)),
     (bench.scara, 0.001, "j", (true, false)),
   )
 
-  nominal = bench.arm_from(arm_text)
   samples = bench.random_samples(nominal, 20, 0.0, 1)
     .map(sample => Sample { ..sample, measured: sample.measured * scale })
   held = nominal.dimensions().filter(at => nominal.label(at).starts_with(prefix))
@@ -598,7 +586,7 @@ test "if either fit hasn't settled, there's one warning" {
 }
 
 test "the warning of the remaining miss comes after the others" {
-  nominal = bench.arm_from(bench.planar)
+  nominal = bench.planar
   var samples = bench.random_samples(bench.with_errors(nominal, [("j1.a", 20.0)]), 43, 0.02, 1)
   for bad in [5, 40, 41, 42] { samples[bad].measured.x += 30.0 }
 

@@ -1,6 +1,7 @@
 import random
+import vectors { vec3 }
 import extra/space
-import ./bench
+import ./bench { planar, six_axis }
 import ./textbook
 
 // Examines 40 random poses, after `adjust` has had its way with each one's readings.
@@ -20,26 +21,24 @@ fn unrevealed_labels(arm: Arm, findings: Findings) -> Text {
 // Positions reveal 4 numbers for each revolute joint, 2 for each prismatic one and 3 for the tool.
 // The device's frame takes 6 of them.
 test "varied poses reveal as many dimensions as theory allows" (seed: u32) {
-  (text, count) = each((bench.planar, 5), (bench.scara, 11), (bench.six_axis, 21))
-  findings = findings_for(bench.arm_from(text), seed, (edit _row) => {})
+  (arm, count) = each((planar, 5), (bench.scara, 11), (six_axis, 21))
+  findings = findings_for(arm, seed, (edit _row) => {})
   expect findings.revealed().size == count
 }
 
 test "beta is used only between parallel axes, even once they've been corrected a little" {
   tilt = each(0.0, 0.05)
-  six_axis = bench.with_errors(bench.arm_from(bench.six_axis), [("j2.alpha", tilt)])
-  expect unrevealed_labels(six_axis, findings_for(six_axis, 1, (edit _row) => {}))
+  tilted = bench.with_errors(six_axis, [("j2.alpha", tilt)])
+  expect unrevealed_labels(tilted, findings_for(tilted, 1, (edit _row) => {}))
     == "j1.theta j1.d j1.beta j3.d j3.beta j4.beta j5.beta j6.theta j6.d j6.a j6.alpha j6.beta"
 }
 
 test "each unrevealed dimension has its reason" {
-  planar = bench.arm_from(bench.planar)
   verdicts = findings_for(planar, 1, (edit _row) => {}).verdicts
   expect verdicts[bench.dimension_named(planar, "j2.alpha")] == :no_effect
   expect verdicts[bench.dimension_named(planar, "j2.d")]
     == :same_as(Lookalikes { dimensions: [], has_device: true })
 
-  six_axis = bench.arm_from(bench.six_axis)
   parallel = bench.dimension_named(six_axis, "j2.d")
   expect findings_for(six_axis, 1, (edit _row) => {}).verdicts[bench.dimension_named(
     six_axis,
@@ -49,9 +48,7 @@ test "each unrevealed dimension has its reason" {
 
 test "a joint that's still, or only jitters, reveals nothing about its axis" (seed: u32) {
   scale = each(0.0, 1e-4)
-  findings = findings_for(bench.arm_from(bench.planar), seed, (edit row) => {
-    row[1] = 40.0 + row[1] * scale
-  })
+  findings = findings_for(planar, seed, (edit row) => { row[1] = 40.0 + row[1] * scale })
 
   // All that's left to learn is the radius of one circle.
   expect findings.revealed().size == 1
@@ -65,7 +62,6 @@ test "the order of preference is the tool, theta, a, d, alpha and beta" {
 
 // With the elbow at a right angle, j1.a, j2.theta and j2.a all just change the radius of a circle.
 test "of dimensions that show about equally well, the preferred one is corrected" {
-  planar = bench.arm_from(bench.planar)
   findings = findings_for(planar, 1, (edit row) => { row[1] = 90.0 })
   expect findings.revealed() == [bench.dimension_named(planar, "j2.theta")]
 }
@@ -73,16 +69,16 @@ test "of dimensions that show about equally well, the preferred one is corrected
 // j6.theta's lever is the probe's distance from the axis. On 11.5 mm, a degree is a fifth of a mm.
 test "an angle gives way to an unheld lookalike that moves the tool over five times as far" {
   (probe, also_held, is_revealed) = each(
-    ("x=41 y=0 z=200", "j6.beta", true),
-    ("x=39 y=0 z=200", "j6.beta", false),
-    ("x=39 y=0 z=200", "j6.alpha", true),
-    ("x=0 y=12 z=0", "j6.beta", true),
-    ("x=0 y=11 z=0", "j6.beta", false),
-    ("x=0 y=11 z=0", "j6.a", true),
+    (vec3(41.0, 0.0, 200.0), "j6.beta", true),
+    (vec3(39.0, 0.0, 200.0), "j6.beta", false),
+    (vec3(39.0, 0.0, 200.0), "j6.alpha", true),
+    (vec3(0.0, 12.0, 0.0), "j6.beta", true),
+    (vec3(0.0, 11.0, 0.0), "j6.beta", false),
+    (vec3(0.0, 11.0, 0.0), "j6.a", true),
   )
 
   var rng = random.new(1)
-  arm = bench.arm_from(bench.six_axis.replace("x=60 y=25 z=90", probe))
+  arm = bench.with_tool(six_axis, probe)
   model = Model { arm, device: space.Pose.identity() }
   poses = bench.measure(model, bench.random_readings(arm, 40, edit rng), 0.0, edit rng)
   held = bench.dimensions_named(arm, ["tool.x", "tool.y", "tool.z", also_held])
@@ -91,13 +87,13 @@ test "an angle gives way to an unheld lookalike that moves the tool over five ti
 }
 
 test "an angle with almost no lever is too weak" {
-  stubby = bench.with_errors(bench.arm_from(bench.planar), [("j2.a", -199.9)])
+  stubby = bench.with_errors(planar, [("j2.a", -199.9)])
   verdicts = findings_for(stubby, 1, (edit _row) => {}).verdicts
   expect verdicts[bench.dimension_named(stubby, "j2.theta")] is :too_weak(_)
 }
 
 test "in a small cluster of poses, nothing that's revealed is above the limit" (seed: u32) {
-  findings = findings_for(bench.arm_from(bench.six_axis), seed, (edit row) => {
+  findings = findings_for(six_axis, seed, (edit row) => {
     for edit reading in row { reading = 30.0 + reading / 100.0 }
   })
 
@@ -109,7 +105,7 @@ test "in a small cluster of poses, nothing that's revealed is above the limit" (
 
 test "the standard errors and the lever are the textbook's, and within the limit" (seed: u32) {
   var rng = random.new(seed)
-  arm = bench.arm_from(each(bench.planar, bench.scara, bench.six_axis))
+  arm = each(planar, bench.scara, six_axis)
   model = Model { arm, device: bench.random_frame(edit rng) }
   rows = bench.random_readings(arm, 15, edit rng, span: each(5.0, 150.0))
   var poses = bench.measure(model, rows, 0.0, edit rng)
@@ -134,7 +130,7 @@ type Use = parked | two_stops | coupled | free
 // Enough poses would meet any limit on the gain, so there's none here.
 test "jitter reveals nothing that the same poses couldn't without it" (uses: [Use; 6], seed: u32) {
   var rng = random.new(seed)
-  arm = bench.arm_from(each(bench.planar, bench.scara, bench.six_axis))
+  arm = each(planar, bench.scara, six_axis)
   model = Model { arm, device: space.Pose.identity() }
   var rows = bench.random_readings(arm, 60, edit rng)
   for edit row in rows {
@@ -179,9 +175,7 @@ test "what the poses reveal of the tool alone is revealed in every fit, unless i
   seed: u32,
 ) {
   var rng = random.new(seed)
-  var arm = bench.arm_from(each(bench.scara, bench.six_axis))
-  for edit value in arm.values[5 * arm.joints.size..] { value = rng.normal() * 150.0 }
-
+  arm = bench.with_tool(each(bench.scara, six_axis), bench.random_vector(edit rng) * 150.0)
   model = Model { arm, device: space.Pose.identity() }
   poses = uneven_poses(model, edit rng)
   line.refuse_nominal_tool(arm, poses, linearize(model, poses)) catch _ { return }

@@ -3,9 +3,8 @@ import ./bench
 import ./device
 
 // Returns an arm with exact joints and a long tool, a guess that has its usual tool, and poses.
-fn with_long_tool(arm_text: Str, span: F64, seed: Int) -> (Model, Model, List<Pose>) {
+fn with_long_tool(nominal: Arm, span: F64, seed: Int) -> (Model, Model, List<Pose>) {
   var rng = random.new(seed)
-  nominal = bench.arm_from(arm_text)
   tip = bench.random_vector(edit rng) * 1000.0
   truth = Model {
     arm: bench.with_errors(nominal, [("tool.x", tip.x), ("tool.y", tip.y)]),
