@@ -141,3 +141,78 @@ pub fn random_samples(arm: Arm, count: Size, noise: F64, seed: Int) -> List<Samp
   measure(truth, random_readings(arm, count, edit rng), noise, edit rng)
     .flat_map(pose => pose.samples)
 }
+
+// A true arm, the device that measures it, and the random numbers for whatever else a test draws.
+pub data Rig { truth: Model, rng: Rng }
+
+// The arm is exactly this one, and the device stands anywhere.
+pub fn Rig.new(arm: Arm, seed: Int) -> Rig {
+  var rng = random.new(seed)
+  device = random_frame(edit rng)
+  Rig { truth: Model { arm, device }, rng }
+}
+
+// The arm is exactly this one, and the device's frame is the base's.
+pub fn Rig.at_base(arm: Arm, seed: Int) -> Rig {
+  Rig { truth: Model { arm, device: space.Pose.identity() }, rng: random.new(seed) }
+}
+
+// The arm has factory errors, and the device stands anywhere.
+pub fn Rig.as_built(nominal: Arm, seed: Int) -> Rig {
+  var rig = Rig.at_base(nominal, seed)
+  rig.add_factory_errors()
+  rig.truth.device = random_frame(edit rig.rng)
+  rig
+}
+
+// Adds an error of about 0.5 mm or 0.1 degree to every dimension.
+pub fn Rig.add_factory_errors(edit self) {
+  for dimension in @truth.arm.dimensions() {
+    size = if @truth.arm.parameter(dimension).motion == :slide { 0.5 } else { 0.1 }
+    @truth.arm.values[dimension] += @rng.normal() * size
+  }
+}
+
+// `size` is the standard deviation of each coordinate.
+pub fn Rig.mount_random_tool(edit self, size: F64) {
+  @truth.arm = with_tool(@truth.arm, random_vector(edit @rng) * size)
+}
+
+// Picks any share of the dimensions, from none to all.
+pub fn Rig.random_dimensions(edit self) -> List<Dimension> {
+  share = @rng.float()
+  @truth.arm.dimensions().filter(_ => @rng.float() < share)
+}
+
+// Returns rows of readings between -span and span.
+pub fn Rig.random_readings(edit self, count: Size, span: F64 = 150.0) -> List<List<F64>> {
+  width = @truth.arm.joints.size
+  List.filled_by(count, _ => List.filled_by(width, _ => (@rng.float() * 2.0 - 1.0) * span))
+}
+
+// Measures each row once. `noise` is the standard deviation of each coordinate.
+pub fn Rig.samples_at(edit self, rows: [List<F64>], noise: F64) -> List<Sample> {
+  var samples = List<Sample>()
+  for index, readings in rows {
+    exact = @truth.device.inverse().transform_point(tool_position(@truth.arm, readings))
+    measured = exact + random_vector(edit @rng) * noise
+    samples.push(Sample { line: index + 2, readings, measured })
+  }
+
+  samples
+}
+
+// The same, with each measurement as a pose of its own.
+pub fn Rig.poses_at(edit self, rows: [List<F64>], noise: F64) -> List<Pose> {
+  @samples_at(rows, noise).map(sample => Pose { samples: [sample] })
+}
+
+pub fn Rig.random_samples(edit self, count: Size, noise: F64, span: F64 = 150.0) -> List<Sample> {
+  rows = @random_readings(count, span)
+  @samples_at(rows, noise)
+}
+
+pub fn Rig.random_poses(edit self, count: Size, noise: F64, span: F64 = 150.0) -> List<Pose> {
+  rows = @random_readings(count, span)
+  @poses_at(rows, noise)
+}

@@ -1,15 +1,15 @@
 import random
 import vectors { vec3 }
-import ./bench
+import ./bench { Rig }
 import ./model { Model }
 
 // Locates the device from exact measurements, and returns it with its worst miss.
 fn relocate(arm: Arm, device: Frame) -> (Frame, F64) {
-  var rng = random.new(1)
-  truth = Model { arm, device }
-  measured = bench.measure(truth, bench.random_readings(truth.arm, 8, edit rng), 0.0, edit rng)
-  found = locate(truth.arm, measured)
-  (found, Model { ..truth, device: found }.accuracy(measured).worst)
+  var rig = Rig.at_base(arm, 1)
+  rig.truth.device = device
+  measured = rig.random_poses(8, 0.0)
+  found = locate(rig.truth.arm, measured)
+  (found, Model { ..rig.truth, device: found }.accuracy(measured).worst)
 }
 
 test "the device is found wherever it stands, even from points in a plane" (seed: u32) {

@@ -1,7 +1,6 @@
-import random
 import vectors { vec3 }
 import ./arm { Joint, JointKind }
-import ./bench
+import ./bench { Rig }
 import ./kinematics
 import ./textbook
 
@@ -20,11 +19,9 @@ const six_axis_errors: [(Str, F64)] = [
 
 // Returns the true arm, and the estimate from 60 poses.
 fn calibrate_six_axis(nominal: Arm, noise: F64, seed: Int) -> (Arm, Estimate) {
-  var rng = random.new(seed)
-  true_arm = bench.with_errors(bench.six_axis, six_axis_errors)
-  truth = Model { arm: true_arm, device: bench.random_frame(edit rng) }
-  measured = bench.measure(truth, bench.random_readings(nominal, 60, edit rng), noise, edit rng)
-  (true_arm, from_poses(nominal, measured))
+  var rig = Rig(bench.with_errors(bench.six_axis, six_axis_errors), seed)
+  measured = rig.random_poses(60, noise)
+  (rig.truth.arm, from_poses(nominal, measured))
 }
 
 fn is_near(found: Arm, truth: Arm) -> Bool {
@@ -59,12 +56,11 @@ test "the stated uncertainties match the real errors" {
 }
 
 test "a noisier device reveals less from the same poses" {
-  var rng = random.new(3)
   nominal = bench.six_axis
-  truth = bench.as_built(nominal, edit rng)
-  rows = bench.random_readings(nominal, 40, edit rng, span: 30.0)
-  precise = from_poses(nominal, bench.measure(truth, rows, 0.01, edit rng))
-  rough = from_poses(nominal, bench.measure(truth, rows, 1.0, edit rng))
+  var rig = Rig.as_built(nominal, 3)
+  rows = rig.random_readings(40, span: 30.0)
+  precise = from_poses(nominal, rig.poses_at(rows, 0.01))
+  rough = from_poses(nominal, rig.poses_at(rows, 1.0))
   expect rough.findings.revealed().size < precise.findings.revealed().size
 }
 
@@ -73,17 +69,16 @@ fn with_stub(length: F64) -> Arm { bench.with_errors(bench.planar, [("j2.a", len
 
 // Calibrates an arm whose j2.theta has this gain, and whose first link is 1 mm too long.
 fn calibrate_stub(gain: F64, noise: F64, count: Size = 200) -> (List<Pose>, Estimate) {
-  var rng = random.new(1)
-  rows = bench.random_readings(with_stub(1.0), count, edit rng)
-  device = bench.random_frame(edit rng)
-  sampled = bench.measure(Model { arm: with_stub(1.0), device }, rows, 0.0, edit rng)
-  fitted = ["j2.theta", "j1.a", "j2.a"].map(label => bench.dimension_named(with_stub(1.0), label))
+  var rig = Rig(with_stub(1.0), 1)
+  rows = rig.random_readings(count)
+  sampled = rig.poses_at(rows, 0.0)
+  fitted = bench.dimensions_named(with_stub(1.0), ["j2.theta", "j1.a", "j2.a"])
   gain_at_one = textbook.unit_errors(with_stub(1.0), sampled, fitted)[0]
     * textbook.longest_lever(with_stub(1.0), sampled)
 
   nominal = with_stub(gain_at_one / gain)
-  truth = Model { arm: bench.with_errors(nominal, [("j1.a", 1.0)]), device }
-  measured = bench.measure(truth, rows, noise, edit rng)
+  rig.truth.arm = bench.with_errors(nominal, [("j1.a", 1.0)])
+  measured = rig.poses_at(rows, noise)
   (measured, from_poses(nominal, measured))
 }
 
@@ -113,13 +108,10 @@ test "a dimension may be as uncertain as the nominal arm is wrong, and no more" 
 
 // The final fit leaves out dimensions that are wrong, so what it leaves is more than noise.
 test "in a small cluster of poses, the limit still goes by the device's real noise" {
-  var rng = random.new(1)
-  nominal = bench.six_axis
   var trial_total = 0.0, final_total = 0.0
-  for _ in 0..20 {
-    truth = bench.as_built(nominal, edit rng)
-    rows = bench.random_readings(nominal, 30, edit rng, span: 5.0)
-    found = from_poses(nominal, bench.measure(truth, rows, 0.02, edit rng))
+  for seed in 0..20 {
+    var rig = Rig.as_built(bench.six_axis, seed)
+    found = from_poses(bench.six_axis, rig.random_poses(30, 0.02, span: 5.0))
     trial_total += found.trial_noise
     final_total += found.noise
   }
@@ -154,11 +146,10 @@ test "any chain, wrong in every dimension, predicts new poses to about the noise
   tool: [Multiple; 3],
   seed: u32,
 ) {
-  var rng = random.new(seed)
   nominal = arm_of(chain, tool)
-  truth = bench.as_built(nominal, edit rng)
-  measured = bench.measure(truth, bench.random_readings(nominal, 60, edit rng), 0.02, edit rng)
-  fresh = bench.measure(truth, bench.random_readings(nominal, 20, edit rng), 0.0, edit rng)
+  var rig = Rig.as_built(nominal, seed)
+  measured = rig.random_poses(60, 0.02)
+  fresh = rig.random_poses(20, 0.0)
   if stays_on_one_line(nominal, measured) {
     expect from_poses(nominal, measured) fails line.OnOneLine.nominal_tool
   } else {
@@ -174,53 +165,47 @@ test "an angle that has no lever until the tool is located stays near its nomina
     revolute j3 theta=0 d=0 a=0 alpha=0
     tool x=0 y=0 z=0
     """)
-  var rng = random.new(each(0..40))
-  truth = bench.as_built(bench.with_errors(nominal, [("tool.x", 5.0)]), edit rng)
-  measured = bench.measure(truth, bench.random_readings(nominal, 60, edit rng), 0.02, edit rng)
+  var rig = Rig.as_built(bench.with_errors(nominal, [("tool.x", 5.0)]), each(0..40))
+  measured = rig.random_poses(60, 0.02)
   for at, value in from_poses(nominal, measured).corrected.arm.values {
     expect value.is_near(nominal.values[at], 10.0)
   }
 }
 
 test "an error that a still joint hides isn't magnified by the dimensions that absorb it" {
-  var rng = random.new(each(0..20))
   nominal = each(bench.six_axis, with_tool_on_axis)
-  truth = Model {
-    arm: bench.with_errors(nominal, [("j4.d", 1.0)]),
-    device: bench.random_frame(edit rng),
-  }
-
-  var rows = bench.random_readings(nominal, 60, edit rng, span: 90.0)
+  var rig = Rig(bench.with_errors(nominal, [("j4.d", 1.0)]), each(0..20))
+  var rows = rig.random_readings(60, span: 90.0)
   for edit row in rows { row[3] = 0.0 }
 
-  found = from_poses(nominal, bench.measure(truth, rows, 0.0, edit rng))
+  found = from_poses(nominal, rig.poses_at(rows, 0.0))
   for at, value in found.corrected.arm.values { expect value.is_near(nominal.values[at], 1.5) }
 }
 
 // The encoder reports turns that the joint never made, so the best fit puts the tool on its axis.
 test "thousands of poses don't make a still joint's jitter reveal where the tool is" {
-  var rng = random.new(1)
   nominal = bench.six_axis
-  var rows = bench.random_readings(nominal, 5000, edit rng)
+  var rig = Rig.as_built(nominal, 1)
+  var rows = rig.random_readings(5000)
   for edit row in rows { row[5] = 0.0 }
 
-  var measured = bench.measure(bench.as_built(nominal, edit rng), rows, 0.02, edit rng)
-  for edit pose in measured { pose.samples[0].readings[5] = rng.float() * 0.1 - 0.05 }
+  var measured = rig.poses_at(rows, 0.02)
+  for edit pose in measured { pose.samples[0].readings[5] = rig.rng.float() * 0.1 - 0.05 }
 
   found = from_poses(nominal, measured)
   for at, value in found.corrected.arm.values { expect value.is_near(nominal.values[at], 3.0) }
 }
 
 test "the jitter of five still joints doesn't add up to reveal where the tool is" {
-  var rng = random.new(1)
   nominal = bench.six_axis
-  var rows = bench.random_readings(nominal, 1000, edit rng)
+  var rig = Rig.as_built(nominal, 1)
+  var rows = rig.random_readings(1000)
   for edit row in rows { row = [row[0], 40.0, 40.0, -10.0, 40.0, 40.0] }
 
-  var measured = bench.measure(bench.as_built(nominal, edit rng), rows, 0.02, edit rng)
+  var measured = rig.poses_at(rows, 0.02)
   steady = from_poses(nominal, measured).corrected.arm
   for edit pose in measured {
-    for edit reading in pose.samples[0].readings { reading += F64(rng.below(2)) * 0.1 - 0.05 }
+    for edit reading in pose.samples[0].readings { reading += F64(rig.rng.below(2)) * 0.1 - 0.05 }
   }
 
   found = from_poses(nominal, measured)
@@ -229,10 +214,9 @@ test "the jitter of five still joints doesn't add up to reveal where the tool is
 
 // Estimates the six-axis arm from 40 exact poses.
 fn estimate_holding(labels: [Str], errors: [(Str, F64)]) -> Estimate {
-  var rng = random.new(1)
   nominal = bench.six_axis
-  truth = Model { arm: bench.with_errors(nominal, errors), device: bench.random_frame(edit rng) }
-  measured = bench.measure(truth, bench.random_readings(nominal, 40, edit rng), 0.0, edit rng)
+  var rig = Rig(bench.with_errors(nominal, errors), 1)
+  measured = rig.random_poses(40, 0.0)
   from_poses(nominal, measured, bench.dimensions_named(nominal, labels))
 }
 
@@ -249,14 +233,15 @@ test "holding a tool that was measured reveals the last joint's offset" {
 
 // The joints' angles are out by about 0.1 degree, and their lengths by about 0.5 mm.
 test "wherever a held probe is near the last axis, a sound arm's angles change little" (seed: u32) {
-  var rng = random.new(seed)
-  probe = vec3(rng.float() * 10.0 - 5.0, rng.float() * 10.0 - 5.0, 60.0 + rng.float() * 300.0)
-  nominal = bench.with_tool(each(bench.scara, bench.six_axis), probe)
+  drawn = each(bench.scara, bench.six_axis)
+  var rig = Rig.as_built(drawn, seed)
+  probe =
+    vec3(rig.rng.float() * 10.0 - 5.0, rig.rng.float() * 10.0 - 5.0, 60.0 + rig.rng.float() * 300.0)
+  nominal = bench.with_tool(drawn, probe)
   held = nominal.dimensions().filter(at => nominal.joint_of(at) is none)
-  var truth = bench.as_built(nominal, edit rng)
-  truth.arm = bench.with_tool(truth.arm, probe)
+  rig.truth.arm = bench.with_tool(rig.truth.arm, probe)
 
-  measured = bench.measure(truth, bench.random_readings(nominal, 40, edit rng), 0.02, edit rng)
+  measured = rig.random_poses(40, 0.02)
   found = from_poses(nominal, measured, held).corrected
   expect found.accuracy(measured).rms < 0.05
   for at, value in found.arm.values {
@@ -272,11 +257,9 @@ test "a held coordinate of the tool stays nominal in 'before', and the others ar
 
 // The tool's true position gives j6.theta a lever, and j2.a's error leaves a large miss.
 test "a held error doesn't change the noise, the lever or the tool that the choice goes by" {
-  var rng = random.new(1)
   nominal = with_tool_on_axis
-  true_arm = bench.with_errors(nominal, [("j2.a", 10.0), ("tool.x", 100.0)])
-  truth = Model { arm: true_arm, device: bench.random_frame(edit rng) }
-  measured = bench.measure(truth, bench.random_readings(nominal, 40, edit rng), 0.02, edit rng)
+  var rig = Rig(bench.with_errors(nominal, [("j2.a", 10.0), ("tool.x", 100.0)]), 1)
+  measured = rig.random_poses(40, 0.02)
 
   free = bench.dimensions_named(nominal, ["j2.theta", "j6.theta"])
   full = from_poses(nominal, measured)
@@ -290,13 +273,13 @@ test "on any chain, what's held stays nominal, and the rest is the least squares
   tool: [Multiple; 3],
   seed: u32,
 ) {
-  var rng = random.new(seed)
+  var rig = Rig.as_built(arm_of(chain, tool), seed)
 
   // These nominal values have more digits than a correction is rounded to.
-  nominal = bench.as_built(arm_of(chain, tool), edit rng).arm
-  truth = bench.as_built(nominal, edit rng)
-  measured = bench.measure(truth, bench.random_readings(nominal, 30, edit rng), 0.02, edit rng)
-  held = bench.random_dimensions(nominal, edit rng)
+  nominal = rig.truth.arm
+  rig.add_factory_errors()
+  measured = rig.random_poses(30, 0.02)
+  held = rig.random_dimensions()
 
   // Holding doesn't change which poses are refused.
   _ = from_poses(nominal, measured) catch e {
@@ -329,14 +312,12 @@ test "on any chain, what's held stays nominal, and the rest is the least squares
 // Estimates from poses that are close together, with a long tool that's given as zeros. Some of the
 // joints' dimensions are held, and always j1.theta, so that it's never the full fit.
 fn estimate_guessed(seed: Int) -> (List<Pose>, Estimate) {
-  var rng = random.new(seed)
   nominal = bench.with_zero_tool(bench.scara)
-  var truth = bench.as_built(nominal, edit rng)
-  truth.arm = bench.with_tool(truth.arm, bench.random_vector(edit rng) * 500.0)
+  var rig = Rig.as_built(nominal, seed)
+  rig.mount_random_tool(500.0)
 
-  rows = bench.random_readings(nominal, 18, edit rng, span: 20.0)
-  measured = bench.measure(truth, rows, 0.02, edit rng)
-  held = bench.random_dimensions(nominal, edit rng).filter(at => at < 20)
+  measured = rig.random_poses(18, 0.02, span: 20.0)
+  held = rig.random_dimensions().filter(at => at < 20)
   (measured, from_poses(nominal, measured, held + [0]))
 }
 

@@ -1,22 +1,20 @@
 import random
-import ./bench
+import ./bench { Rig }
 import ./device
 
 // Returns an arm with exact joints and a long tool, a guess that has its usual tool, and poses.
 fn with_long_tool(nominal: Arm, span: F64, seed: Int) -> (Model, Model, List<Pose>) {
-  var rng = random.new(seed)
-  tip = bench.random_vector(edit rng) * 1000.0
-  truth = Model {
-    arm: bench.with_errors(nominal, [("tool.x", tip.x), ("tool.y", tip.y)]),
-    device: bench.random_frame(edit rng),
-  }
+  var rig = Rig.at_base(nominal, seed)
+  tip = bench.random_vector(edit rig.rng) * 1000.0
+  rig.truth.arm = bench.with_errors(nominal, [("tool.x", tip.x), ("tool.y", tip.y)])
+  rig.truth.device = bench.random_frame(edit rig.rng)
 
-  measured = bench.measure(truth, bench.random_readings(nominal, 12, edit rng, span), 0.0, edit rng)
-  (truth, Model { arm: nominal, device: device.locate(nominal, measured) }, measured)
+  measured = rig.random_poses(12, 0.0, span)
+  (rig.truth, Model { arm: nominal, device: device.locate(nominal, measured) }, measured)
 }
 
 fn x_and_y(model: Model) -> List<Dimension> {
-  ["tool.x", "tool.y"].map(label => bench.dimension_named(model.arm, label))
+  bench.dimensions_named(model.arm, ["tool.x", "tool.y"])
 }
 
 test "the tool and the frame are found, however far off the guess is" (seed: u32) {
