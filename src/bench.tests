@@ -83,23 +83,6 @@ pub fn random_frame(edit rng: Rng) -> Frame {
   }
 }
 
-// Returns rows of readings between -span and span.
-pub fn random_readings(arm: Arm, count: Size, edit rng: Rng, span: F64 = 150.0) -> List<List<F64>> {
-  List.filled_by(count, _ => List.filled_by(arm.joints.size, _ => (rng.float() * 2.0 - 1.0) * span))
-}
-
-// Measures each row once. `noise` is the standard deviation of each coordinate.
-pub fn measure(truth: Model, rows: [List<F64>], noise: F64, edit rng: Rng) -> List<Pose> {
-  var poses = List<Pose>()
-  for index, readings in rows {
-    exact = truth.device.inverse().transform_point(tool_position(truth.arm, readings))
-    measured = exact + random_vector(edit rng) * noise
-    poses.push(Pose { samples: [Sample { line: index + 2, readings, measured }] })
-  }
-
-  poses
-}
-
 pub fn dimension_named(arm: Arm, label: Str) -> Dimension {
   for dimension in 0..arm.values.size {
     if arm.label(dimension) == label { return dimension }
@@ -112,34 +95,10 @@ pub fn dimensions_named(arm: Arm, labels: [Str]) -> List<Dimension> {
   labels.map(label => dimension_named(arm, label))
 }
 
-// Picks any share of the dimensions, from none to all.
-pub fn random_dimensions(arm: Arm, edit rng: Rng) -> List<Dimension> {
-  share = rng.float()
-  arm.dimensions().filter(_ => rng.float() < share)
-}
-
 // Returns the arm as it left the factory, with errors such as ("j2.a", 0.8).
 pub fn with_errors(take arm: Arm, errors: [(Str, F64)]) -> Arm {
   for (label, error) in errors { arm.values[dimension_named(arm, label)] += error }
   arm
-}
-
-// Returns the arm with an error of about 0.5 mm or 0.1 degree in every dimension, and a device.
-pub fn as_built(take arm: Arm, edit rng: Rng) -> Model {
-  for dimension in arm.dimensions() {
-    size = if arm.parameter(dimension).motion == :slide { 0.5 } else { 0.1 }
-    arm.values[dimension] += rng.normal() * size
-  }
-
-  Model { arm, device: random_frame(edit rng) }
-}
-
-// Measures random poses of an arm, with a device that stands anywhere.
-pub fn random_samples(arm: Arm, count: Size, noise: F64, seed: Int) -> List<Sample> {
-  var rng = random.new(seed)
-  truth = Model { arm, device: random_frame(edit rng) }
-  measure(truth, random_readings(arm, count, edit rng), noise, edit rng)
-    .flat_map(pose => pose.samples)
 }
 
 // A true arm, the device that measures it, and the random numbers for whatever else a test draws.
@@ -215,4 +174,10 @@ pub fn Rig.random_samples(edit self, count: Size, noise: F64, span: F64 = 150.0)
 pub fn Rig.random_poses(edit self, count: Size, noise: F64, span: F64 = 150.0) -> List<Pose> {
   rows = @random_readings(count, span)
   @poses_at(rows, noise)
+}
+
+// For a test that needs nothing else from its rig.
+pub fn random_samples(arm: Arm, count: Size, noise: F64, seed: Int) -> List<Sample> {
+  var rig = Rig(arm, seed)
+  rig.random_samples(count, noise)
 }

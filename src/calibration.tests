@@ -1,6 +1,5 @@
-import random
 import vectors
-import ./bench { planar }
+import ./bench { Rig, planar }
 import ./poses { Pose, SharedPose }
 
 const stretched: Arm = bench.with_errors(planar, [("j1.a", 2.0)])
@@ -69,10 +68,10 @@ test "the checking poses have no say in where the tool is located" (seed: u32) {
 test "holding changes neither the checking poses nor the full fit, and they sway neither fit" (
   seed: u32,
 ) {
-  var rng = random.new(seed)
   nominal = each(bench.planar, bench.scara, bench.six_axis)
-  var samples = bench.random_samples(bench.as_built(nominal, edit rng).arm, 20, 0.01, seed)
-  held = bench.random_dimensions(nominal, edit rng)
+  var rig = Rig.as_built(nominal, seed)
+  var samples = rig.random_samples(20, 0.01)
+  held = rig.random_dimensions()
   (plain, holding) = (calibrate(nominal, samples), calibrate(nominal, samples, held))
   expect holding.split == plain.split and holding.full_fit == plain.held_fit
 
@@ -139,10 +138,10 @@ test "the file to check on can refuse a correction, but can't change it" (seed: 
 }
 
 test "whatever that file holds, both fits and the located tool are the same" (seed: u32) {
-  var rng = random.new(seed)
   nominal = each(bench.scara, bench.six_axis)
-  samples = bench.random_samples(bench.as_built(nominal, edit rng).arm, 20, 0.01, seed)
-  held = bench.random_dimensions(nominal, edit rng)
+  var rig = Rig.as_built(nominal, seed)
+  samples = rig.random_samples(20, 0.01)
+  held = rig.random_dimensions()
   honest = calibrate(nominal, samples[..16], held, check_file(samples[16..]))
 
   unrelated = bench.random_samples(nominal, 9, 50.0, Int(seed) + 1)
@@ -166,9 +165,9 @@ fn calibrate_with_slip(slipped: Size, held: [Dimension]) -> Calibration {
 test "whatever is held, the miss is too large just when most checking poses are far off" (
   seed: u32,
 ) {
-  var rng = random.new(seed)
+  var rig = Rig(planar, seed)
   slipped = each(0..6)
-  result = calibrate_with_slip(slipped, bench.random_dimensions(planar, edit rng))
+  result = calibrate_with_slip(slipped, rig.random_dimensions())
   expect result.misses_too_much() == (slipped >= 3)
 }
 

@@ -1,7 +1,7 @@
 import random
 import vectors { vec3 }
 import extra/space
-import ./bench
+import ./bench { Rig, planar, scara, six_axis }
 import ./calibration { CheckFile, calibrate }
 import ./device
 import ./model { Model }
@@ -9,20 +9,18 @@ import ./samples { Sample }
 import ./textbook { Misses, Point }
 
 fn calibrate_planar(errors: [(Str, F64)], held: [Str] = []) -> Calibration {
-  nominal = bench.planar
-  samples = bench.random_samples(bench.with_errors(nominal, errors), 20, 0.0, 1)
-  calibrate(nominal, samples, bench.dimensions_named(nominal, held))
+  samples = bench.random_samples(bench.with_errors(planar, errors), 20, 0.0, 1)
+  calibrate(planar, samples, bench.dimensions_named(planar, held))
 }
 
 test "the file holds the arm that was checked, and lists each dimension that's kept" (seed: u32) {
-  var rng = random.new(seed)
+  var rig = Rig.as_built(each(planar, scara, six_axis), seed)
 
   // These nominal values have more digits than a correction is rounded to.
-  drawn = each(bench.planar, bench.scara, bench.six_axis)
-  nominal = bench.as_built(drawn, edit rng).arm
-  truth = bench.as_built(nominal, edit rng).arm
-  held = if each(false, true) { bench.random_dimensions(nominal, edit rng) } else { [] }
-  result = calibrate(nominal, bench.random_samples(truth, 30, 0.02, seed), held)
+  nominal = rig.truth.arm
+  rig.add_factory_errors()
+  held = if each(false, true) { rig.random_dimensions() } else { [] }
+  result = calibrate(nominal, rig.random_samples(30, 0.02), held)
 
   text = correction_file(result)
   written = Model { ..result.held_fit.corrected, arm: arm_file.parse(text) }
@@ -46,10 +44,10 @@ fn labels_under(text: Str, title: Str) -> List<Text> {
 }
 
 test "each dimension is in just one list, and the held ones are in the arm's order" (seed: u32) {
-  var rng = random.new(seed)
-  nominal = each(bench.planar, bench.scara, bench.six_axis)
-  samples = bench.random_samples(bench.as_built(nominal, edit rng).arm, 20, 0.02, seed)
-  held = bench.random_dimensions(nominal, edit rng)
+  nominal = each(planar, scara, six_axis)
+  var rig = Rig.as_built(nominal, seed)
+  samples = rig.random_samples(20, 0.02)
+  held = rig.random_dimensions()
   result = calibrate(nominal, samples, held.reversed())
 
   revealed = labels_under(for_terminal(result), "Revealed by the poses")
@@ -72,13 +70,9 @@ test "the fifth row has the accuracy that the same poses give with nothing held"
 
 // Calibrates from 30 noisy poses, of which the first 10 are measured twice.
 fn calibrate_noisy(nominal: Arm, seed: Int) -> Calibration {
-  var rng = random.new(seed)
-  truth = bench.as_built(nominal, edit rng)
-  rows = bench.random_readings(nominal, 30, edit rng)
-  calibrate(
-    nominal,
-    bench.measure(truth, rows + rows[..10], 0.1, edit rng).flat_map(pose => pose.samples),
-  )
+  var rig = Rig.as_built(nominal, seed)
+  rows = rig.random_readings(30)
+  calibrate(nominal, rig.samples_at(rows + rows[..10], 0.1))
 }
 
 // Returns the numbers that follow a title, on the first line that has it. Words such as "x=1"
@@ -101,6 +95,11 @@ fn by_printed_frame(text: Str, measured: Point) -> Point {
   )
 }
 
+fn worst_by_printed_frame(text: Str, arm: Arm, result: Calibration) -> F64 {
+  poses = result.split.fitting + result.split.checking
+  textbook.misses(arm, poses, point => by_printed_frame(text, point)).worst
+}
+
 fn rounds_to(exact: F64, shown: F64) -> Bool { shown.is_near(exact, 0.0000501) }
 
 fn misses_of(arm: Arm, frame: Frame, poses: [Pose]) -> Misses {
@@ -108,7 +107,7 @@ fn misses_of(arm: Arm, frame: Frame, poses: [Pose]) -> Misses {
 }
 
 test "each accuracy that's shown is that of the arm and the poses that it names" (seed: u32) {
-  result = calibrate_noisy(each(bench.planar, bench.six_axis), seed)
+  result = calibrate_noisy(each(planar, six_axis), seed)
   (fitting, checking) = (result.split.fitting, result.split.checking)
   file = correction_file(result)
   (written, new_frame) = (arm_file.parse(file), result.held_fit.corrected.device)
@@ -142,18 +141,16 @@ test "each accuracy that's shown is that of the arm and the poses that it names"
 // Calibrates with the tool as zeros, from 16 poses of which one is 5 mm off. Also returns the
 // nominal joints, with the true values of the tool's revealed coordinates.
 fn calibrate_guessed(drawn: Arm, tool_size: F64, span: F64, seed: Int) -> (Calibration, Arm) {
-  var rng = random.new(seed)
   nominal = bench.with_zero_tool(drawn)
-  var truth = bench.as_built(nominal, edit rng)
-  truth.arm = bench.with_tool(truth.arm, bench.random_vector(edit rng) * tool_size)
+  var rig = Rig.as_built(nominal, seed)
+  rig.mount_random_tool(tool_size)
 
-  rows = bench.random_readings(nominal, 16, edit rng, span)
-  var samples = bench.measure(truth, rows, 0.02, edit rng).flat_map(pose => pose.samples)
+  var samples = rig.random_samples(16, 0.02, span)
   samples[0].measured.x += 5.0
 
   result = calibrate(nominal, samples)
   var with_true_tool = copy nominal
-  for at in revealed_of_tool(result) { with_true_tool.values[at] = truth.arm.values[at] }
+  for at in revealed_of_tool(result) { with_true_tool.values[at] = rig.truth.arm.values[at] }
   (result, with_true_tool)
 }
 
@@ -184,7 +181,7 @@ fn locate_slowly(take arm: Arm, coordinates: [Dimension], poses: [Pose]) -> Mode
 test "a fit is an improvement just when it beats the nominal joints with the tool located" (
   seed: u32,
 ) {
-  (result, with_true_tool) = calibrate_guessed(each(bench.scara, bench.six_axis), 60.0, 150.0, seed)
+  (result, with_true_tool) = calibrate_guessed(each(scara, six_axis), 60.0, 150.0, seed)
   rival = locate_slowly(with_true_tool, revealed_of_tool(result), result.split.fitting)
   to_beat = misses_of(rival.arm, rival.device, result.split.checking).rms
   expect result.is_improvement() == (to_beat - result.after.rms >= 0.0001)
@@ -195,7 +192,7 @@ test "a fit is an improvement just when it beats the nominal joints with the too
 test "however far off the guess is, the tool's true position fits no better than before" (
   seed: u32,
 ) {
-  drawn = each(bench.planar, bench.scara, bench.six_axis)
+  drawn = each(planar, scara, six_axis)
   (result, with_true_tool) = calibrate_guessed(drawn, 1000.0, each(20.0, 150.0), seed)
   fitting = result.split.fitting
   by_true_tool = misses_of(with_true_tool, device.locate(with_true_tool, fitting), fitting).rms
@@ -206,13 +203,13 @@ test "however far off the guess is, the tool's true position fits no better than
 // With the first seed the fit ends in a false minimum, and with the second just short of the true
 // one.
 test "finding the tool alone is no improvement, even if the checking poses happen to favor it" {
-  (result, _) = calibrate_guessed(bench.planar, 300.0, 5.0, each(186, 3000))
+  (result, _) = calibrate_guessed(planar, 300.0, 5.0, each(186, 3000))
   expect revealed_of_tool(result) == result.held_fit.findings.revealed()
   expect result.before.rms - result.after.rms >= 0.0001 and not result.is_improvement()
 }
 
 test "each correction that's shown is the file's, with its standard error" (seed: u32) {
-  result = calibrate_noisy(each(bench.planar, bench.six_axis), seed)
+  result = calibrate_noisy(each(planar, six_axis), seed)
   written = arm_file.parse(correction_file(result))
   (fitting, revealed) = (result.split.fitting, result.held_fit.findings.revealed())
 
@@ -235,40 +232,32 @@ test "each correction that's shown is the file's, with its standard error" (seed
 
 // With a pitch of 90 degrees, roll and yaw turn about one axis.
 test "the frame that's shown is the device's, however it's tilted" (seed: u32) {
-  var rng = random.new(seed)
+  var rig = Rig.at_base(bench.with_errors(planar, [("j2.theta", 2.0)]), seed)
   pitch = each(0.0, 40.0, 89.99, 89.99999, 90.0, -90.0, 180.0)
   turns = [
-    vec3(0.0, 0.0, rng.float() * 360.0),
+    vec3(0.0, 0.0, rig.rng.float() * 360.0),
     vec3(0.0, pitch, 0.0),
-    vec3(rng.float() * 360.0, 0.0, 0.0),
+    vec3(rig.rng.float() * 360.0, 0.0, 0.0),
   ].map(degrees => space.Quat.from_rotation_vector(degrees.map(F64.to_radians)))
-  frame = space.Pose { turn: turns[0].times(turns[1]).times(turns[2]), at: vec3(900.0, -40.0, 7.0) }
-
-  nominal = bench.planar
-  truth = Model { arm: bench.with_errors(nominal, [("j2.theta", 2.0)]), device: frame }
-  measured = bench.measure(truth, bench.random_readings(nominal, 12, edit rng), 0.0, edit rng)
-  result = calibrate(nominal, measured.flat_map(pose => pose.samples))
+  turn = turns[0].times(turns[1]).times(turns[2])
+  rig.truth.device = space.Pose { turn, at: vec3(900.0, -40.0, 7.0) }
+  result = calibrate(planar, rig.random_samples(12, 0.0))
 
   // Three angles are each rounded by up to 0.00005 degree, on a lever of up to 1400 mm.
   for text in [for_terminal(result), correction_file(result)] {
-    expect textbook.misses(truth.arm, measured, point => by_printed_frame(text, point)).worst
-      < 0.004
+    expect worst_by_printed_frame(text, rig.truth.arm, result) < 0.004
   }
 }
 
 // Returns the worst miss of exact measurements, by the arm and the frame that are in the file.
 fn miss_by_file(distance: F64, seed: Int) -> F64 {
-  var rng = random.new(seed)
-  nominal = bench.planar
-  frame = bench.random_frame(edit rng)
-  truth = Model {
-    arm: bench.with_errors(nominal, [("j1.a", 1.0)]),
-    device: space.Pose { ..frame, at: frame.at * (distance / frame.at.length()) },
-  }
+  var rig = Rig(bench.with_errors(planar, [("j1.a", 1.0)]), seed)
+  edit origin = rig.truth.device.at
+  origin = origin * (distance / origin.length())
 
-  measured = bench.measure(truth, bench.random_readings(nominal, 12, edit rng), 0.0, edit rng)
-  file = correction_file(calibrate(nominal, measured.flat_map(pose => pose.samples)))
-  textbook.misses(arm_file.parse(file), measured, point => by_printed_frame(file, point)).worst
+  result = calibrate(planar, rig.random_samples(12, 0.0))
+  file = correction_file(result)
+  worst_by_printed_frame(file, arm_file.parse(file), result)
 }
 
 test "the file's frame holds for positions in a plant's coordinates" {
@@ -280,9 +269,8 @@ test "the file's frame holds however far away the positions' origin is" (seed: u
 }
 
 test "the report counts poses and measurements, and lists what's kept" {
-  nominal = bench.planar
-  samples = bench.random_samples(nominal, 20, 0.0, 1)
-  result = calibrate(nominal, samples + samples)
+  samples = bench.random_samples(planar, 20, 0.0, 1)
+  result = calibrate(planar, samples + samples)
   report = for_terminal(result)
   expect report.starts_with(
     "Fitted to 15 poses (30 measurements), and checked on 5 poses (10 measurements).\n"
@@ -311,10 +299,9 @@ test "the two lists of dimensions" {
 }
 
 test "a correction that stands for two dimensions says so" {
-  nominal = bench.six_axis
-  samples = bench.random_samples(bench.with_errors(nominal, [("j3.d", 1.0)]), 40, 0.0, 1)
-  result = calibrate(nominal, samples)
-  carrier = bench.dimension_named(nominal, "j2.d")
+  samples = bench.random_samples(bench.with_errors(six_axis, [("j3.d", 1.0)]), 40, 0.0, 1)
+  result = calibrate(six_axis, samples)
+  carrier = bench.dimension_named(six_axis, "j2.d")
   expect result.held_fit.corrected.arm.values[carrier] == 1.0
   expect absorbed_by(result, carrier) == "j3.d"
   expect revealed_section(result).contains("+1.0000  0.0000  mm   j3.d\n")
@@ -338,46 +325,36 @@ test "a correction that stands for two dimensions says so" {
 
 // With the elbow nearly straight, the two links do much the same.
 test "a correction that stands in for a dimension that shows too weakly says so" {
-  var rng = random.new(1)
-  nominal = bench.planar
-  truth = Model {
-    arm: bench.with_errors(nominal, [("j2.a", 1.0)]),
-    device: bench.random_frame(edit rng),
-  }
-
-  var rows = bench.random_readings(nominal, 20, edit rng)
+  var rig = Rig(bench.with_errors(planar, [("j2.a", 1.0)]), 1)
+  var rows = rig.random_readings(20)
   for edit row in rows { row[1] /= 30.0 }
 
-  measured = bench.measure(truth, rows, 0.3, edit rng)
-  result = calibrate(nominal, measured.flat_map(pose => pose.samples))
-  carrier = bench.dimension_named(nominal, "j1.a")
+  result = calibrate(planar, rig.samples_at(rows, 0.3))
+  carrier = bench.dimension_named(planar, "j1.a")
   expect result.held_fit.corrected.arm.values[carrier].is_near(301.0, 0.2)
   expect kept_section(result).contains("  j2.a      200  mm   shows too weakly in these poses\n")
   expect absorbed_by(result, carrier).contains("j2.a")
 }
 
 test "wherever one dimension's error ends up, the report says so" (seed: u32) {
-  var rng = random.new(seed)
-  nominal = each(bench.planar, bench.scara, bench.six_axis)
-  wrong = rng.below(nominal.values.size)
-  truth = Model {
-    arm: bench.with_errors(nominal, [(nominal.label(wrong), 0.01)]),
-    device: bench.random_frame(edit rng),
-  }
+  nominal = each(planar, scara, six_axis)
+  var rig = Rig(nominal, seed)
+  wrong = rig.rng.below(nominal.values.size)
+  rig.truth.arm.values[wrong] += 0.01
 
-  var rows = bench.random_readings(nominal, 20, edit rng, span: each(3.0, 10.0, 150.0))
+  var rows = rig.random_readings(20, span: each(3.0, 10.0, 150.0))
   for edit row in rows { row = row.map(reading => reading + 40.0) }
 
   // Opposite errors in a pose's two measurements are noise to the survey, but cancel in the fit.
   var samples = List<Sample>()
-  for pose in bench.measure(truth, rows, 0.0, edit rng) {
-    (exact, error) = (pose.samples[0], bench.random_vector(edit rng) * 0.002)
+  for exact in rig.samples_at(rows, 0.0) {
+    error = bench.random_vector(edit rig.rng) * 0.002
     for sign in [1.0, -1.0] {
       samples.push(Sample { ..exact, measured: exact.measured + error * sign })
     }
   }
 
-  held = if each(false, true) { bench.random_dimensions(nominal, edit rng) } else { [] }
+  held = if each(false, true) { rig.random_dimensions() } else { [] }
   result = calibrate(nominal, samples, held)
   fitting = result.split.fitting
   whole = 0.01 * textbook.effect(nominal, fitting, wrong)
@@ -391,12 +368,9 @@ test "wherever one dimension's error ends up, the report says so" (seed: u32) {
 }
 
 test "when noise swamps every dimension, all are listed and nothing improves" {
-  var rng = random.new(1)
-  nominal = bench.planar
-  rows = bench.random_readings(nominal, 12, edit rng, span: 5.0)
-  measured = bench.measure(bench.as_built(nominal, edit rng), rows, 0.3, edit rng)
-  result = calibrate(nominal, measured.flat_map(pose => pose.samples))
-  expect result.held_fit.corrected.arm == nominal and not result.is_improvement()
+  var rig = Rig.as_built(planar, 1)
+  result = calibrate(planar, rig.random_samples(12, 0.3, span: 5.0))
+  expect result.held_fit.corrected.arm == planar and not result.is_improvement()
 
   report = for_terminal(result)
   expect report.contains(
@@ -440,26 +414,24 @@ const polar: Arm = bench.arm_from("""
 const on_rail: Arm = bench.arm_from("prismatic rail theta=0 d=0 a=0 alpha=90\n{bench.planar_file}")
 
 test "on any kind of arm, factory errors aren't too large, and 40 mm is" (seed: u32) {
-  var rng = random.new(seed)
   (nominal, length) = each(
     (cylindrical, "j3.d"),
     (polar, "j3.d"),
     (on_rail, "j1.a"),
     (bench.scara, "j1.a"),
-    (bench.six_axis, "j2.a"),
+    (six_axis, "j2.a"),
   )
 
-  var rows = bench.random_readings(nominal, 40, edit rng)
+  error = each(0.0, 40.0)
+  var rig = Rig.as_built(bench.with_errors(nominal, [(length, error)]), seed)
+  var rows = rig.random_readings(40)
 
   // However far a rail carries the arm, the arm is no longer for it.
   if nominal == on_rail {
     for edit row in rows { row[0] *= 20.0 }
   }
 
-  error = each(0.0, 40.0)
-  truth = bench.as_built(bench.with_errors(nominal, [(length, error)]), edit rng)
-  measured = bench.measure(truth, rows, 0.02, edit rng)
-  report = for_terminal(calibrate(nominal, measured.flat_map(pose => pose.samples)))
+  report = for_terminal(calibrate(nominal, rig.samples_at(rows, 0.02)))
   expect report.contains("too large for a factory error") == (error > 0.0)
 }
 
@@ -474,13 +446,12 @@ test "a long list of names is cut short" {
 }
 
 test "one bad measurement is pointed out, whether it's fitted or checked" {
-  nominal = bench.planar
-  var samples = bench.random_samples(bench.with_errors(nominal, [("j1.a", 2.0)]), 40, 0.02, 1)
-  expect warnings(calibrate(nominal, samples)).is_empty()
+  var samples = bench.random_samples(bench.with_errors(planar, [("j1.a", 2.0)]), 40, 0.02, 1)
+  expect warnings(calibrate(planar, samples)).is_empty()
 
   bad = each(0..40)
   samples[bad].measured.x += 3.0
-  expect warnings(calibrate(nominal, samples))
+  expect warnings(calibrate(planar, samples))
     == ["Warning: line {bad + 2} misses far more than most. Measure it again.\n"]
 }
 
@@ -489,22 +460,20 @@ type PoseCount = Int where 9 <= it <= 40
 
 test "a bad checking row is pointed out, however small the run is" (count: PoseCount, seed: u32) {
   var rng = random.new(seed)
-  nominal = bench.planar
-  once = bench.random_samples(bench.with_errors(nominal, [("j1.a", 2.0)]), count, 0.02, seed)
+  once = bench.random_samples(bench.with_errors(planar, [("j1.a", 2.0)]), count, 0.02, seed)
   var samples = once + once[..rng.below(count)]
-  checked = calibrate(nominal, samples).split.checking.flat_map(pose => pose.samples)
+  checked = calibrate(planar, samples).split.checking.flat_map(pose => pose.samples)
   bad_line = checked[rng.below(checked.size)].line
   samples[bad_line - 2].measured.x += 50.0
-  expect warnings(calibrate(nominal, samples))
+  expect warnings(calibrate(planar, samples))
     .has("Warning: line {bad_line} misses far more than most. Measure it again.\n")
 }
 
 // Fits 40 poses and checks on 3 from a file of this name. One row of each is bad.
 fn calibrate_with_bad_rows(name: Str) -> Calibration {
-  nominal = bench.planar
-  var samples = bench.random_samples(bench.with_errors(nominal, [("j1.a", 2.0)]), 43, 0.02, 1)
+  var samples = bench.random_samples(bench.with_errors(planar, [("j1.a", 2.0)]), 43, 0.02, 1)
   for bad in [5, 41] { samples[bad].measured.x += 3.0 }
-  calibrate(nominal, samples[..40], check: CheckFile { name, samples: samples[40..] })
+  calibrate(planar, samples[..40], check: CheckFile { name, samples: samples[40..] })
 }
 
 test "a bad checking row's warning names its file, and a bad fitting row's doesn't" {
@@ -530,7 +499,7 @@ test "a change that's too large gets its warning, even in a dimension that's hel
 
 // Holding the tool leaves j2.a to make up for its error, which the full fit gives to the tool.
 test "so does one that only the held fit makes, and one warning names those of both fits" {
-  nominal = bench.with_zero_tool(bench.planar)
+  nominal = bench.with_zero_tool(planar)
   (error, names) = each((0.0, "j2.a"), (20.0, "j1.a, j2.a"))
   truth = bench.with_errors(nominal, [("tool.x", 40.0), ("j1.a", error)])
   held = bench.dimensions_named(nominal, ["j1.a", "tool.x"])
@@ -539,11 +508,10 @@ test "so does one that only the held fit makes, and one warning names those of b
 }
 
 test "a bad row is pointed out, though a held error drowns it" {
-  nominal = bench.planar
-  var samples = bench.random_samples(bench.with_errors(nominal, [("j1.a", 10.0)]), 40, 0.02, 1)
+  var samples = bench.random_samples(bench.with_errors(planar, [("j1.a", 10.0)]), 40, 0.02, 1)
   bad = each(0..40)
   samples[bad].measured.x += 3.0
-  result = calibrate(nominal, samples, bench.dimensions_named(nominal, ["j1.a"]))
+  result = calibrate(planar, samples, bench.dimensions_named(planar, ["j1.a"]))
   expect result.after.mean > 2.0
   expect warnings(result)
     == ["Warning: line {bad + 2} misses far more than most. Measure it again.\n"]
@@ -551,19 +519,13 @@ test "a bad row is pointed out, though a held error drowns it" {
 
 // With the elbow nearly straight, the second link makes up for the first. One pose has it bent.
 test "a good row isn't blamed for a held error" {
-  var rng = random.new(1)
-  nominal = bench.planar
-  truth = Model {
-    arm: bench.with_errors(nominal, [("j1.a", 2.0)]),
-    device: bench.random_frame(edit rng),
-  }
-
-  var rows = bench.random_readings(nominal, 40, edit rng)
+  var rig = Rig(bench.with_errors(planar, [("j1.a", 2.0)]), 1)
+  var rows = rig.random_readings(40)
   for edit row in rows { row[1] /= 10.0 }
   rows[0][1] = 150.0
 
-  samples = bench.measure(truth, rows, 0.0, edit rng).flat_map(pose => pose.samples)
-  result = calibrate(nominal, samples, bench.dimensions_named(nominal, ["j1.a"]))
+  samples = rig.samples_at(rows, 0.0)
+  result = calibrate(planar, samples, bench.dimensions_named(planar, ["j1.a"]))
   (held_fit, poses) = (result.held_fit.corrected, result.split.fitting + result.split.checking)
   expect held_fit.accuracy(poses).worst > 10.0 * held_fit.median_miss(poses)
   expect warnings(result) == []
@@ -572,7 +534,7 @@ test "a good row isn't blamed for a held error" {
 // Positions in the wrong units leave some fits creeping along after their last step.
 test "if either fit hasn't settled, there's one warning" {
   (nominal, scale, prefix, settled) = each(
-    (bench.planar, 25.4, "j2.a", (false, true)),
+    (planar, 25.4, "j2.a", (false, true)),
     (bench.scara, 0.001, "j2.a", (false, false)),
     (bench.scara, 0.001, "j", (true, false)),
   )
@@ -586,12 +548,11 @@ test "if either fit hasn't settled, there's one warning" {
 }
 
 test "the warning of the remaining miss comes after the others" {
-  nominal = bench.planar
-  var samples = bench.random_samples(bench.with_errors(nominal, [("j1.a", 20.0)]), 43, 0.02, 1)
+  var samples = bench.random_samples(bench.with_errors(planar, [("j1.a", 20.0)]), 43, 0.02, 1)
   for bad in [5, 40, 41, 42] { samples[bad].measured.x += 30.0 }
 
   check = CheckFile { name: "job.csv", samples: samples[40..] }
-  expect warnings(calibrate(nominal, samples[..40], check: check)) == [
+  expect warnings(calibrate(planar, samples[..40], check: check)) == [
     "Warning: line 7 misses far more than most. Measure it again.\n",
     too_large("j1.a"),
     "Warning: the checking poses still miss by too much.\n"

@@ -1,16 +1,14 @@
-import random
 import vectors { vec3 }
-import extra/space
-import ./bench { planar, six_axis }
+import ./bench { Rig, planar, scara, six_axis }
 import ./textbook
 
 // Examines 40 random poses, after `adjust` has had its way with each one's readings.
 fn findings_for(arm: Arm, seed: u32, adjust: fn(edit List<F64>)) -> Findings {
-  var rng = random.new(seed)
-  model = Model { arm, device: space.Pose.identity() }
-  var rows = bench.random_readings(arm, 40, edit rng)
+  var rig = Rig.at_base(arm, seed)
+  var rows = rig.random_readings(40)
   for edit row in rows { adjust(edit row) }
-  examine(model, bench.measure(model, rows, 0.0, edit rng), 50.0)
+  measured = rig.poses_at(rows, 0.0)
+  examine(rig.truth, measured, 50.0)
 }
 
 fn unrevealed_labels(arm: Arm, findings: Findings) -> Text {
@@ -21,7 +19,7 @@ fn unrevealed_labels(arm: Arm, findings: Findings) -> Text {
 // Positions reveal 4 numbers for each revolute joint, 2 for each prismatic one and 3 for the tool.
 // The device's frame takes 6 of them.
 test "varied poses reveal as many dimensions as theory allows" (seed: u32) {
-  (arm, count) = each((planar, 5), (bench.scara, 11), (six_axis, 21))
+  (arm, count) = each((planar, 5), (scara, 11), (six_axis, 21))
   findings = findings_for(arm, seed, (edit _row) => {})
   expect findings.revealed().size == count
 }
@@ -77,12 +75,11 @@ test "an angle gives way to an unheld lookalike that moves the tool over five ti
     (vec3(0.0, 11.0, 0.0), "j6.a", true),
   )
 
-  var rng = random.new(1)
   arm = bench.with_tool(six_axis, probe)
-  model = Model { arm, device: space.Pose.identity() }
-  poses = bench.measure(model, bench.random_readings(arm, 40, edit rng), 0.0, edit rng)
+  var rig = Rig.at_base(arm, 1)
+  poses = rig.random_poses(40, 0.0)
   held = bench.dimensions_named(arm, ["tool.x", "tool.y", "tool.z", also_held])
-  revealed = examine(model, poses, 50.0, held).revealed()
+  revealed = examine(rig.truth, poses, 50.0, held).revealed()
   expect revealed.has(bench.dimension_named(arm, "j6.theta")) == is_revealed
 }
 
@@ -104,15 +101,13 @@ test "in a small cluster of poses, nothing that's revealed is above the limit" (
 }
 
 test "the standard errors and the lever are the textbook's, and within the limit" (seed: u32) {
-  var rng = random.new(seed)
-  arm = each(planar, bench.scara, six_axis)
-  model = Model { arm, device: bench.random_frame(edit rng) }
-  rows = bench.random_readings(arm, 15, edit rng, span: each(5.0, 150.0))
-  var poses = bench.measure(model, rows, 0.0, edit rng)
+  arm = each(planar, scara, six_axis)
+  var rig = Rig(arm, seed)
+  var poses = rig.random_poses(15, 0.0, span: each(5.0, 150.0))
   poses[0].samples = List.filled(5, poses[0].samples[0])
 
-  held = if each(false, true) { bench.random_dimensions(arm, edit rng) } else { [] }
-  findings = examine(model, poses, 20.0, held)
+  held = if each(false, true) { rig.random_dimensions() } else { [] }
+  findings = examine(rig.truth, poses, 20.0, held)
   lever = textbook.longest_lever(arm, poses)
   expect findings.lever.is_near(lever, 1e-6)
 
@@ -129,10 +124,9 @@ type Use = parked | two_stops | coupled | free
 
 // Enough poses would meet any limit on the gain, so there's none here.
 test "jitter reveals nothing that the same poses couldn't without it" (uses: [Use; 6], seed: u32) {
-  var rng = random.new(seed)
-  arm = each(planar, bench.scara, six_axis)
-  model = Model { arm, device: space.Pose.identity() }
-  var rows = bench.random_readings(arm, 60, edit rng)
+  arm = each(planar, scara, six_axis)
+  var rig = Rig.at_base(arm, seed)
+  var rows = rig.random_readings(60)
   for edit row in rows {
     for at in 1..row.size {
       row[at] = match uses[at] {
@@ -144,48 +138,49 @@ test "jitter reveals nothing that the same poses couldn't without it" (uses: [Us
     }
   }
 
-  var measured = bench.measure(model, rows, 0.0, edit rng)
-  steady = Survey.new(model, measured).with_choices(F64.infinity(), arm.dimensions())
+  var measured = rig.poses_at(rows, 0.0)
+  steady = Survey.new(rig.truth, measured).with_choices(F64.infinity(), arm.dimensions())
   possible = steady.chosen.size - device_unknowns(arm).size
 
   // The worst jitter is that of an encoder that flips between two counts.
   flips = each(false, true)
   for edit pose in measured {
     for edit reading in pose.samples[0].readings {
-      share = if flips { F64(rng.below(2)) } else { rng.float() }
+      share = if flips { F64(rig.rng.below(2)) } else { rig.rng.float() }
       reading += share * 0.1 - 0.05
     }
   }
 
-  expect examine(model, measured, F64.infinity()).revealed().size <= possible
+  expect examine(rig.truth, measured, F64.infinity()).revealed().size <= possible
 }
 
 // Returns poses in which each joint is still, or moves only a little.
-fn uneven_poses(model: Model, edit rng: random.Rng) -> List<Pose> {
-  ranges =
-    model.arm.joints.map(_ => (rng.float() * 60.0, [0.0, 3.0, 10.0, 10.0, 30.0][rng.below(5)]))
+fn uneven_poses(edit rig: Rig) -> List<Pose> {
+  spans = [0.0, 3.0, 10.0, 10.0, 30.0]
+  joint_count = rig.truth.arm.joints.size
+  ranges = List.filled_by(joint_count, _ => (rig.rng.float() * 60.0, spans[rig.rng.below(5)]))
   rows = List.filled_by(
     20,
-    _ => ranges.map(((middle, span)) => middle + (rng.float() * 2.0 - 1.0) * span),
+    _ => ranges.map(((middle, span)) => middle + (rig.rng.float() * 2.0 - 1.0) * span),
   )
-  bench.measure(model, rows, 0.0, edit rng)
+  rig.poses_at(rows, 0.0)
 }
 
 test "what the poses reveal of the tool alone is revealed in every fit, unless it's held" (
   seed: u32,
 ) {
-  var rng = random.new(seed)
-  arm = bench.with_tool(each(bench.scara, six_axis), bench.random_vector(edit rng) * 150.0)
-  model = Model { arm, device: space.Pose.identity() }
-  poses = uneven_poses(model, edit rng)
-  line.refuse_nominal_tool(arm, poses, linearize(model, poses)) catch _ { return }
+  var rig = Rig.at_base(each(scara, six_axis), seed)
+  rig.mount_random_tool(150.0)
+  poses = uneven_poses(edit rig)
+  arm = rig.truth.arm
+  line.refuse_nominal_tool(arm, poses, linearize(rig.truth, poses)) catch _ { return }
 
   limit = each(3.0, 10.0, 50.0)
   of_joints = arm.dimensions().filter(at => arm.joint_of(at) is not none)
-  held = if each(false, true) { bench.random_dimensions(arm, edit rng) } else { [] }
-  revealed = examine(model, poses, limit, held).revealed()
+  held = if each(false, true) { rig.random_dimensions() } else { [] }
+  revealed = examine(rig.truth, poses, limit, held).revealed()
   for others in [of_joints, of_joints + held] {
-    for coordinate in examine(model, poses, limit, others).revealed() {
+    for coordinate in examine(rig.truth, poses, limit, others).revealed() {
       expect revealed.has(coordinate) == not held.has(coordinate)
     }
   }
