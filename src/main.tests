@@ -1,24 +1,38 @@
 // These tests run the real main on a simulated machine.
 import tasks
+import vectors { vec3 }
 import server/scenarios {
   CommandResult, check_all_or_nothing, check_concurrent, read_file, run_command, write_file,
 }
 import ./bench
 import ./poses
+import ./samples { Sample }
 
-// Returns exact measurements of the planar arm, with its first link too long by this much.
-fn poses_csv(stretch: F64, count: Size = 12) -> Text {
-  truth = bench.with_errors(bench.planar, [("j1.a", stretch)])
-  var text = "j1,j2,x,y,z\n"
-  for sample in bench.random_samples(truth, count, 0.0, 1) {
-    point = sample.measured
-    text.add("{sample.readings[0]},{sample.readings[1]},{point.x},{point.y},{point.z}\n")
+fn csv_of(arm: Arm, rows: [Sample]) -> Text {
+  var text = arm.joints.map(joint => "{joint.name},").join("") + "x,y,z\n"
+  for row in rows {
+    cells = row.readings + [row.measured.x, row.measured.y, row.measured.z]
+    text.add(cells.map(cell => "{cell}").join(",") + "\n")
   }
 
   text
 }
 
-fn with_tool(scene: fn()) {
+// Returns exact measurements of the planar arm, with its first link too long by this much. The
+// poses are always the same.
+fn stretched_by(stretch: F64, count: Size = 12) -> List<Sample> {
+  bench.random_samples(bench.with_errors(bench.planar, [("j1.a", stretch)]), count, 0.0, 1)
+}
+
+fn poses_csv(stretch: F64, count: Size = 12) -> Text {
+  csv_of(bench.planar, stretched_by(stretch, count))
+}
+
+// Returns three poses for --check, which aren't in `poses_csv`.
+fn job_csv(stretch: F64) -> Text { csv_of(bench.planar, stretched_by(stretch, 15)[12..]) }
+
+// Runs a scene on a machine that has the program and these files.
+fn on_machine(scene: fn()) {
   stretched = poses_csv(1.5)
   as_drawn = poses_csv(0.0)
   scenarios.run(
@@ -39,7 +53,7 @@ fn refusal(message: Str) -> CommandResult {
 }
 
 test "an improvement is written, and the corrected arm leaves nothing to improve" with scenarios {
-  with_tool(() => {
+  on_machine(() => {
     result = run_command("arm stretched --out fixed")
     expect result.exit_code == 0 and result.stderr == ""
     expect result.stdout.starts_with("Fitted to 9 poses (9 measurements), and checked on 3 poses")
@@ -54,7 +68,7 @@ test "an improvement is written, and the corrected arm leaves nothing to improve
 }
 
 test "without an improvement, no file is made or replaced" with scenarios {
-  with_tool(() => {
+  on_machine(() => {
     for out in ["fixed", "earlier"] {
       result = run_command("arm as_drawn --out {out}")
       expect result.exit_code == 1 and result.stdout.contains("checking poses, after")
@@ -84,7 +98,7 @@ fn write_inputs(case: Str) {
 }
 
 fn check_case(case: Str, options: Str = "") {
-  with_tool(() => {
+  on_machine(() => {
     write_inputs(case)
     expected = case_file(case, "out.txt")
     expect run_command("arm.txt poses.csv --out out.txt {options}") == CommandResult {
@@ -100,7 +114,7 @@ fn check_case(case: Str, options: Str = "") {
 }
 
 fn check_refused_case(case: Str, options: Str, message: Str) {
-  with_tool(() => {
+  on_machine(() => {
     write_inputs(case)
     expect run_command("arm.txt poses.csv --out out.txt {options}") == refusal(message)
     expect read_file("out.txt") is none
@@ -169,7 +183,7 @@ test "repeats count as one pose in either file" with scenarios {
 
 test "a bad row of --check's file is pointed out by the name that was typed" with scenarios {
   check_case("job_bad_row", "--check check.csv")
-  with_tool(() => {
+  on_machine(() => {
     write_inputs("job_bad_row")
     warning = "Warning: line 20 of ./check.csv misses far more than most."
     expect run_command("arm.txt poses.csv -o fixed --check ./check.csv").stdout.contains(warning)
@@ -200,20 +214,14 @@ test "with --check, too few poses in either file or a damaged row stops the run"
   check_refused_case(case, "--check check.csv", message)
 }
 
-// Returns the header and some of the rows of `poses_csv`. The first 12 are those of "stretched".
-fn rows_csv(from: Size, to: Size) -> Text {
-  lines = poses_csv(1.5, to).lines().map(line => "{line}\n")
-  lines[0] + lines[1 + from..].join("")
-}
-
 test "a file for --check that can't be used is named, with no report" with scenarios {
   (text, message) = each(
     ("", "check.csv: the file is empty"),
     ("j1,x,y,z\n", `check.csv: the header has no column "j2"`),
-    (rows_csv(12, 12), "check.csv: checking needs 3 different poses, but got 0"),
+    (poses_csv(1.5, 0), "check.csv: checking needs 3 different poses, but got 0"),
   )
 
-  with_tool(() => {
+  on_machine(() => {
     command = "arm stretched -o fixed --check check.csv"
     expect run_command(command) == refusal("check.csv: no such file or folder")
 
@@ -225,8 +233,8 @@ test "a file for --check that can't be used is named, with no report" with scena
 
 test "a pose that's in both files is refused, with its line in each" with scenarios {
   (file, line, fitted_line) = each(("job", 5, 13), ("stretched", 2, 2))
-  with_tool(() => {
-    write_file("job", rows_csv(12, 15) + poses_csv(0.0).lines()[12])
+  on_machine(() => {
+    write_file("job", job_csv(1.5) + poses_csv(0.0).lines()[12])
     expect run_command("arm stretched -o fixed --check {file}") == refusal(
       "{file}:{line}: this pose is also on line {fitted_line} of stretched, and can't be both "
         + "fitted and checked. Remove it from one of the files"
@@ -245,17 +253,17 @@ test "a pose is in both files even if it's a whole turn away in one" with scenar
 }
 
 test "the file for --check is never overwritten" with scenarios {
-  with_tool(() => {
-    write_file("job", rows_csv(12, 15))
+  on_machine(() => {
+    write_file("job", job_csv(1.5))
     expect run_command("arm stretched -o ./job --check job")
       == refusal("--out would overwrite the input job")
-    expect read_file("job") == rows_csv(12, 15)
+    expect read_file("job") == job_csv(1.5)
   })
 }
 
 test "--check is refused if it's given twice, and nothing is written" with scenarios {
   (second, out) = (each("b.csv", "a.csv", "lost.csv"), each("a.csv", "b.csv", "fixed"))
-  with_tool(() => {
+  on_machine(() => {
     write_inputs("two_checks")
     result = run_command("arm.txt poses.csv --check a.csv --check {second} --out {out}")
     expect result.exit_code == 2 and result.stdout == ""
@@ -267,10 +275,9 @@ test "--check is refused if it's given twice, and nothing is written" with scena
 }
 
 test "a change that's too large isn't written, though --check's poses improve" with scenarios {
-  with_tool(() => {
-    lines = poses_csv(42.0, 15).lines()
-    write_file("long", lines[..13].join("\n"))
-    write_file("job", "{lines[0]}\n{lines[13..].join("\n")}")
+  on_machine(() => {
+    write_file("long", poses_csv(42.0))
+    write_file("job", job_csv(42.0))
     result = run_command("arm long -o fixed --check job")
     expect result.exit_code == 1 and read_file("fixed") is none
     expect result.stdout.ends_with("too large to trust, so fixed was not written.\n")
@@ -283,10 +290,9 @@ test "a change and a remaining miss that are too large each get their warning" w
 
 test "if both a change and the remaining miss are too large, the change has the last line"
     with scenarios {
-  with_tool(() => {
-    lines = poses_csv(100.0, 15).lines()
+  on_machine(() => {
     write_file("long", poses_csv(42.0))
-    write_file("job", "{lines[0]}\n{lines[13..].join("\n")}")
+    write_file("job", job_csv(100.0))
     result = run_command("arm long -o fixed --check job")
     expect result.exit_code == 1
       and result.stdout.ends_with(
@@ -303,7 +309,7 @@ test "an item that can't be used is quoted, with no report" with scenarios {
     ("--only ''", `the item "" is empty`),
   )
 
-  with_tool(() => {
+  on_machine(() => {
     expect run_command("arm stretched -o fixed {options}") == refusal(message)
 
     write_file("arm", bench.planar_file.replace("j1", "a"))
@@ -316,17 +322,12 @@ test "an item that can't be used is quoted, with no report" with scenarios {
 
 // The fit shrinks the arm a thousandfold, and is still creeping along after its last step.
 test "positions in meters aren't written, and the report has the warnings" with scenarios {
-  var text = "j1,j2,j3,j4,x,y,z\n"
-  for sample in bench.random_samples(bench.scara, 20, 0.0, 1) {
-    point = sample.measured / 1000.0
-    text.add(
-      sample.readings.map(reading => "{reading},").join("") + "{point.x},{point.y},{point.z}\n"
-    )
-  }
+  in_meters = bench.random_samples(bench.scara, 20, 0.0, 1)
+    .map(sample => Sample { ..sample, measured: sample.measured / 1000.0 })
 
-  with_tool(() => {
+  on_machine(() => {
     write_file("scara", arm_file.format(bench.scara))
-    write_file("meters", text)
+    write_file("meters", csv_of(bench.scara, in_meters))
     result = run_command("scara meters -o fixed")
     expect result.exit_code == 1 and read_file("fixed") is none
     expect result.stdout.contains("Warning: the fit ran out of steps before it settled.\n")
@@ -334,13 +335,13 @@ test "positions in meters aren't written, and the report has the warnings" with 
   })
 
   // A fit that hasn't settled stops nothing by itself, so a file has to say so too.
-  file = report.correction_file(calibrate(bench.scara, samples.parse(text, bench.scara.joints)))
+  file = report.correction_file(calibrate(bench.scara, in_meters))
   expect file.contains("Warning: the fit ran out of steps before it settled.\n")
   expect arm_file.parse(file).joints.size == 4
 }
 
 test "a large change that's real is written once the arm file has its rough value" with scenarios {
-  with_tool(() => {
+  on_machine(() => {
     write_file("long", poses_csv(42.0))
     expect run_command("arm long -o fixed").exit_code == 1
 
@@ -353,16 +354,15 @@ test "a large change that's real is written once the arm file has its rough valu
 test "a change that's too large and no improvement ends as any that's no improvement"
     with scenarios {
   // The fitting poses are of a longer arm, and the checking poses of the arm as it was drawn.
-  joints = bench.planar.joints
-  (long, as_drawn) = (poses_csv(42.0), poses_csv(0.0))
-  var rows = long.lines()
-  for pose in poses.split(joints, samples.parse(long, joints)).checking {
-    at = pose.samples[0].line - 1
-    rows[at] = as_drawn.lines()[at]
+  var rows = stretched_by(42.0)
+  as_drawn = stretched_by(0.0)
+  for pose in poses.split(bench.planar.joints, as_drawn).checking {
+    at = pose.samples[0].line - 2
+    rows[at] = as_drawn[at]
   }
 
-  with_tool(() => {
-    write_file("mixed", rows.join("\n"))
+  on_machine(() => {
+    write_file("mixed", csv_of(bench.planar, rows))
     result = run_command("arm mixed -o fixed")
     expect result.exit_code == 1 and result.stdout.contains("j1.a is too large")
     expect result.stdout.ends_with("didn't improve, so fixed was not written.\n")
@@ -370,7 +370,7 @@ test "a change that's too large and no improvement ends as any that's no improve
 }
 
 test "an input is never overwritten" with scenarios {
-  with_tool(() => {
+  on_machine(() => {
     expect run_command("arm stretched -o ./arm") == refusal("--out would overwrite the input arm")
     expect run_command("arm stretched -o stretched")
       == refusal("--out would overwrite the input stretched")
@@ -387,7 +387,7 @@ const nominal_tool_on_line = "the poses keep the nominal tool on one line, so th
   + "can't be found. Spread them out, or give the tool's rough position in the arm file"
 
 test "input that can't be used is refused, with the reason" with scenarios {
-  with_tool(() => {
+  on_machine(() => {
     expect run_command("lost stretched -o fixed") == refusal("lost: no such file or folder")
 
     write_file("bad", "")
@@ -419,28 +419,23 @@ test "a tool that the joints can't move as it's given is refused" with scenarios
 }
 
 test "a pan-tilt head whose tool is given as zeros is told what's missing" with scenarios {
-  head = "revolute j1 theta=0 d=200 a=0 alpha=90\nrevolute j2 theta=0 d=0 a=0 alpha=0\n"
-  var text = "j1,j2,x,y,z\n"
-  truth = bench.with_errors(bench.arm_from("{head}tool x=150 y=20 z=30"), [("j1.a", 0.5)])
-  for sample in bench.random_samples(truth, 20, 0.0, 1) {
-    point = sample.measured
-    text.add("{sample.readings[0]},{sample.readings[1]},{point.x},{point.y},{point.z}\n")
-  }
-
-  with_tool(() => {
-    write_file("sphere", text)
-    write_file("head", "{head}tool x=0 y=0 z=0")
+  head =
+    bench.arm_from("revolute j1 theta=0 d=200 a=0 alpha=90\nrevolute j2 theta=0 d=0 a=0 alpha=0")
+  truth = bench.with_errors(bench.with_tool(head, vec3(150.0, 20.0, 30.0)), [("j1.a", 0.5)])
+  on_machine(() => {
+    write_file("sphere", csv_of(head, bench.random_samples(truth, 20, 0.0, 1)))
+    write_file("head", arm_file.format(bench.with_zero_tool(head)))
     result = run_command("head sphere -o fixed")
     expect result.exit_code == 2 and result.stderr.contains("give the tool's rough position")
 
-    write_file("head", "{head}tool x=100 y=0 z=0")
+    write_file("head", arm_file.format(bench.with_tool(head, vec3(100.0, 0.0, 0.0))))
     expect run_command("head sphere -o fixed").exit_code == 0
     expect (read_file("fixed") else "").contains("0.0000 mm after")
   })
 }
 
 test "a file that can't be written is reported" with scenarios {
-  with_tool(() => {
+  on_machine(() => {
     result = run_command("arm stretched -o nowhere/fixed")
     expect result.exit_code == 3 and not result.stdout.contains("Wrote")
     expect result.stderr.starts_with("armcal: can't write the corrections: nowhere/fixed")
@@ -455,11 +450,11 @@ test "a file that can't be written is reported" with scenarios {
 }
 
 test "whatever fails, the file is the old one or the whole new one" with scenarios {
-  with_tool(() => check_all_or_nothing("arm stretched -o earlier"))
+  on_machine(() => check_all_or_nothing("arm stretched -o earlier"))
 }
 
 test "two runs at once act as if one ran after the other" with scenarios {
-  with_tool(() => {
+  on_machine(() => {
     write_file("shrunk", poses_csv(-2.0))
     check_concurrent("arm stretched -o fixed", "arm shrunk -o fixed")
   })
