@@ -1,7 +1,8 @@
 // A whole calibration: fits one set of poses, and judges the result on another.
 import ./arm { Arm, Dimension }
+import ./doubt { Doubt, doubts_a_change, leaves_small_miss }
 import ./estimate { Estimate, keeps_unrevealed }
-import ./factory_error
+import ./factory_error { is_within_limits }
 import ./model { Accuracy }
 import ./poses {
   Pose, SharedPose, Split, are_apart, are_gathered, has_each_once, is_shared, uses_each_once,
@@ -11,9 +12,6 @@ import ./survey { holds_just }
 
 // The report's last digit, in millimeters. A smaller gain could be nothing but rounding.
 const least_improvement = 0.0001
-
-// A median miss of up to this many millimeters may remain, however little was gained.
-const tolerable_miss = 2.0
 
 // With fewer, a bad row couldn't stand out from the median.
 const checking_poses_needed = 3
@@ -35,6 +33,7 @@ pub type Calibration {
   pub readonly full_fit: Estimate,
   pub readonly before: Accuracy,
   pub readonly after: Accuracy,
+  pub readonly doubts: List<Doubt>,
 }
   // A dimension that isn't revealed keeps its nominal value, bit for bit.
   claim keeps_unrevealed(@nominal, @held_fit.corrected.arm, @held_fit.findings.verdicts)
@@ -102,6 +101,16 @@ pub fn calibrate(
       and identical(result.after, result.held_fit.corrected.accuracy(result.split.checking))
   }
 
+  // A change that's over its limit in either fit is doubted, and so is too large a remaining miss.
+  claim if succeeds and not doubts_a_change(result.doubts) {
+    is_within_limits(nominal, result.held_fit.corrected.arm, result.split.fitting)
+      and is_within_limits(nominal, result.full_fit.corrected.arm, result.split.fitting)
+  }
+
+  claim if succeeds {
+    result.doubts.has(:miss_too_large) != leaves_small_miss(result.full_fit, result.split.checking)
+  }
+
   // With no file to check on, the poses are split. What's held has no say in that.
   spec parts = poses.split(nominal.joints, samples)
   claim if check is none and succeeds {
@@ -142,8 +151,9 @@ pub fn calibrate(
 
   before = held_fit.before.accuracy(split.checking)
   after = held_fit.corrected.accuracy(split.checking)
+  doubts = doubt.find_all(nominal, held_fit, full_fit, split)
   check_name = check?.name
-  Calibration { nominal, held, split, check_name, held_fit, full_fit, before, after }
+  Calibration { nominal, held, split, check_name, held_fit, full_fit, before, after, doubts }
 }
 
 pub spec fn changes_a_joint(nominal: Arm, corrected: Arm) -> Bool {
@@ -163,33 +173,11 @@ pub fn Calibration.is_improvement(self) -> Bool {
   })
 }
 
-// Names the dimensions whose change is too large for a factory error, in either fit.
-pub fn Calibration.suspect_labels(self) -> List<Text> {
-  factory_error.suspect_labels(
-    @nominal,
-    [@held_fit.corrected.arm, @full_fit.corrected.arm],
-    @split.fitting,
-  )
-}
+// Returns the first reason not to write the correction file, or none if it's to be written.
+pub fn Calibration.objection(self) -> Text? {
+  claim (result is none)
+    == (@is_improvement() and not doubts_a_change(@doubts) and not @doubts.has(:miss_too_large))
 
-// The median miss has come down to 2 mm, or to a third of what it was.
-pub spec fn leaves_small_miss(fit: Estimate, checking: [Pose]) -> Bool {
-  after = fit.corrected.median_miss(checking)
-  after <= 2.0 or after <= fit.before.median_miss(checking) / 3.0
-}
-
-// This is written so that a miss that isn't a number is too large too.
-fn is_too_large(miss_after: F64, miss_before: F64) -> Bool {
-  not (miss_after <= tolerable_miss or miss_after <= miss_before / 3.0)
-}
-
-// This goes by the full fit, since a held fit is expected to miss, and by the median, since one bad
-// row has a warning of its own.
-pub fn Calibration.misses_too_much(self) -> Bool {
-  claim result == not leaves_small_miss(@full_fit, @split.checking)
-
-  is_too_large(
-    @full_fit.corrected.median_miss(@split.checking),
-    @full_fit.before.median_miss(@split.checking),
-  )
+  if not @is_improvement() { return "Accuracy on the checking poses didn't improve" }
+  @doubts.filter_map(Doubt.objection).first()
 }

@@ -149,33 +149,6 @@ test "whatever that file holds, both fits and the located tool are the same" (se
   expect swayed.held_fit == honest.held_fit and swayed.full_fit == honest.full_fit
 }
 
-test "a remaining miss is too large if it's over both 2 mm and a third of the miss before" {
-  (before, limit) = each((0.0, 2.0), (6.0, 2.0), (30.0, 10.0))
-  expect not is_too_large(limit, before) and is_too_large(limit + 0.001, before)
-}
-
-// Calibrates an arm whose first link is 12 mm too long. Some of its five checking poses are 50 mm
-// off.
-fn calibrate_with_slip(slipped: Size, held: [Dimension]) -> Calibration {
-  var samples = bench.random_samples(bench.with_errors(planar, [("j1.a", 12.0)]), 20, 0.01, 1)
-  for edit sample in samples[20 - slipped..] { sample.measured.x += 50.0 }
-  calibrate(planar, samples[..15], held, check_file(samples[15..]))
-}
-
-test "whatever is held, the miss is too large just when most checking poses are far off" (
-  seed: u32,
-) {
-  var rig = Rig(planar, seed)
-  slipped = each(0..6)
-  result = calibrate_with_slip(slipped, rig.random_dimensions())
-  expect result.misses_too_much() == (slipped >= 3)
-}
-
-test "a miss that only holding leaves isn't too large" {
-  result = calibrate_with_slip(0, bench.dimensions_named(planar, ["j1.a"]))
-  expect is_too_large(result.after.mean, result.before.mean) and not result.misses_too_much()
-}
-
 table Extreme | value: F64 {
   zero        | 0.0
   tiny        | 1e-160

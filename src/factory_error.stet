@@ -2,6 +2,15 @@
 import ./arm { Arm }
 import ./poses { Pose }
 
+// A joint's angle may change by this many degrees.
+const angle_limit = 5.0
+
+// A joint's length may change by this many millimeters, however small the arm is.
+const least_length_limit = 5.0
+
+// It may also change by the arm's longest length, divided by this.
+const length_divisor = 20.0
+
 // The lengths are each joint's d and a, and the tool's coordinates.
 spec fn is_length(arm: Arm, at: Int) -> Bool { at >= 5 * arm.joints.size or at % 5 is 1 | 2 }
 
@@ -61,25 +70,23 @@ fn longest_length(nominal: Arm, poses: [Pose]) -> F64 {
   longest
 }
 
-// A fit can make up for wrong units or a reversed joint, and the result is then no real arm. So a
-// change is suspect if it's above 5 degrees, or both 5 mm and a twentieth of the arm's longest
-// length. The tool is left out, since its nominal position may be only a guess.
-//
-// Names each dimension that's suspect in any of the fits, in the arm's order.
-pub fn suspect_labels(nominal: Arm, fits: [Arm], poses: [Pose]) -> List<Text> {
+// A fit can make up for wrong units or a reversed joint, and the result is then no real arm. So
+// this names each dimension whose change is over its limit in any of the fits, in the arm's order.
+// The tool is left out, since its nominal position may be only a guess.
+pub fn too_large_changes(nominal: Arm, fits: [Arm], poses: [Pose]) -> List<Text> {
   require fits.all(fit => fit.values.size == nominal.values.size)
   claim if result.is_empty() {
     every fit in fits { is_within_limits(nominal, fit, poses) }
   }
 
-  length_limit = max(longest_length(nominal, poses) / 20.0, 5.0)
-  suspects = nominal.dimensions().filter(each => {
-    limit = if nominal.parameter(each).motion == :slide { length_limit } else { 5.0 }
+  length_limit = max(longest_length(nominal, poses) / length_divisor, least_length_limit)
+  too_large = nominal.dimensions().filter(each => {
+    limit = if nominal.parameter(each).motion == :slide { length_limit } else { angle_limit }
 
-    // This is written so that a change that isn't a number is suspect too.
+    // This is written so that a change that isn't a number is too large too.
     nominal.joint_of(each) is not none
       and not fits.all(fit => (fit.values[each] - nominal.values[each]).abs() <= limit)
   })
 
-  suspects.map(each => nominal.label(each))
+  too_large.map(each => nominal.label(each))
 }

@@ -5,18 +5,21 @@ test "a change is too large above 5 degrees, or a twentieth of the longest lengt
   (label, limit) =
     each(("j2.theta", 5.0), ("j1.beta", 5.0), ("j4.alpha", 5.0), ("j3.d", 20.0), ("j2.a", 20.0))
   sign = each(1.0, -1.0)
-  expect suspect_labels(nominal, [bench.with_errors(nominal, [(label, sign * limit)])], [])
+  expect too_large_changes(nominal, [bench.with_errors(nominal, [(label, sign * limit)])], [])
     .is_empty()
-  expect suspect_labels(nominal, [bench.with_errors(nominal, [(label, sign * (limit + 0.01))])], [])
-    == [label]
+  expect too_large_changes(
+    nominal,
+    [bench.with_errors(nominal, [(label, sign * (limit + 0.01))])],
+    [],
+  ) == [label]
 }
 
 test "the tool may be anywhere, and an angle isn't the longest length" {
   moved = bench.with_errors(bench.scara, [("tool.x", 500.0)])
-  expect suspect_labels(bench.scara, [moved], []).is_empty()
+  expect too_large_changes(bench.scara, [moved], []).is_empty()
 
   small = bench.arm_from("revolute j1 theta=180 d=0 a=20 alpha=0")
-  expect suspect_labels(small, [bench.with_errors(small, [("j1.a", 5.5)])], []) == ["j1.a"]
+  expect too_large_changes(small, [bench.with_errors(small, [("j1.a", 5.5)])], []) == ["j1.a"]
 }
 
 test "however small the arm is, a length may change by 5 mm" (lengths: [i8; 3], hundredths: i16) {
@@ -25,13 +28,13 @@ test "however small the arm is, a length may change by 5 mm" (lengths: [i8; 3], 
   (label, change) = (each("j1.d", "j1.a"), each(5.0, -5.0, F64(hundredths % 800) / 100.0 + 0.005))
   is_allowed =
     change.abs() <= 5.0 or lengths.any(length => 20.0 * change.abs() <= F64(length).abs())
-  suspects = suspect_labels(nominal, [bench.with_errors(nominal, [(label, change)])], [])
-  expect suspects.is_empty() == is_allowed
+  too_large = too_large_changes(nominal, [bench.with_errors(nominal, [(label, change)])], [])
+  expect too_large.is_empty() == is_allowed
 }
 
-test "the suspects of two fits are named once each, in the arm's order" {
+test "the changes that are too large in two fits are named once each, in the arm's order" {
   nominal = bench.planar
   first = bench.with_errors(nominal, [("j1.a", 20.0), ("j2.a", 20.0)])
   second = bench.with_errors(nominal, [("j1.theta", 6.0), ("j1.a", -20.0), ("j2.theta", 6.0)])
-  expect suspect_labels(nominal, [first, second], []) == ["j1.theta", "j1.a", "j2.theta", "j2.a"]
+  expect too_large_changes(nominal, [first, second], []) == ["j1.theta", "j1.a", "j2.theta", "j2.a"]
 }

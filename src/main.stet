@@ -6,8 +6,8 @@ import ./arm { Arm, Dimension }
 import ./arm_file
 import ./calibration {
   Calibration, CheckFile, TooFewPoses, TooFewToCheck, calibrate, changes_a_joint, keeps_held,
-  leaves_small_miss,
 }
+import ./doubt { doubts_a_change, leaves_small_miss }
 import ./factory_error { is_within_limits }
 import ./hold
 import ./input { Invalid }
@@ -204,13 +204,13 @@ fn print(text: Str) {
 }
 
 fn run(options: Options) -> Exit {
-  // Unless the run stops with an error, an improvement with no suspect change and a small remaining
-  // miss is written, and the exit code says which.
+  // Unless the run stops with an error, an improvement is written if neither a change nor the
+  // remaining miss is too large, and the exit code says which.
   claim if succeeds {
     last calibrate returned calibrated
       and if calibrated.before.rms - calibrated.after.rms >= 0.0001
           and changes_a_joint(calibrated.nominal, calibrated.held_fit.corrected.arm)
-          and calibrated.suspect_labels().is_empty()
+          and not doubts_a_change(calibrated.doubts)
           and leaves_small_miss(calibrated.full_fit, calibrated.split.checking) {
             result == :written and io.save returned _
           } else {
@@ -225,18 +225,8 @@ fn run(options: Options) -> Exit {
 
   calibrated = calibrate_files(options)
   print(report.for_terminal(calibrated))
-  if not calibrated.is_improvement() {
-    print("\nAccuracy on the checking poses didn't improve, so {out} was not written.\n")
-    return :not_written
-  }
-
-  if not calibrated.suspect_labels().is_empty() {
-    print("\nA change is too large to trust, so {out} was not written.\n")
-    return :not_written
-  }
-
-  if calibrated.misses_too_much() {
-    print("\nThe remaining miss is too large to trust, so {out} was not written.\n")
+  if calibrated.objection() is some(objection) {
+    print("\n{objection}, so {out} was not written.\n")
     return :not_written
   }
 

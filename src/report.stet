@@ -4,6 +4,7 @@ import unicode { Align }
 import ./arm { Arm, Dimension }
 import ./arm_file
 import ./calibration { Calibration }
+import ./doubt { Doubt }
 import ./kinematics { Frame }
 import ./model { Accuracy }
 import ./poses { Pose }
@@ -162,45 +163,26 @@ fn counts(poses: [Pose]) -> Text {
   "{poses.size} poses ({measurements} measurements)"
 }
 
-// Noise alone seldom makes one miss five times the median. Below a micrometer, rounding might.
-fn is_outlier(miss: F64, median: F64) -> Bool { miss > max(5.0 * median, 0.001) }
+fn bad_row_message(line: Int, file_name: Text?) -> Text {
+  // A control character in the name could make the correction file unreadable.
+  of_file = file_name.map(name => " of {printf.replace_control_chars(name)}") else ""
+  "line {line}{of_file} misses far more than most. Measure it again."
+}
+
+fn doubt_message(doubt: Doubt, check_name: Text?) -> Text {
+  match doubt {
+    :unsettled => "the fit ran out of steps before it settled."
+    :bad_fitting_row(line) => bad_row_message(line, none)
+    :bad_checking_row(line) => bad_row_message(line, check_name)
+    :change_too_large(labels) => "the change in {first_few(labels)} is too large for a factory "
+      + "error.\nCheck the units (mm and degrees), the joints' directions and the arm file."
+    :miss_too_large => "the checking poses still miss by too much.\n"
+      + "Check the units, the joints' directions, and that the device didn't move."
+  }
+}
 
 fn warnings(calibration: Calibration) -> List<Text> {
-  var found = List<Text>()
-  if not (calibration.held_fit.is_settled and calibration.full_fit.is_settled) {
-    found.push("Warning: the fit ran out of steps before it settled.\n")
-  }
-
-  // A control character in the name could make the correction file unreadable.
-  of_check_file = calibration.check_name.map(name => " of {printf.replace_control_chars(name)}")
-
-  // The errors of held dimensions can drown a bad row, or make a good one stand out.
-  corrected = calibration.full_fit.corrected
-  split = calibration.split
-  for (poses, of_file) in [(split.fitting[..], ""), (split.checking[..], of_check_file else "")] {
-    accuracy = corrected.accuracy(poses)
-    if not is_outlier(accuracy.worst, corrected.median_miss(poses)) { continue }
-    found.push(
-      "Warning: line {accuracy.worst_line}{of_file} misses far more than most. Measure it again.\n"
-    )
-  }
-
-  suspects = calibration.suspect_labels()
-  if not suspects.is_empty() {
-    found.push(
-      "Warning: the change in {first_few(suspects)} is too large for a factory error.\n"
-        + "Check the units (mm and degrees), the joints' directions and the arm file.\n"
-    )
-  }
-
-  if calibration.misses_too_much() {
-    found.push(
-      "Warning: the checking poses still miss by too much.\n"
-        + "Check the units, the joints' directions, and that the device didn't move.\n"
-    )
-  }
-
-  found
+  calibration.doubts.map(doubt => "Warning: {doubt_message(doubt, calibration.check_name)}\n")
 }
 
 pub fn for_terminal(calibration: Calibration) -> Text {

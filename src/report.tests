@@ -1,4 +1,3 @@
-import random
 import vectors { vec3 }
 import extra/space
 import ./bench { Rig, planar, scara, six_axis }
@@ -435,38 +434,9 @@ test "on any kind of arm, factory errors aren't too large, and 40 mm is" (seed: 
   expect report.contains("too large for a factory error") == (error > 0.0)
 }
 
-test "an outlier misses by over five times the median, and over a micrometer" {
-  (median, limit) = each((2.0, 10.0), (1e-6, 0.001))
-  expect not is_outlier(limit, median) and is_outlier(limit * 1.001, median)
-}
-
 test "a long list of names is cut short" {
   expect first_few(["a", "b", "c", "d"]) == "a, b, c, d"
   expect first_few(["a", "b", "c", "d", "e"]) == "a, b, c and 2 more"
-}
-
-test "one bad measurement is pointed out, whether it's fitted or checked" {
-  var samples = bench.random_samples(bench.with_errors(planar, [("j1.a", 2.0)]), 40, 0.02, 1)
-  expect warnings(calibrate(planar, samples)).is_empty()
-
-  bad = each(0..40)
-  samples[bad].measured.x += 3.0
-  expect warnings(calibrate(planar, samples))
-    == ["Warning: line {bad + 2} misses far more than most. Measure it again.\n"]
-}
-
-// From nine poses up, at least three are for checking.
-type PoseCount = Int where 9 <= it <= 40
-
-test "a bad checking row is pointed out, however small the run is" (count: PoseCount, seed: u32) {
-  var rng = random.new(seed)
-  once = bench.random_samples(bench.with_errors(planar, [("j1.a", 2.0)]), count, 0.02, seed)
-  var samples = once + once[..rng.below(count)]
-  checked = calibrate(planar, samples).split.checking.flat_map(pose => pose.samples)
-  bad_line = checked[rng.below(checked.size)].line
-  samples[bad_line - 2].measured.x += 50.0
-  expect warnings(calibrate(planar, samples))
-    .has("Warning: line {bad_line} misses far more than most. Measure it again.\n")
 }
 
 // Fits 40 poses and checks on 3 from a file of this name. One row of each is bad.
@@ -488,65 +458,6 @@ test "whatever that file's name is, the correction file reads back as the same a
   expect arm_file.parse(correction_file(result)) == result.held_fit.corrected.arm
 }
 
-fn too_large(names: Str) -> Text {
-  "Warning: the change in {names} is too large for a factory error.\n"
-    + "Check the units (mm and degrees), the joints' directions and the arm file.\n"
-}
-
-test "a change that's too large gets its warning, even in a dimension that's held" {
-  expect warnings(calibrate_planar([("j2.theta", 6.0)], ["j2.theta"])) == [too_large("j2.theta")]
-}
-
-// Holding the tool leaves j2.a to make up for its error, which the full fit gives to the tool.
-test "so does one that only the held fit makes, and one warning names those of both fits" {
-  nominal = bench.with_zero_tool(planar)
-  (error, names) = each((0.0, "j2.a"), (20.0, "j1.a, j2.a"))
-  truth = bench.with_errors(nominal, [("tool.x", 40.0), ("j1.a", error)])
-  held = bench.dimensions_named(nominal, ["j1.a", "tool.x"])
-  result = calibrate(nominal, bench.random_samples(truth, 20, 0.0, 1), held)
-  expect warnings(result) == [too_large(names)]
-}
-
-test "a bad row is pointed out, though a held error drowns it" {
-  var samples = bench.random_samples(bench.with_errors(planar, [("j1.a", 10.0)]), 40, 0.02, 1)
-  bad = each(0..40)
-  samples[bad].measured.x += 3.0
-  result = calibrate(planar, samples, bench.dimensions_named(planar, ["j1.a"]))
-  expect result.after.mean > 2.0
-  expect warnings(result)
-    == ["Warning: line {bad + 2} misses far more than most. Measure it again.\n"]
-}
-
-// With the elbow nearly straight, the second link makes up for the first. One pose has it bent.
-test "a good row isn't blamed for a held error" {
-  var rig = Rig(bench.with_errors(planar, [("j1.a", 2.0)]), 1)
-  var rows = rig.random_readings(40)
-  for edit row in rows { row[1] /= 10.0 }
-  rows[0][1] = 150.0
-
-  samples = rig.samples_at(rows, 0.0)
-  result = calibrate(planar, samples, bench.dimensions_named(planar, ["j1.a"]))
-  (held_fit, poses) = (result.held_fit.corrected, result.split.fitting + result.split.checking)
-  expect held_fit.accuracy(poses).worst > 10.0 * held_fit.median_miss(poses)
-  expect warnings(result) == []
-}
-
-// Positions in the wrong units leave some fits creeping along after their last step.
-test "if either fit hasn't settled, there's one warning" {
-  (nominal, scale, prefix, settled) = each(
-    (planar, 25.4, "j2.a", (false, true)),
-    (bench.scara, 0.001, "j2.a", (false, false)),
-    (bench.scara, 0.001, "j", (true, false)),
-  )
-
-  samples = bench.random_samples(nominal, 20, 0.0, 1)
-    .map(sample => Sample { ..sample, measured: sample.measured * scale })
-  held = nominal.dimensions().filter(at => nominal.label(at).starts_with(prefix))
-  result = calibrate(nominal, samples, held)
-  expect (result.held_fit.is_settled, result.full_fit.is_settled) == settled
-  expect warnings(result).count(warning => warning.contains("ran out of steps")) == 1
-}
-
 test "the warning of the remaining miss comes after the others" {
   var samples = bench.random_samples(bench.with_errors(planar, [("j1.a", 20.0)]), 43, 0.02, 1)
   for bad in [5, 40, 41, 42] { samples[bad].measured.x += 30.0 }
@@ -554,7 +465,8 @@ test "the warning of the remaining miss comes after the others" {
   check = CheckFile { name: "job.csv", samples: samples[40..] }
   expect warnings(calibrate(planar, samples[..40], check: check)) == [
     "Warning: line 7 misses far more than most. Measure it again.\n",
-    too_large("j1.a"),
+    "Warning: the change in j1.a is too large for a factory error.\n"
+      + "Check the units (mm and degrees), the joints' directions and the arm file.\n",
     "Warning: the checking poses still miss by too much.\n"
       + "Check the units, the joints' directions, and that the device didn't move.\n",
   ]
