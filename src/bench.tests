@@ -9,6 +9,7 @@ import ./kinematics { Frame, Vector, tool_position }
 import ./model { Model }
 import ./poses { Pose }
 import ./samples { Sample }
+import ./textbook { Misses }
 
 pub const planar_file = """
   revolute j1 theta=0 d=0 a=300 alpha=0
@@ -180,4 +181,9 @@ pub fn Rig.random_poses(edit self, count: Size, noise: F64, span: F64 = 150.0) -
 pub fn random_samples(arm: Arm, count: Size, noise: F64, seed: Int) -> List<Sample> {
   var rig = Rig(arm, seed)
   rig.random_samples(count, noise)
+}
+
+// Returns the textbook's misses, with the device in this frame.
+pub fn misses_of(arm: Arm, frame: Frame, poses: [Pose]) -> Misses {
+  textbook.misses(arm, poses, measured => frame.transform_point(measured))
 }

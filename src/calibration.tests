@@ -1,5 +1,7 @@
 import vectors
-import ./bench { Rig, planar }
+import ./bench { Rig, misses_of, planar, scara, six_axis }
+import ./device
+import ./model { Model }
 import ./poses { Pose, SharedPose }
 
 const stretched: Arm = bench.with_errors(planar, [("j1.a", 2.0)])
@@ -52,7 +54,7 @@ test "the checking poses can refuse a correction, but can't change it" (seed: u3
 }
 
 test "the checking poses have no say in where the tool is located" (seed: u32) {
-  nominal = each(bench.scara, bench.six_axis)
+  nominal = each(scara, six_axis)
   var samples = bench.random_samples(bench.with_errors(nominal, [("tool.x", 30.0)]), 20, 0.01, seed)
   honest = calibrate(nominal, samples)
 
@@ -68,7 +70,7 @@ test "the checking poses have no say in where the tool is located" (seed: u32) {
 test "holding changes neither the checking poses nor the full fit, and they sway neither fit" (
   seed: u32,
 ) {
-  nominal = each(bench.planar, bench.scara, bench.six_axis)
+  nominal = each(planar, scara, six_axis)
   var rig = Rig.as_built(nominal, seed)
   var samples = rig.random_samples(20, 0.01)
   held = rig.random_dimensions()
@@ -88,6 +90,76 @@ test "the held fit decides what's an improvement" {
   samples = bench.random_samples(stretched, 20, 0.0, 1)
   expect calibrate(planar, samples, bench.dimensions_named(planar, ["j2.a"])).is_improvement()
   expect not calibrate(planar, samples, planar.dimensions()).is_improvement()
+}
+
+// Calibrates with the tool as zeros, from 16 poses of which one is 5 mm off. Also returns the
+// nominal joints, with the true values of the tool's revealed coordinates.
+fn calibrate_guessed(drawn: Arm, tool_size: F64, span: F64, seed: Int) -> (Calibration, Arm) {
+  nominal = bench.with_zero_tool(drawn)
+  var rig = Rig.as_built(nominal, seed)
+  rig.mount_random_tool(tool_size)
+
+  var samples = rig.random_samples(16, 0.02, span)
+  samples[0].measured.x += 5.0
+
+  result = calibrate(nominal, samples)
+  var with_true_tool = copy nominal
+  for at in revealed_of_tool(result) { with_true_tool.values[at] = rig.truth.arm.values[at] }
+  (result, with_true_tool)
+}
+
+fn revealed_of_tool(result: Calibration) -> List<Dimension> {
+  result.held_fit.findings.revealed().filter(at => result.nominal.label(at).starts_with("tool."))
+}
+
+// A slow least squares, which fits the frame and each of the coordinates in turn. The mean square
+// is a parabola in one coordinate, so three points give its lowest.
+fn locate_slowly(take arm: Arm, coordinates: [Dimension], poses: [Pose]) -> Model {
+  loop {
+    frame = device.locate(arm, poses)
+    var moved = 0.0
+    for at in coordinates {
+      [low, middle, high] = [-1.0, 0.0, 1.0].map(nudge => {
+        misses_of(bench.with_errors(arm, [(arm.label(at), nudge)]), frame, poses).rms.powi(2)
+      }) else panic("there are three points")
+
+      change = (low - high) / (2.0 * (low - 2.0 * middle + high))
+      arm.values[at] += change
+      moved += change.abs()
+    }
+
+    if moved < 1e-8 { return Model { arm, device: frame } }
+  }
+}
+
+test "a fit is an improvement just when it beats the nominal joints with the tool located" (
+  seed: u32,
+) {
+  (result, with_true_tool) = calibrate_guessed(each(scara, six_axis), 60.0, 150.0, seed)
+  rival = locate_slowly(with_true_tool, revealed_of_tool(result), result.split.fitting)
+  to_beat = misses_of(rival.arm, rival.device, result.split.checking).rms
+  expect result.is_improvement() == (to_beat - result.after.rms >= 0.0001)
+  expect result.before.rms.is_near(to_beat, 0.00001)
+}
+
+// With a long tool and poses that are close together, a fit from zeros can end in a false minimum.
+test "however far off the guess is, the tool's true position fits no better than before" (
+  seed: u32,
+) {
+  drawn = each(planar, scara, six_axis)
+  (result, with_true_tool) = calibrate_guessed(drawn, 1000.0, each(20.0, 150.0), seed)
+  fitting = result.split.fitting
+  by_true_tool = misses_of(with_true_tool, device.locate(with_true_tool, fitting), fitting).rms
+  before = result.held_fit.before
+  expect misses_of(before.arm, before.device, fitting).rms <= by_true_tool + 1e-9
+}
+
+// With the first seed the fit ends in a false minimum, and with the second just short of the true
+// one.
+test "finding the tool alone is no improvement, even if the checking poses happen to favor it" {
+  (result, _) = calibrate_guessed(planar, 300.0, 5.0, each(186, 3000))
+  expect revealed_of_tool(result) == result.held_fit.findings.revealed()
+  expect result.before.rms - result.after.rms >= 0.0001 and not result.is_improvement()
 }
 
 fn check_file(rows: [Sample]) -> CheckFile { CheckFile { name: "job.csv", samples: rows } }
@@ -138,7 +210,7 @@ test "the file to check on can refuse a correction, but can't change it" (seed: 
 }
 
 test "whatever that file holds, both fits and the located tool are the same" (seed: u32) {
-  nominal = each(bench.scara, bench.six_axis)
+  nominal = each(scara, six_axis)
   var rig = Rig.as_built(nominal, seed)
   samples = rig.random_samples(20, 0.01)
   held = rig.random_dimensions()

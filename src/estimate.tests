@@ -297,14 +297,14 @@ test "on any chain, what's held stays nominal, and the rest is the least squares
   if not found.is_settled { return }
 
   frame = found.corrected.device
-  best = textbook.misses(found.corrected.arm, measured, point => frame.transform_point(point)).rms
+  best = bench.misses_of(found.corrected.arm, frame, measured).rms
   for at in found.findings.revealed() {
     // Each nudge moves the tool by a micrometer, however short an angle's lever is.
     size = 0.001 / textbook.effect(found.corrected.arm, measured, at)
     for nudge in [-size, size] {
       var nudged = copy found.corrected.arm
       nudged.values[at] += nudge
-      expect textbook.misses(nudged, measured, point => frame.transform_point(point)).rms > best
+      expect bench.misses_of(nudged, frame, measured).rms > best
     }
   }
 }

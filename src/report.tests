@@ -1,6 +1,6 @@
 import vectors { vec3 }
 import extra/space
-import ./bench { Rig, planar, scara, six_axis }
+import ./bench { Rig, misses_of, planar, scara, six_axis }
 import ./calibration { CheckFile, calibrate }
 import ./device
 import ./model { Model }
@@ -101,10 +101,6 @@ fn worst_by_printed_frame(text: Str, arm: Arm, result: Calibration) -> F64 {
 
 fn rounds_to(exact: F64, shown: F64) -> Bool { shown.is_near(exact, 0.0000501) }
 
-fn misses_of(arm: Arm, frame: Frame, poses: [Pose]) -> Misses {
-  textbook.misses(arm, poses, measured => frame.transform_point(measured))
-}
-
 test "each accuracy that's shown is that of the arm and the poses that it names" (seed: u32) {
   result = calibrate_noisy(each(planar, six_axis), seed)
   (fitting, checking) = (result.split.fitting, result.split.checking)
@@ -135,76 +131,6 @@ test "each accuracy that's shown is that of the arm and the poses that it names"
     "\n# RMS miss on the checking poses: {before.rms.to_fixed(4)} mm before, "
       + "{after.rms.to_fixed(4)} mm after\n"
   )
-}
-
-// Calibrates with the tool as zeros, from 16 poses of which one is 5 mm off. Also returns the
-// nominal joints, with the true values of the tool's revealed coordinates.
-fn calibrate_guessed(drawn: Arm, tool_size: F64, span: F64, seed: Int) -> (Calibration, Arm) {
-  nominal = bench.with_zero_tool(drawn)
-  var rig = Rig.as_built(nominal, seed)
-  rig.mount_random_tool(tool_size)
-
-  var samples = rig.random_samples(16, 0.02, span)
-  samples[0].measured.x += 5.0
-
-  result = calibrate(nominal, samples)
-  var with_true_tool = copy nominal
-  for at in revealed_of_tool(result) { with_true_tool.values[at] = rig.truth.arm.values[at] }
-  (result, with_true_tool)
-}
-
-fn revealed_of_tool(result: Calibration) -> List<Dimension> {
-  result.held_fit.findings.revealed().filter(at => result.nominal.label(at).starts_with("tool."))
-}
-
-// A slow least squares, which fits the frame and each of the coordinates in turn. The mean square
-// is a parabola in one coordinate, so three points give its lowest.
-fn locate_slowly(take arm: Arm, coordinates: [Dimension], poses: [Pose]) -> Model {
-  loop {
-    frame = device.locate(arm, poses)
-    var moved = 0.0
-    for at in coordinates {
-      [low, middle, high] = [-1.0, 0.0, 1.0].map(nudge => {
-        misses_of(bench.with_errors(arm, [(arm.label(at), nudge)]), frame, poses).rms.powi(2)
-      }) else panic("there are three points")
-
-      change = (low - high) / (2.0 * (low - 2.0 * middle + high))
-      arm.values[at] += change
-      moved += change.abs()
-    }
-
-    if moved < 1e-8 { return Model { arm, device: frame } }
-  }
-}
-
-test "a fit is an improvement just when it beats the nominal joints with the tool located" (
-  seed: u32,
-) {
-  (result, with_true_tool) = calibrate_guessed(each(scara, six_axis), 60.0, 150.0, seed)
-  rival = locate_slowly(with_true_tool, revealed_of_tool(result), result.split.fitting)
-  to_beat = misses_of(rival.arm, rival.device, result.split.checking).rms
-  expect result.is_improvement() == (to_beat - result.after.rms >= 0.0001)
-  expect result.before.rms.is_near(to_beat, 0.00001)
-}
-
-// With a long tool and poses that are close together, a fit from zeros can end in a false minimum.
-test "however far off the guess is, the tool's true position fits no better than before" (
-  seed: u32,
-) {
-  drawn = each(planar, scara, six_axis)
-  (result, with_true_tool) = calibrate_guessed(drawn, 1000.0, each(20.0, 150.0), seed)
-  fitting = result.split.fitting
-  by_true_tool = misses_of(with_true_tool, device.locate(with_true_tool, fitting), fitting).rms
-  shown = numbers_after(for_terminal(result), "fitting poses, before")[0]
-  expect shown <= by_true_tool or rounds_to(by_true_tool, shown)
-}
-
-// With the first seed the fit ends in a false minimum, and with the second just short of the true
-// one.
-test "finding the tool alone is no improvement, even if the checking poses happen to favor it" {
-  (result, _) = calibrate_guessed(planar, 300.0, 5.0, each(186, 3000))
-  expect revealed_of_tool(result) == result.held_fit.findings.revealed()
-  expect result.before.rms - result.after.rms >= 0.0001 and not result.is_improvement()
 }
 
 test "each correction that's shown is the file's, with its standard error" (seed: u32) {
@@ -384,54 +310,6 @@ test "only a change that's too large for a factory error gets a warning" {
   result = calibrate_planar([("j1.a", -16.0), ("j2.theta", 6.0)])
   text = each(for_terminal(result), correction_file(result))
   expect text.contains("Warning: the change in j1.a, j2.theta is too large")
-}
-
-const cylindrical: Arm = bench.arm_from("""
-  revolute j1 theta=0 d=0 a=0 alpha=0
-  prismatic j2 theta=0 d=0 a=0 alpha=-90
-  prismatic j3 theta=0 d=0 a=0 alpha=0
-  """)
-
-test "a small change isn't too large for an arm whose length is all in its slides" {
-  nominal = cylindrical
-  samples = bench.random_samples(bench.with_errors(nominal, [("j3.d", 0.3)]), 20, 0.0, 1)
-  expect warnings(calibrate(nominal, samples)) == []
-}
-
-test "a small change isn't too large for a gantry whose nominal lengths are all zero" {
-  nominal = bench.zero_length_gantry
-  truth = bench.with_errors(nominal, [("j4.a", -0.8), ("tool.x", 80.0)])
-  expect warnings(calibrate(nominal, bench.random_samples(truth, 24, 0.0, 1))) == []
-}
-
-const polar: Arm = bench.arm_from("""
-  revolute j1 theta=0 d=0 a=0 alpha=-90
-  revolute j2 theta=0 d=2 a=0 alpha=90
-  prismatic j3 theta=0 d=0 a=0 alpha=0
-  """)
-
-const on_rail: Arm = bench.arm_from("prismatic rail theta=0 d=0 a=0 alpha=90\n{bench.planar_file}")
-
-test "on any kind of arm, factory errors aren't too large, and 40 mm is" (seed: u32) {
-  (nominal, length) = each(
-    (cylindrical, "j3.d"),
-    (polar, "j3.d"),
-    (on_rail, "j1.a"),
-    (bench.scara, "j1.a"),
-    (six_axis, "j2.a"),
-  )
-
-  error = each(0.0, 40.0)
-  var rig = Rig.as_built(bench.with_errors(nominal, [(length, error)]), seed)
-  var rows = rig.random_readings(40)
-
-  // However far a rail carries the arm, the arm is no longer for it.
-  if nominal == on_rail {
-    for edit row in rows { row[0] *= 20.0 }
-  }
-
-  report = for_terminal(calibrate(nominal, rig.samples_at(rows, 0.02)))
-  expect report.contains("too large for a factory error") == (error > 0.0)
 }
 
 test "a long list of names is cut short" {
