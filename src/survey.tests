@@ -64,6 +64,15 @@ test "of dimensions that show about equally well, the preferred one is corrected
   expect findings.revealed() == [bench.dimension_named(planar, "j2.theta")]
 }
 
+// Says whether j6.theta is revealed, with the tool and these dimensions held.
+fn reveals_last_turn(arm: Arm, also_held: [Str]) -> Bool {
+  var rig = Rig.at_base(arm, 1)
+  poses = rig.random_poses(40, 0.0)
+  held = bench.dimensions_named(arm, ["tool.x", "tool.y", "tool.z"])
+    + bench.dimensions_named(arm, also_held)
+  examine(rig.truth, poses, 50.0, held).revealed().has(bench.dimension_named(arm, "j6.theta"))
+}
+
 // j6.theta's lever is the probe's distance from the axis. On 11.5 mm, a degree is a fifth of a mm.
 test "an angle gives way to an unheld lookalike that moves the tool over five times as far" {
   (probe, also_held, is_revealed) = each(
@@ -75,12 +84,15 @@ test "an angle gives way to an unheld lookalike that moves the tool over five ti
     (vec3(0.0, 11.0, 0.0), "j6.a", true),
   )
 
-  arm = bench.with_tool(six_axis, probe)
-  var rig = Rig.at_base(arm, 1)
-  poses = rig.random_poses(40, 0.0)
-  held = bench.dimensions_named(arm, ["tool.x", "tool.y", "tool.z", also_held])
-  revealed = examine(rig.truth, poses, 50.0, held).revealed()
-  expect revealed.has(bench.dimension_named(arm, "j6.theta")) == is_revealed
+  expect reveals_last_turn(bench.with_tool(six_axis, probe), [also_held]) == is_revealed
+}
+
+// The probe leans back to 10 mm from the last axis, so j6.beta moves it over ten times as far as
+// j6.theta does. But j6.theta can only imitate the part of that which comes from its height.
+test "it gives way only if it would also magnify that lookalike's error over five times" {
+  (height, is_revealed) = each((49.0, true), (51.0, false))
+  arm = bench.with_tool(bench.with_errors(six_axis, [("j6.a", 100.0)]), vec3(-100.0, 10.0, height))
+  expect reveals_last_turn(arm, ["j6.a", "j6.alpha"]) == is_revealed
 }
 
 test "an angle with almost no lever is too weak" {
