@@ -2,6 +2,9 @@
 //
 // A dimension's gain is its standard error divided by the measurements' noise. An angle's error
 // counts as the distance that it would move the tool on the arm's longest lever.
+//
+// The device's frame is chosen first, then the tool's coordinates, and then the joints' dimensions.
+// A later stage never undoes the choices of an earlier one.
 import ./arm { Arm, Dimension, Parameter }
 import ./fit { device_unknowns, linearize }
 import ./line
@@ -15,6 +18,9 @@ const preference_margin = 2.0
 
 // Many controllers have no beta, so it needs this much more of a lead to push another aside.
 const beta_handicap = 5.0
+
+// A lookalike is far stronger than an angle if it moves the tool over this many times as far.
+const far_stronger = 5.0
 
 // An angle may take in this many degrees for each degree or millimeter of a far stronger lookalike.
 const highest_magnification = 5.0
@@ -117,12 +123,13 @@ fn Survey.merit(self, dimension: Dimension) -> F64 {
   if @arm.parameter(dimension) == :beta { share / beta_handicap } else { share }
 }
 
-fn Survey.next_choice(self, allowed: [Dimension], max_gain: F64) -> Dimension? {
-  claim if result is some(dimension) { allowed.has(dimension) }
+// Returns the preferred one of the candidates that show best, or none if none shows well enough.
+fn Survey.next_choice(self, max_gain: F64, candidates: [Dimension]) -> Dimension? {
+  claim if result is some(dimension) { candidates.has(dimension) }
 
-  candidates = allowed.filter(each => @equations.is_independent(each) and @gain(each) <= max_gain)
-  best_merit = try candidates.map(each => @merit(each)).max()
-  candidates
+  showing = candidates.filter(each => @equations.is_independent(each) and @gain(each) <= max_gain)
+  best_merit = try showing.map(each => @merit(each)).max()
+  showing
     .filter(each => @merit(each) * preference_margin >= best_merit)
     .min_by(each => preference(@arm.parameter(each)))
 }
@@ -132,74 +139,87 @@ fn Survey.uncertain(self, max_gain: F64) -> List<Dimension> {
   @arm.dimensions().filter(each => @chosen.has(each) and not (@gain(each) <= max_gain))
 }
 
-// Returns the chosen angles that barely move the tool beside a free dimension that they stand in
-// for, and so would magnify its error.
-fn Survey.poor_stand_ins(self, free: [Dimension]) -> List<Dimension> {
-  left_out = free.filter(each => not @chosen.has(each))
-  angles = free.filter(each => @chosen.has(each) and @arm.parameter(each).motion == :turn)
-  angles.filter(angle => left_out.any(other => {
-    @equations.effect(other) > highest_magnification * @equations.effect(angle)
-      and @equations.imitation(angle, other).abs() > highest_magnification
-  }))
+// Returns the choice whose gain is farthest above the limit, if any is above it.
+fn Survey.most_uncertain(self, max_gain: F64) -> Dimension? {
+  @uncertain(max_gain).max_by(each => @gain(each))
 }
 
-// The later survey has all the choices of the earlier one, and any others are among the free ones.
-spec fn extends(later: Survey, earlier: Survey, free: [Dimension]) -> Bool {
+// Says whether a chosen angle would magnify the error of a far stronger dimension that's left out.
+fn Survey.is_poor_stand_in(self, angle: Dimension, left_out: Dimension) -> Bool {
+  @equations.effect(left_out) > far_stronger * @equations.effect(angle)
+    and @equations.imitation(angle, left_out).abs() > highest_magnification
+}
+
+// Of the angles that stand in poorly for another candidate, returns the one with the least effect.
+fn Survey.poorest_stand_in(self, candidates: [Dimension]) -> Dimension? {
+  left_out = candidates.filter(each => not @chosen.has(each))
+  angles = candidates.filter(each => @chosen.has(each) and @arm.parameter(each).motion == :turn)
+  angles
+    .filter(angle => left_out.any(other => @is_poor_stand_in(angle, other)))
+    .min_by(angle => @equations.effect(angle))
+}
+
+// The later survey has all the choices of the earlier one, and any others are among the candidates.
+spec fn extends(later: Survey, earlier: Survey, candidates: [Dimension]) -> Bool {
   identical(later.arm, earlier.arm)
     and identical(later.unswept, earlier.unswept)
     and earlier.chosen.is_prefix_of(later.chosen)
-    and every unknown in later.chosen { earlier.chosen.has(unknown) or free.has(unknown) }
+    and every unknown in later.chosen { earlier.chosen.has(unknown) or candidates.has(unknown) }
 }
 
-// Chooses as many dimensions as it can, but none that would make one of this survey's own
-// uncertain.
-fn Survey.attempt(self, max_gain: F64, allowed: [Dimension]) -> Survey {
-  claim extends(result, self, allowed)
+// Tries each candidate once, best first, and skips any that would make a choice of an earlier stage
+// uncertain. The new choices may still spoil one another.
+fn Survey.with_greedy_choices(self, max_gain: F64, take candidates: List<Dimension>) -> Survey {
+  claim extends(result, self, old candidates)
 
-  var attempt = copy self, untried = copy allowed
-  while attempt.next_choice(untried, max_gain) is some(dimension) {
-    invariant every each in untried { allowed.has(each) }
+  var draft = copy self
+  while draft.next_choice(max_gain, candidates) is some(dimension) {
+    invariant every each in candidates { (old candidates).has(each) }
 
-    untried.retain(each => each != dimension)
-    var next = copy attempt
+    candidates.retain(each => each != dimension)
+    var next = copy draft
     next.choose(dimension)
-    if not next.uncertain(max_gain).any(each => @chosen.has(each)) { attempt = next }
+    spoils_earlier_stage = next.uncertain(max_gain).any(each => @chosen.has(each))
+    if not spoils_earlier_stage { draft = next }
   }
 
-  attempt
+  draft
 }
 
-// Adds what it can of the free dimensions. Each choice makes the earlier ones less certain. If one
-// ends up above the limit, or as a poor stand-in, it's ruled out and the choosing starts again.
-fn Survey.with_choices(self, max_gain: F64, free: [Dimension]) -> Survey {
-  claim extends(result, self, free)
+// Adds what it can of the candidates, as one stage. A choice can turn out badly once later ones are
+// made. Then it's ruled out, and the stage starts again.
+fn Survey.with_choices(self, max_gain: F64, candidates: [Dimension]) -> Survey {
+  claim extends(result, self, candidates)
   claim every dimension in 0..@arm.values.size {
     if result.chosen.has(dimension) { result.gain(dimension) <= max_gain }
   }
 
-  var allowed = copy free
+  var ruled_out = List<Dimension>()
   loop {
-    attempt = @attempt(max_gain, allowed)
-    worst = attempt.uncertain(max_gain).max_by(each => attempt.gain(each))
-      else attempt.poor_stand_ins(free).min_by(each => @equations.effect(each))
-      else return attempt
-    allowed.retain(each => each != worst)
+    draft = @with_greedy_choices(max_gain, candidates.filter(each => not ruled_out.has(each)))
+    if draft.most_uncertain(max_gain) is some(dimension) {
+      ruled_out.push(dimension)
+    } else if draft.poorest_stand_in(candidates) is some(angle) {
+      ruled_out.push(angle)
+    } else {
+      return draft
+    }
   }
 }
 
-// Adds each free coordinate that a fit of the whole tool alone would reveal. Another may stand in
-// for one that's held.
-fn Survey.with_tool(self, max_gain: F64, free: [Dimension]) -> Survey {
-  claim extends(result, self, free)
+// Adds each candidate that a fit of the whole tool alone would reveal. If that fit reveals a held
+// coordinate, another may stand in for it.
+fn Survey.with_tool_choices(self, max_gain: F64, candidates: [Dimension]) -> Survey {
+  claim extends(result, self, candidates)
   claim every unknown in result.chosen { @chosen.has(unknown) or unknown >= 5 * @arm.joints.size }
 
   coordinates = @arm.dimensions().filter(each => @arm.joint_of(each) is none)
-  alone = @with_choices(max_gain, coordinates)
-  located = coordinates.filter(each => alone.chosen.has(each))
-  if located.all(each => free.has(each)) { return alone }
+  whole_tool = @with_choices(max_gain, coordinates)
+  located = coordinates.filter(each => whole_tool.chosen.has(each))
+  if located.all(each => candidates.has(each)) { return whole_tool }
 
-  @with_choices(max_gain, located.filter(each => free.has(each)))
-    .with_choices(max_gain, coordinates.filter(each => free.has(each)))
+  without_held = @with_choices(max_gain, located.filter(each => candidates.has(each)))
+  without_held.with_choices(max_gain, coordinates.filter(each => candidates.has(each)))
 }
 
 // A dimension with no effect has none, though its rounding errors can look like anything.
@@ -298,17 +318,18 @@ pub fn examine(model: Model, poses: [Pose], max_gain: F64, held: [Dimension] = [
   // The tool's coordinates are chosen before any joint's dimension, and none of those displaces
   // one.
   claim if succeeds {
-    last Survey.with_tool returned first and every at, verdict in result.verdicts {
+    last Survey.with_tool_choices returned first and every at, verdict in result.verdicts {
       first.chosen.has(at) == (at >= 5 * model.arm.joints.size and verdict is :revealed(_))
     }
   }
 
   limit = min(max_gain, gain_from_jitter(model.arm.joints.size, poses.size))
-  free = model.arm.dimensions().filter(each => not held.has(each))
+  candidates = model.arm.dimensions().filter(each => not held.has(each))
 
   // The tool may be only a guess, and a joint that stood in for it would be bent by all its error.
-  located = Survey.new(model, poses).with_tool(limit, free)
-  survey = located.with_choices(limit, free.filter(each => model.arm.joint_of(each) is not none))
+  located = Survey.new(model, poses).with_tool_choices(limit, candidates)
+  of_joints = candidates.filter(each => model.arm.joint_of(each) is not none)
+  survey = located.with_choices(limit, of_joints)
 
   var verdicts = List<Verdict>()
   for dimension in 0..model.arm.values.size {
