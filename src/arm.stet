@@ -49,11 +49,19 @@ pub fn Arm.joint_of(self, dimension: Dimension) -> Size? {
   if joint < @joints.size { joint } else { none }
 }
 
+// Says whether a dimension is the tool's x, y or z. Every other dimension is a joint's.
+pub fn Arm.is_tool_coordinate(self, dimension: Dimension) -> Bool { @joint_of(dimension) is none }
+
+// This is empty if the arm has no tool.
+pub fn Arm.tool_coordinates(self) -> List<Dimension> {
+  @dimensions().filter(each => @is_tool_coordinate(each))
+}
+
 pub fn Arm.parameter(self, dimension: Dimension) -> Parameter {
   require dimension < @values.size
 
   place = dimension % joint_parameters.size
-  if @joint_of(dimension) is none { tool_parameters[place] } else { joint_parameters[place] }
+  if @is_tool_coordinate(dimension) { tool_parameters[place] } else { joint_parameters[place] }
 }
 
 // Says whether a joint's reading is added to this dimension.

@@ -63,11 +63,14 @@ pub fn arm_from(text: Str) -> Arm {
 }
 
 pub fn tool_of(arm: Arm) -> Vector {
-  [x, y, z] = arm.values[5 * arm.joints.size..] else panic("the arm has a tool")
+  [x, y, z] = arm.tool_coordinates().map(at => arm.values[at]) else panic("the arm has a tool")
   vec3(x, y, z)
 }
 
-pub fn without_tool(arm: Arm) -> Arm { Arm { ..arm, values: arm.values[..5 * arm.joints.size] } }
+pub fn without_tool(arm: Arm) -> Arm {
+  of_joints = arm.dimensions().filter(at => not arm.is_tool_coordinate(at))
+  Arm { ..arm, values: of_joints.map(at => arm.values[at]) }
+}
 
 pub fn with_tool(arm: Arm, tool: Vector) -> Arm {
   Arm { ..arm, values: without_tool(arm).values + [tool.x, tool.y, tool.z] }

@@ -168,7 +168,7 @@ pub fn Calibration.is_improvement(self) -> Bool {
   claim if result { @after.rms < @before.rms }
 
   @before.rms - @after.rms >= least_improvement and @nominal.dimensions().any(each => {
-    @nominal.joint_of(each) is not none
+    not @nominal.is_tool_coordinate(each)
       and @held_fit.corrected.arm.values[each] != @nominal.values[each]
   })
 }

@@ -109,7 +109,7 @@ fn calibrate_guessed(drawn: Arm, tool_size: F64, span: F64, seed: Int) -> (Calib
 }
 
 fn revealed_of_tool(result: Calibration) -> List<Dimension> {
-  result.held_fit.findings.revealed().filter(at => result.nominal.label(at).starts_with("tool."))
+  result.held_fit.findings.revealed().filter(at => result.nominal.is_tool_coordinate(at))
 }
 
 // A slow least squares, which fits the frame and each of the coordinates in turn. The mean square

@@ -100,7 +100,7 @@ fn with_tool_of(take model: Model, other: Arm, dimensions: [Dimension]) -> Model
   }
 
   for dimension in dimensions {
-    if model.arm.joint_of(dimension) is none {
+    if model.arm.is_tool_coordinate(dimension) {
       model.arm.values[dimension] = other.values[dimension]
     }
   }
@@ -136,7 +136,7 @@ fn choose_revealed(as_given: Model, trial: Trial, poses: [Pose], held: [Dimensio
 
 // Fits just those of the revealed dimensions that are the tool's.
 fn with_tool_located(as_given: Model, revealed: [Dimension], poses: [Pose]) -> Model {
-  coordinates = revealed.filter(each => as_given.arm.joint_of(each) is none)
+  coordinates = revealed.filter(each => as_given.arm.is_tool_coordinate(each))
   if coordinates.is_empty() { as_given } else { tool.locate(as_given, coordinates, poses) }
 }
 

@@ -238,7 +238,7 @@ test "wherever a held probe is near the last axis, a sound arm's angles change l
   probe =
     vec3(rig.rng.float() * 10.0 - 5.0, rig.rng.float() * 10.0 - 5.0, 60.0 + rig.rng.float() * 300.0)
   nominal = bench.with_tool(drawn, probe)
-  held = nominal.dimensions().filter(at => nominal.joint_of(at) is none)
+  held = nominal.tool_coordinates()
   rig.truth.arm = bench.with_tool(rig.truth.arm, probe)
 
   measured = rig.random_poses(40, 0.02)
@@ -317,7 +317,7 @@ fn estimate_guessed(seed: Int) -> (List<Pose>, Estimate) {
   rig.mount_random_tool(500.0)
 
   measured = rig.random_poses(18, 0.02, span: 20.0)
-  held = rig.random_dimensions().filter(at => at < 20)
+  held = rig.random_dimensions().filter(at => not nominal.is_tool_coordinate(at))
   (measured, from_poses(nominal, measured, held + [0]))
 }
 

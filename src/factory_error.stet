@@ -84,7 +84,7 @@ pub fn too_large_changes(nominal: Arm, fits: [Arm], poses: [Pose]) -> List<Text>
     limit = if nominal.parameter(each).motion == :slide { length_limit } else { angle_limit }
 
     // This is written so that a change that isn't a number is too large too.
-    nominal.joint_of(each) is not none
+    not nominal.is_tool_coordinate(each)
       and not fits.all(fit => (fit.values[each] - nominal.values[each]).abs() <= limit)
   })
 

@@ -33,7 +33,7 @@ fn named_by(item: Str, arm: Arm) -> List<Dimension> {
   by_owner = arm.dimensions().filter(each => item == arm.owner(each))
   by_other_name = arm.dimensions().filter(each => {
     item == arm.label(each)
-      or (item == arm.parameter(each).name and arm.joint_of(each) is not none)
+      or (item == arm.parameter(each).name and not arm.is_tool_coordinate(each))
       or (item == "offsets" and arm.is_driven(each))
   })
 
@@ -82,9 +82,9 @@ pub fn dimensions(arm: Arm, hold: [Text], only: [Text]) -> List<Dimension> {
 
   held = named_by_any(hold, arm)
   free = named_by_any(only, arm)
-  restricts_tool = free.any(each => arm.joint_of(each) is none)
+  restricts_tool = free.any(each => arm.is_tool_coordinate(each))
   arm.dimensions().filter(each => {
-    is_restricted = if arm.joint_of(each) is none { restricts_tool } else { not only.is_empty() }
+    is_restricted = if arm.is_tool_coordinate(each) { restricts_tool } else { not only.is_empty() }
     held.has(each) or (is_restricted and not free.has(each))
   })
 }

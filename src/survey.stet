@@ -213,7 +213,7 @@ fn Survey.with_tool_choices(self, max_gain: F64, candidates: [Dimension]) -> Sur
   claim extends(result, self, candidates)
   claim every unknown in result.chosen { @chosen.has(unknown) or unknown >= 5 * @arm.joints.size }
 
-  coordinates = @arm.dimensions().filter(each => @arm.joint_of(each) is none)
+  coordinates = @arm.tool_coordinates()
   whole_tool = @with_choices(max_gain, coordinates)
   located = coordinates.filter(each => whole_tool.chosen.has(each))
   if located.all(each => candidates.has(each)) { return whole_tool }
@@ -328,7 +328,7 @@ pub fn examine(model: Model, poses: [Pose], max_gain: F64, held: [Dimension] = [
 
   // The tool may be only a guess, and a joint that stood in for it would be bent by all its error.
   located = Survey.new(model, poses).with_tool_choices(limit, candidates)
-  of_joints = candidates.filter(each => model.arm.joint_of(each) is not none)
+  of_joints = candidates.filter(each => not model.arm.is_tool_coordinate(each))
   survey = located.with_choices(limit, of_joints)
 
   var verdicts = List<Verdict>()

@@ -68,8 +68,7 @@ test "of dimensions that show about equally well, the preferred one is corrected
 fn reveals_last_turn(arm: Arm, also_held: [Str]) -> Bool {
   var rig = Rig.at_base(arm, 1)
   poses = rig.random_poses(40, 0.0)
-  held = bench.dimensions_named(arm, ["tool.x", "tool.y", "tool.z"])
-    + bench.dimensions_named(arm, also_held)
+  held = arm.tool_coordinates() + bench.dimensions_named(arm, also_held)
   examine(rig.truth, poses, 50.0, held).revealed().has(bench.dimension_named(arm, "j6.theta"))
 }
 
@@ -188,7 +187,7 @@ test "what the poses reveal of the tool alone is revealed in every fit, unless i
   line.refuse_nominal_tool(arm, poses, linearize(rig.truth, poses)) catch _ { return }
 
   limit = each(3.0, 10.0, 50.0)
-  of_joints = arm.dimensions().filter(at => arm.joint_of(at) is not none)
+  of_joints = arm.dimensions().filter(at => not arm.is_tool_coordinate(at))
   held = if each(false, true) { rig.random_dimensions() } else { [] }
   revealed = examine(rig.truth, poses, limit, held).revealed()
   for others in [of_joints, of_joints + held] {

@@ -148,7 +148,7 @@ pub fn locate_freely(take guess: Model, poses: [Pose]) -> Model {
 
   var equations = linearize(guess, poses), coordinates = List<Dimension>()
   for slide in device_unknowns(guess.arm)[..axes.size] { equations.sweep(slide) }
-  for coordinate in guess.arm.dimensions().last_items(axes.size) {
+  for coordinate in guess.arm.tool_coordinates() {
     if equations.own_effect(coordinate) < least_turn * equations.effect(coordinate) { continue }
     equations.sweep(coordinate)
     coordinates.push(coordinate)
