@@ -19,7 +19,7 @@ expect_text() {
 }
 
 here=$(dirname "$0")
-cp "$here/../examples/arm.txt" "$here/../examples/poses.csv" .
+cp "$here"/../examples/* .
 
 # The README's examples.
 expect_exit 0 "$PROGRAM" arm.txt poses.csv --out corrected.txt
@@ -30,6 +30,9 @@ expect_exit 0 "$PROGRAM" arm.txt poses.csv --out offsets.txt --only offsets
 expect_text out 'checking poses, after         0.8903'
 expect_text out 'checking poses, nothing held  0.0381'
 expect_text offsets.txt 'Held at nominal (24)'
+
+expect_exit 0 "$PROGRAM" arm.txt poses.csv --out checked.txt --check check.csv
+expect_text out 'Fitted to 73 poses (80 measurements), and checked on 9 poses'
 
 # A corrected arm can be read again, and the same poses have nothing to add to it.
 expect_exit 1 "$PROGRAM" corrected.txt poses.csv --out again.txt

@@ -3,7 +3,7 @@
 Usage: simulate.py COUNT NOISE
 
 It shares nothing with the program, and uses the textbook's Denavit-Hartenberg matrix.
-examples/poses.csv is its output for 80 and 0.02.
+examples/poses.csv is its output for 80 and 0.02. examples/check.csv has the last nine rows for 90.
 """
 import random
 import sys
