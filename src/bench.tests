@@ -106,13 +106,16 @@ pub fn with_errors(take arm: Arm, errors: [(Str, F64)]) -> Arm {
 }
 
 // A true arm, the device that measures it, and the random numbers for whatever else a test draws.
+//
+// A fixed seed may have been picked because its numbers show a bug. Such a test can stop showing
+// it, and still pass, if it draws them in another order.
 pub data Rig { truth: Model, rng: Rng }
 
 // The arm is exactly this one, and the device stands anywhere.
 pub fn Rig.new(arm: Arm, seed: Int) -> Rig {
-  var rng = random.new(seed)
-  device = random_frame(edit rng)
-  Rig { truth: Model { arm, device }, rng }
+  var rig = Rig.at_base(arm, seed)
+  rig.place_device()
+  rig
 }
 
 // The arm is exactly this one, and the device's frame is the base's.
@@ -124,9 +127,11 @@ pub fn Rig.at_base(arm: Arm, seed: Int) -> Rig {
 pub fn Rig.as_built(nominal: Arm, seed: Int) -> Rig {
   var rig = Rig.at_base(nominal, seed)
   rig.add_factory_errors()
-  rig.truth.device = random_frame(edit rig.rng)
+  rig.place_device()
   rig
 }
+
+pub fn Rig.place_device(edit self) { @truth.device = random_frame(edit @rng) }
 
 // Adds an error of about 0.5 mm or 0.1 degree to every dimension.
 pub fn Rig.add_factory_errors(edit self) {

@@ -69,8 +69,9 @@ fn with_stub(length: F64) -> Arm { bench.with_errors(bench.planar, [("j2.a", len
 
 // Calibrates an arm whose j2.theta has this gain, and whose first link is 1 mm too long.
 fn calibrate_stub(gain: F64, noise: F64, count: Size = 200) -> (List<Pose>, Estimate) {
-  var rig = Rig(with_stub(1.0), 1)
+  var rig = Rig.at_base(with_stub(1.0), 1)
   rows = rig.random_readings(count)
+  rig.place_device()
   sampled = rig.poses_at(rows, 0.0)
   fitted = bench.dimensions_named(with_stub(1.0), ["j2.theta", "j1.a", "j2.a"])
   gain_at_one = textbook.unit_errors(with_stub(1.0), sampled, fitted)[0]
@@ -108,9 +109,12 @@ test "a dimension may be as uncertain as the nominal arm is wrong, and no more" 
 
 // The final fit leaves out dimensions that are wrong, so what it leaves is more than noise.
 test "in a small cluster of poses, the limit still goes by the device's real noise" {
+  var rig = Rig.at_base(bench.six_axis, 1)
   var trial_total = 0.0, final_total = 0.0
-  for seed in 0..20 {
-    var rig = Rig.as_built(bench.six_axis, seed)
+  for _ in 0..20 {
+    rig.truth.arm = bench.six_axis
+    rig.add_factory_errors()
+    rig.place_device()
     found = from_poses(bench.six_axis, rig.random_poses(30, 0.02, span: 5.0))
     trial_total += found.trial_noise
     final_total += found.noise
@@ -185,10 +189,12 @@ test "an error that a still joint hides isn't magnified by the dimensions that a
 // The encoder reports turns that the joint never made, so the best fit puts the tool on its axis.
 test "thousands of poses don't make a still joint's jitter reveal where the tool is" {
   nominal = bench.six_axis
-  var rig = Rig.as_built(nominal, 1)
+  var rig = Rig.at_base(nominal, 1)
   var rows = rig.random_readings(5000)
   for edit row in rows { row[5] = 0.0 }
 
+  rig.add_factory_errors()
+  rig.place_device()
   var measured = rig.poses_at(rows, 0.02)
   for edit pose in measured { pose.samples[0].readings[5] = rig.rng.float() * 0.1 - 0.05 }
 
@@ -198,10 +204,12 @@ test "thousands of poses don't make a still joint's jitter reveal where the tool
 
 test "the jitter of five still joints doesn't add up to reveal where the tool is" {
   nominal = bench.six_axis
-  var rig = Rig.as_built(nominal, 1)
+  var rig = Rig.at_base(nominal, 1)
   var rows = rig.random_readings(1000)
   for edit row in rows { row = [row[0], 40.0, 40.0, -10.0, 40.0, 40.0] }
 
+  rig.add_factory_errors()
+  rig.place_device()
   var measured = rig.poses_at(rows, 0.02)
   steady = from_poses(nominal, measured).corrected.arm
   for edit pose in measured {

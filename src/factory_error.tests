@@ -1,4 +1,4 @@
-import ./bench { Rig, six_axis }
+import ./bench { Rig }
 import ./calibration { calibrate }
 
 test "a change is too large above 5 degrees, or a twentieth of the longest length" {
@@ -71,7 +71,7 @@ test "on any kind of arm, factory errors aren't too large, and 40 mm is" (seed: 
     (polar, "j3.d"),
     (on_rail, "j1.a"),
     (bench.scara, "j1.a"),
-    (six_axis, "j2.a"),
+    (bench.six_axis, "j2.a"),
   )
 
   error = each(0.0, 40.0)

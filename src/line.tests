@@ -150,10 +150,12 @@ test "one that strays a few times as far as jitter could take it isn't" (
 // curve.
 test "a short arc of one joint isn't taken for a line" {
   nominal = bench.planar
-  var rig = Rig.as_built(nominal, each(0..20))
+  var rig = Rig.at_base(nominal, each(0..20))
   var rows = rig.random_readings(30, span: 5.0)
   for edit row in rows { row[1] = 20.0 }
 
+  rig.add_factory_errors()
+  rig.place_device()
   expect not is_refused(nominal, rig.poses_at(rows, 0.02))
 }
 
@@ -175,8 +177,12 @@ test "spread positions in inches or meters aren't on one line" (
 
 test "nor are they for one row that's far from all the others" {
   nominal = each(bench.wrist_gantry, bench.planar, bench.six_axis)
-  var rig = Rig.as_built(nominal, each(0..10))
-  var measured = rig.random_poses(20, 0.02)
+  var rig = Rig.at_base(nominal, each(0..10))
+  rows = rig.random_readings(20)
+  rig.add_factory_errors()
+  rig.place_device()
+
+  var measured = rig.poses_at(rows, 0.02)
   measured[3].samples[0].measured.x = each(9999.0, -999999.0)
   expect not is_refused(nominal, measured)
 }

@@ -5,7 +5,7 @@ import ./calibration { CheckFile, calibrate }
 import ./device
 import ./model { Model }
 import ./samples { Sample }
-import ./textbook { Misses, Point }
+import ./textbook { Point }
 
 fn calibrate_planar(errors: [(Str, F64)], held: [Str] = []) -> Calibration {
   samples = bench.random_samples(bench.with_errors(planar, errors), 20, 0.0, 1)
@@ -293,8 +293,12 @@ test "wherever one dimension's error ends up, the report says so" (seed: u32) {
 }
 
 test "when noise swamps every dimension, all are listed and nothing improves" {
-  var rig = Rig.as_built(planar, 1)
-  result = calibrate(planar, rig.random_samples(12, 0.3, span: 5.0))
+  var rig = Rig.at_base(planar, 1)
+  rows = rig.random_readings(12, span: 5.0)
+  rig.add_factory_errors()
+  rig.place_device()
+
+  result = calibrate(planar, rig.samples_at(rows, 0.3))
   expect result.held_fit.corrected.arm == planar and not result.is_improvement()
 
   report = for_terminal(result)

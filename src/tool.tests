@@ -7,7 +7,7 @@ fn with_long_tool(nominal: Arm, span: F64, seed: Int) -> (Model, Model, List<Pos
   var rig = Rig.at_base(nominal, seed)
   tip = bench.random_vector(edit rig.rng) * 1000.0
   rig.truth.arm = bench.with_errors(nominal, [("tool.x", tip.x), ("tool.y", tip.y)])
-  rig.truth.device = bench.random_frame(edit rig.rng)
+  rig.place_device()
 
   measured = rig.random_poses(12, 0.0, span)
   (rig.truth, Model { arm: nominal, device: device.locate(nominal, measured) }, measured)
